@@ -1,0 +1,42 @@
+// The program of talks, and the rule that settles competing edits.
+
+// Puts a talk in a slot, such as "09:00 Auditorium", or cancels it if there's no slot.
+//
+// The organizer's device sets `time`, in milliseconds, and replicas never change it. So every copy
+// of an edit ranks the same, however late it arrives and however many replicas accept it.
+pub data Edit { time: Int, organizer: Text, talk: Text, slot: Text? }
+
+// The later edit of a talk wins. The other fields break ties, the same way on every replica.
+pub fn Edit.replaces(self, other: Edit) -> Bool {
+  claim if @time != other.time { result == (@time > other.time) }
+
+  if @time != other.time { return @time > other.time }
+  if @organizer != other.organizer { return @organizer > other.organizer }
+  slot = @slot else return false
+  other_slot = other.slot else return true
+  slot > other_slot
+}
+
+// The winning edit of each talk. A cancellation is kept, or an older edit could bring its talk
+// back.
+pub type Program { pub readonly latest: Map<Text, Edit> = Map() }
+  claim every talk, winner in @latest { winner.talk == talk }
+
+// Whether the program has this edit, or a later one that replaced it.
+pub spec fn shows(program: Program, change: Edit) -> Bool {
+  program.latest.get(change.talk) is some(winner) and (winner == change or winner.replaces(change))
+}
+
+pub fn Program.apply(edit self, change: Edit) {
+  claim shows(self, change)
+
+  // Nothing goes back to an older edit, and nothing is made up.
+  claim every other: Edit {
+    if shows(old self, other) { shows(self, other) }
+  }
+
+  claim every talk, winner in @latest { winner == change or (old @latest).get(talk) == winner }
+
+  if @latest.get(change.talk) is some(winner) and not change.replaces(winner) { return }
+  @latest[change.talk] = change
+}

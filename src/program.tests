@@ -1,0 +1,41 @@
+fn program_of(edits: [Edit]) -> Program {
+  var program = Program {}
+  for change in edits { program.apply(change) }
+  program
+}
+
+fn keynote(time: Int, organizer: Str, slot: Text?) -> Edit {
+  Edit { time, organizer, talk: "keynote", slot }
+}
+
+fn expect_winner(winner: Edit, loser: Edit) {
+  expect program_of([winner, loser]).latest.values() == [winner]
+  expect program_of([loser, winner]).latest.values() == [winner]
+}
+
+test "the later edit wins, whichever arrives first" {
+  expect_winner(keynote(2, "ann", "09:00"), keynote(1, "bob", "10:00"))
+}
+
+test "a tie goes to the name that sorts last" {
+  expect_winner(keynote(1, "bob", "09:00"), keynote(1, "ann", "10:00"))
+}
+
+test "an older edit doesn't bring a canceled talk back, but a newer one does" {
+  expect_winner(keynote(2, "ann", none), keynote(1, "bob", "09:00"))
+  expect_winner(keynote(3, "bob", "09:00"), keynote(2, "ann", none))
+}
+
+// With so few values, generated edits often compete and often tie.
+type Word = one | two
+
+test "neither order nor repeats change the program" (drawn: List<(Word, Word, Word, Word?)>) {
+  edits = drawn.map(((time, organizer, talk, slot)) => Edit {
+    time: Int(time),
+    organizer: organizer.name,
+    talk: talk.name,
+    slot: slot.map(word => "{word.name}"),
+  })
+
+  expect program_of(edits) == program_of(edits.reversed() + edits)
+}

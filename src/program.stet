@@ -19,13 +19,15 @@ pub fn Edit.replaces(self, other: Edit) -> Bool {
 
 // The winning edit of each talk. A cancellation is kept, or an older edit could bring its talk
 // back.
-pub type Program { pub readonly latest: Map<Text, Edit> = Map() }
+pub type Program { pub readonly latest: Map<Text, Edit> }
   claim every talk, winner in @latest { winner.talk == talk }
 
 // Whether the program has this edit, or a later one that replaced it.
 pub spec fn shows(program: Program, change: Edit) -> Bool {
   program.latest.get(change.talk) is some(winner) and (winner == change or winner.replaces(change))
 }
+
+pub fn Program.new() -> Program { Program { latest: Map() } }
 
 pub fn Program.apply(edit self, change: Edit) {
   claim shows(self, change)
@@ -39,4 +41,18 @@ pub fn Program.apply(edit self, change: Edit) {
 
   if @latest.get(change.talk) is some(winner) and not change.replaces(winner) { return }
   @latest[change.talk] = change
+}
+
+pub fn Program.apply_all(edit self, edits: [Edit]) {
+  claim every change in edits { shows(self, change) }
+  claim every other: Edit { if shows(old self, other) { shows(self, other) } }
+  claim every talk, winner in @latest { edits.has(winner) or (old @latest).get(talk) == winner }
+
+  for at, change in edits {
+    invariant every done in edits[..at] { shows(self, done) }
+    invariant every other: Edit { if shows(old self, other) { shows(self, other) } }
+    invariant every talk, winner in @latest { edits.has(winner) or (old @latest).get(talk) == winner }
+
+    @apply(change)
+  }
 }

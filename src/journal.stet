@@ -1,0 +1,122 @@
+// The edits that a replica holds, and the program that they add up to.
+import ./program { Edit, Program, shows }
+import ./token { Token }
+
+// `logs[origin]` has the edits that replica `origin` accepted from organizers, in its order.
+pub type Logs = List<List<Edit>>
+
+// The logs are on disk. The program is in memory, and is rebuilt from them after a crash.
+pub type Journal { pub readonly logs: Logs, pub readonly program: Program }
+  // The program is the latest edit of each talk in the logs.
+  claim every log in @logs {
+    every change in log { shows(@program, change) }
+  }
+  claim every _, winner in @program.latest { has_edit(@logs, winner) }
+
+pub spec fn has_edit(logs: [List<Edit>], change: Edit) -> Bool {
+  any origin in 0..logs.size { logs[origin].has(change) }
+}
+
+// Whether each log has only grown at its end.
+pub spec fn extends(logs: [List<Edit>], earlier: [List<Edit>]) -> Bool {
+  logs.size == earlier.size
+    and every origin in 0..logs.size { earlier[origin].is_prefix_of(logs[origin]) }
+}
+
+// What one replica sends another: `logs[origin]` continues that log from `after.count(origin)`.
+pub data Batch { after: Token, logs: Logs }
+
+// Whether each edit of the batch is at the place in `logs` where the batch says that it belongs.
+pub spec fn is_part_of(batch: Batch, logs: [List<Edit>]) -> Bool {
+  batch.logs.size == logs.size and every origin in 0..logs.size {
+    every at in 0..batch.logs[origin].size {
+      logs[origin].get(batch.after.count(origin) + at) == batch.logs[origin][at]
+    }
+  }
+}
+
+pub fn Journal.replay(take logs: Logs) -> Journal {
+  claim result.logs == old logs
+
+  var program = Program()
+  for origin, log in logs {
+    invariant every done in logs[..origin] {
+      every change in done { shows(program, change) }
+    }
+
+    invariant every _, winner in program.latest { has_edit(logs, winner) }
+
+    program.apply_all(log)
+  }
+
+  Journal { logs, program }
+}
+
+// The token that stands for every edit here.
+pub fn Journal.token(self) -> Token {
+  claim result.counts.size == @logs.size
+  claim every origin in 0..@logs.size { result.counts[origin] == @logs[origin].size }
+
+  Token { counts: @logs.map(log => log.size) }
+}
+
+pub fn Journal.append(edit self, origin: Size, edits: [Edit]) {
+  require origin < @logs.size
+  claim @logs == (old @logs).with_item_at(origin, (old @logs)[origin] + edits)
+
+  @logs[origin].extend(edits)
+  @program.apply_all(edits)
+}
+
+// The edits here that a replica with this token lacks.
+pub fn Journal.batch_after(self, token: Token) -> Batch {
+  claim is_part_of(result, @logs) and result.after == token
+  claim every origin in 0..@logs.size {
+    token.count(origin) + result.logs[origin].size >= @logs[origin].size
+  }
+
+  logs = List.filled_by(@logs.size, origin => {
+    log = @logs[origin]
+    copy log[min(token.count(origin), log.size)..]
+  })
+
+  Batch { after: token, logs }
+}
+
+// Adds the edits that are new. A batch that would leave a gap is ignored, since a count has to
+// stand for every edit before it.
+pub fn Journal.merge(edit self, batch: Batch) {
+  require batch.logs.size == @logs.size
+  claim extends(@logs, old @logs)
+
+  // Each new edit goes where the batch says that it belongs.
+  claim every origin in 0..@logs.size {
+    every at in (old @logs)[origin].size..@logs[origin].size {
+      batch.logs[origin].get(at - batch.after.count(origin)) == @logs[origin][at]
+    }
+  }
+
+  // All of the batch is taken, unless it would leave a gap.
+  claim if (old self).token().covers(batch.after) {
+    every origin in 0..@logs.size {
+      @logs[origin].size >= batch.after.count(origin) + batch.logs[origin].size
+    }
+  }
+
+  if not @token().covers(batch.after) { return }
+  for origin, edits in batch.logs {
+    invariant @logs.size == batch.logs.size
+    invariant every done in 0..origin {
+      @logs[done]
+        == (old @logs)[done]
+          + batch.logs[done][
+            min((old @logs)[done].size - batch.after.count(done), batch.logs[done].size)..
+          ]
+    }
+
+    invariant every left in origin..@logs.size { @logs[left] == (old @logs)[left] }
+
+    already_held = @logs[origin].size - batch.after.count(origin)
+    @append(origin, edits[min(already_held, edits.size)..])
+  }
+}

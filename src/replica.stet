@@ -1,0 +1,120 @@
+// The rules that each replica follows. Each takes one message or the time, and returns the messages
+// to send. What it adds to the journal's logs is on disk before those go out.
+import ./journal { Batch, Journal, Logs }
+import ./message { Answer, Message, Reply, Request }
+import ./token { Token }
+
+// How often a replica asks one of its peers for news, when nobody is waiting.
+pub const pull_interval = 1s
+
+// How long a replica tries to catch up before it says that it can't serve a request yet.
+pub const catch_up_time = 1s
+
+pub data Waiting { request: Request, deadline: Duration }
+
+pub type Replica {
+  pub readonly id: Size,
+  pub readonly journal: Journal,
+  pub readonly waiting: List<Waiting> = [],
+  last_pulled: Size,
+  next_pull: Duration,
+}
+  claim @id < @journal.logs.size
+
+// Starts from what's on disk, which is one empty log for each replica the first time.
+pub fn Replica.start(id: Size, take logs: Logs, now: Duration) -> Replica {
+  require id < logs.size
+  claim result.id == id and result.journal.logs == old logs
+
+  Replica { id, journal: Journal.replay(logs), last_pulled: id, next_pull: now + pull_interval }
+}
+
+// Whether this replica holds every edit that the organizer has written or seen.
+fn Replica.can_serve(self, request: Request) -> Bool { @journal.token().covers(request.token) }
+
+pub fn Replica.receive_request(edit self, request: Request, now: Duration) -> List<Message> {
+  // A replica that isn't behind answers at once. One that is changes nothing, and only asks peers.
+  claim if (old self).can_serve(request) {
+    result is [:reply(_, reply)] and reply.request == request and reply.outcome is :served(_, _)
+  } else {
+    @journal.logs == old @journal.logs
+      and @waiting.any(held => held.request == request)
+      and every message in result { message is :pull(_, _, _) }
+  }
+
+  if @can_serve(request) { return [@serve(request)] }
+  if not @waiting.any(held => held.request == request) {
+    @waiting.push(Waiting { request, deadline: now + catch_up_time })
+  }
+
+  // Any peer may have the missing edits, even if the replica that accepted them is down.
+  var pulls = List<Message>()
+  for peer in 0..@journal.logs.size {
+    if peer != @id { pulls.push(:pull(@id, peer, @journal.token())) }
+  }
+
+  pulls
+}
+
+fn Replica.serve(edit self, request: Request) -> Message {
+  proved require @can_serve(request)
+
+  answer: Answer = match request.action {
+    :view => :shown(@journal.program)
+    :change(change) => {
+      is_repeat = @journal.program.latest.get(change.talk) == change
+      if not is_repeat { @journal.append(@id, [change]) }
+      :confirmed(change)
+    }
+  }
+
+  :reply(@id, Reply { request, outcome: :served(answer, @journal.token()) })
+}
+
+pub fn Replica.receive_pull(self, peer: Size, token: Token) -> List<Message> {
+  if token.covers(@journal.token()) { return [] }
+  [:batch(@id, peer, @journal.batch_after(token))]
+}
+
+// Takes in a peer's edits, and serves the requests that were waiting for them.
+pub fn Replica.receive_batch(edit self, batch: Batch) -> List<Message> {
+  require batch.logs.size == @journal.logs.size
+
+  @journal.merge(batch)
+  var replies = List<Message>()
+  for held in replace(edit @waiting, []) {
+    if @can_serve(held.request) { replies.push(@serve(held.request)) } else { @waiting.push(held) }
+  }
+
+  replies
+}
+
+// Turns away the requests that have waited too long, and asks the next peer for news if it's time.
+pub fn Replica.tick(edit self, now: Duration) -> List<Message> {
+  claim @journal.logs == old @journal.logs
+
+  var messages = List<Message>()
+  for held in replace(edit @waiting, []) {
+    if now >= held.deadline {
+      messages.push(:reply(@id, Reply { request: held.request, outcome: :not_yet }))
+    } else {
+      @waiting.push(held)
+    }
+  }
+
+  if now >= @next_pull and @peer_after(@last_pulled) is some(peer) {
+    messages.push(:pull(@id, peer, @journal.token()))
+    @last_pulled = peer
+    @next_pull = now + pull_interval
+  }
+
+  messages
+}
+
+// Peers take turns, so that each is asked in the end. A replica that's alone has none.
+fn Replica.peer_after(self, previous: Size) -> Size? {
+  count = @journal.logs.size
+  if count == 1 { return none }
+  next = (previous + 1) % count
+  if next == @id { (next + 1) % count } else { next }
+}

@@ -1,0 +1,78 @@
+import ./message { Action, Outcome }
+import ./program { Edit }
+
+const keynote = Edit { time: 1, organizer: "ann", talk: "keynote", slot: "09:00" }
+const moved = Edit { ..keynote, time: 2, slot: "10:00" }
+
+fn empty_replica(id: Size) -> Replica { Replica.start(id, [[], [], []], 0s) }
+
+fn asking(action: Action, take counts: List<Size>) -> Request {
+  Request { session: 0, number: 1, token: Token { counts }, action }
+}
+
+fn reply(from: Size, request: Request, outcome: Outcome) -> Message {
+  :reply(from, Reply { request, outcome })
+}
+
+test "an edit is on disk when it's confirmed, and is logged once if it comes twice" {
+  var replica = empty_replica(1)
+  request = asking(:change(keynote), [])
+  for _ in 0..2 {
+    expect replica.receive_request(request, 0s)
+      == [reply(1, request, :served(:confirmed(keynote), Token { counts: [0, 1, 0] }))]
+    expect replica.journal.logs == [[], [keynote], []]
+  }
+}
+
+test "a late copy of an old edit doesn't undo a newer one" {
+  var replica = Replica.start(1, [[keynote, moved], [], []], 0s)
+  _ = replica.receive_request(asking(:change(keynote), []), 0s)
+  expect replica.journal.program.latest.values() == [moved]
+}
+
+test "a replica that's behind asks its peers, and answers once it has all that the token names" {
+  peer = Replica.start(2, [[keynote, moved], [], []], 0s)
+  var replica = empty_replica(1)
+  request = asking(:view, [2, 0, 0])
+  nothing = Token { counts: [0, 0, 0] }
+  expect replica.receive_request(request, 0s) == [:pull(1, 0, nothing), :pull(1, 2, nothing)]
+  expect replica.receive_batch(Batch { after: nothing, logs: [[keynote], [], []] }) == []
+
+  [:batch(2, 1, batch)] = peer.receive_pull(1, nothing) else panic("the peer sent no batch")
+  expect replica.receive_batch(batch)
+    == [reply(1, request, :served(:shown(peer.journal.program), request.token))]
+  expect replica.waiting == []
+}
+
+test "a replica that can't catch up says so once, and doesn't make the edit afterward" {
+  var replica = empty_replica(1)
+  request = asking(:change(moved), [1, 0, 0])
+  for now in [0s, 500ms] { _ = replica.receive_request(request, now) }
+  expect replica.tick(999ms) == []
+  expect replica.tick(1s).filter(sent => sent is :reply(_, _)) == [reply(1, request, :not_yet)]
+
+  expect replica.receive_batch(Batch { after: Token {}, logs: [[keynote], [], []] }) == []
+  expect replica.journal.logs == [[keynote], [], []]
+}
+
+test "a token that names a replica outside the cluster is never served" {
+  var replica = empty_replica(0)
+  expect replica.receive_request(asking(:view, [0, 0, 0, 1]), 0s)
+    .all(sent => sent is :pull(_, _, _))
+}
+
+test "a peer that lacks nothing is sent nothing" {
+  expect Replica.start(0, [[keynote], []], 0s).receive_pull(1, Token { counts: [1, 5] }) == []
+}
+
+test "a replica asks each of its peers in turn" {
+  var replica = empty_replica(1)
+  nothing = Token { counts: [0, 0, 0] }
+  expect replica.tick(1s) == [:pull(1, 2, nothing)]
+  expect replica.tick(1.9s) == []
+  expect replica.tick(2s) == [:pull(1, 0, nothing)]
+  expect replica.tick(3s) == [:pull(1, 2, nothing)]
+
+  var alone = Replica.start(0, [[]], 0s)
+  expect alone.tick(1s) == []
+}

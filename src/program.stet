@@ -56,3 +56,12 @@ pub fn Program.apply_all(edit self, edits: [Edit]) {
     @apply(change)
   }
 }
+
+// The time of the newest edit, or 0 if there's none.
+pub fn Program.newest_time(self) -> Int {
+  claim every _, winner in @latest { winner.time <= result }
+
+  var newest = 0
+  for _, winner in @latest { newest = max(newest, winner.time) }
+  newest
+}

@@ -1,0 +1,131 @@
+// The rules that an organizer's device follows. It carries the token, dates the edits, and has one
+// request out at a time.
+import ./message { Action, Reply, Request }
+import ./program { Edit }
+import ./token { Token }
+
+// How long a session waits before it sends a request again.
+const resend_interval = 500ms
+
+// How long a session keeps trying one replica.
+pub const patience = 3s
+
+pub data Attempt { replica: Size, resend_at: Duration, deadline: Duration }
+
+pub type Session {
+  pub readonly id: Size,
+  pub readonly organizer: Text,
+  pub readonly token: Token = Token {},
+
+  // The latest request, until it's served. It's kept after a failed attempt, so it can be retried.
+  pub readonly unserved: Request? = none,
+  pub readonly attempt: Attempt? = none,
+  requests_made: Int = 0,
+
+  // The time of the newest edit that the organizer has made or seen.
+  newest_time: Int = 0,
+
+  // Every edit that was confirmed to the organizer, or was in a program that they were shown.
+  pub readonly known: ProofOnly<List<Edit>> = proof_only([]),
+}
+  claim if @unserved is some(request) { request.token == @token }
+  claim if @unserved is some(request) and request.action is :change(made) {
+    made.time <= @newest_time
+  }
+  claim every change in @known { change.time <= @newest_time }
+  claim every method { @newest_time >= old @newest_time }
+
+pub fn Session.new(id: Size, organizer: Str) -> Session { Session { id, organizer } }
+
+// Starts a request, and stops waiting for any earlier one.
+pub fn Session.view(edit self, replica: Size, now: Duration) -> Request {
+  @start(:view, replica, now)
+}
+
+pub fn Session.change(edit self, talk: Str, slot: Text?, replica: Size, now: Duration) -> Request {
+  // The edit replaces all that the organizer has made or seen, whatever the clock says.
+  claim result.action is :change(made)
+    and made.time > old @newest_time
+    and made.time == @newest_time
+    and every earlier in @known { made.replaces(earlier) }
+
+  @newest_time = max(now.ms(), @newest_time + 1)
+  @start(:change(Edit { time: @newest_time, organizer: @organizer, talk, slot }), replica, now)
+}
+
+fn Session.start(edit self, take action: Action, replica: Size, now: Duration) -> Request {
+  proved require if action is :change(made) { made.time <= @newest_time }
+
+  @requests_made += 1
+  request = Request { session: @id, number: @requests_made, token: @token, action }
+  @unserved = request
+  @attempt = new_attempt(replica, now)
+  request
+}
+
+// Tries the latest request again, at any replica. Returns none if it has been served. An edit keeps
+// its time, so it does no harm if the first attempt got through as well.
+pub fn Session.retry(edit self, replica: Size, now: Duration) -> Request? {
+  request = try @unserved
+  @attempt = new_attempt(replica, now)
+  request
+}
+
+fn new_attempt(replica: Size, now: Duration) -> Attempt {
+  Attempt { replica, resend_at: now + resend_interval, deadline: now + patience }
+}
+
+// Returns whether the reply ends the attempt, and so is passed on to the organizer.
+pub fn Session.receive(edit self, from: Size, reply: Reply) -> Bool {
+  proved require if reply.outcome is :served(:confirmed(made), _) {
+    reply.request.action == :change(made)
+  }
+
+  claim if result and reply.outcome is :served(answer, token) {
+    reply.request.token == old @token
+      and @token == token
+      and @known
+        == old @known + match answer {
+          :shown(program) => program.latest.values()
+          :confirmed(made) => [made]
+        }
+  } else {
+    @token == old @token and @known == old @known
+  }
+
+  attempt = @attempt else return false
+  if @unserved != reply.request { return false }
+
+  match reply.outcome {
+    // A replica that the organizer has walked away from doesn't speak for the one they're at.
+    :not_yet => if from != attempt.replica { return false }
+    :served(answer, token) => {
+      @unserved = none
+      @token = token
+      match answer {
+        :confirmed(made) => @known = proof_only(@known + [made])
+        :shown(program) => {
+          @newest_time = max(@newest_time, program.newest_time())
+          @known = proof_only(@known + program.latest.values())
+        }
+      }
+    }
+  }
+
+  @attempt = none
+  true
+}
+
+pub type Timeout = resend(replica: Size, Request) | give_up(replica: Size)
+
+pub fn Session.tick(edit self, now: Duration) -> Timeout? {
+  attempt = try @attempt
+  if now >= attempt.deadline {
+    @attempt = none
+    return :give_up(attempt.replica)
+  }
+
+  if now < attempt.resend_at { return none }
+  @attempt = Attempt { ..attempt, resend_at: now + resend_interval }
+  :resend(attempt.replica, @unserved else panic("an attempt has a request"))
+}

@@ -1,0 +1,68 @@
+import ./program { Program }
+
+const later_token = Token { counts: [1, 2] }
+
+fn showing(request: Request, edits: [Edit]) -> Reply {
+  var program = Program()
+  program.apply_all(edits)
+  Reply { request, outcome: :served(:shown(program), later_token) }
+}
+
+fn time_of(request: Request) -> Int? {
+  if request.action is :change(made) { made.time } else { none }
+}
+
+test "the token that comes back goes out with the next request" {
+  var session = Session(0, "ann")
+  first = session.view(0, 0s)
+  expect first.token == Token {}
+  expect session.receive(0, showing(first, []))
+  expect session.view(1, 1s).token == later_token
+}
+
+test "a repeated reply, or one to an earlier request, is ignored" {
+  var session = Session(0, "ann")
+  first = session.view(0, 0s)
+  second = session.view(0, 0s)
+  expect not session.receive(0, showing(first, []))
+  expect session.receive(0, showing(second, []))
+  expect not session.receive(0, showing(second, []))
+}
+
+test "an edit is dated by the clock, but after all that its organizer has made or seen" {
+  var session = Session(0, "ann")
+  expect time_of(session.change("keynote", "09:00", 0, 5s)) == 5000
+  expect time_of(session.change("keynote", "10:00", 0, each(5s, 1s))) == 5001
+
+  from_fast_clock = Edit { time: 900_000, organizer: "bob", talk: "keynote", slot: none }
+  request = session.view(0, 6s)
+  expect session.receive(0, showing(request, [from_fast_clock]))
+  expect time_of(session.change("keynote", "11:00", 0, 7s)) == 900_001
+}
+
+test "a request is sent again until patience runs out, and can then be retried unchanged" {
+  var session = Session(0, "ann")
+  request = session.change("keynote", "09:00", 1, 0s)
+  expect session.tick(499ms) is none
+  expect session.tick(500ms) == :resend(1, request)
+  expect session.tick(999ms) is none
+  expect session.tick(3s) == :give_up(1)
+  expect session.tick(4s) is none
+  expect session.retry(0, 5s) == request
+}
+
+test "only the replica that's being tried can turn a request away" {
+  var session = Session(0, "ann")
+  refusal = Reply { request: session.view(0, 0s), outcome: :not_yet }
+  _ = session.retry(1, 1s)
+  expect not session.receive(0, refusal)
+  expect session.receive(1, refusal)
+  expect session.attempt is none and session.token == Token {}
+}
+
+test "a request that was served can't be retried" {
+  var session = Session(0, "ann")
+  request = session.view(0, 0s)
+  expect session.receive(0, showing(request, []))
+  expect session.retry(1, 1s) is none
+}

@@ -42,6 +42,16 @@ pub fn Network.send(edit self, message: Message, now: Duration) {
   if @rng.below(100) < @faults.repeat { @enqueue(message, now) }
 }
 
+pub fn Network.send_all(edit self, messages: [Message], now: Duration) {
+  claim @sent == old @sent + messages
+
+  for at, message in messages {
+    invariant @sent == old @sent + messages[..at]
+
+    @send(message, now)
+  }
+}
+
 fn Network.enqueue(edit self, message: Message, now: Duration) {
   proved require @sent.has(message)
 

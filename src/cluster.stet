@@ -1,0 +1,151 @@
+// Replicas and sessions on one simulated network and clock.
+import ./journal { Logs }
+import ./message { Answer, Message, Reply, Request }
+import ./network { Faults, Network }
+import ./program { Edit }
+import ./replica { Replica, catch_up_time, pull_interval }
+import ./session { Session, patience }
+
+// How often replicas and sessions look at their timers.
+const tick_interval = 100ms
+
+// A crash leaves only what's on disk.
+pub type Node = up(Replica) | down(Logs)
+
+pub data Visit { session: Size, replica: Size }
+
+// What happened in one step. Only the last three are seen by organizers.
+pub type Event =
+  | delivered(Message)
+  | lost(Message)
+  | answered(Visit, Answer)
+  | turned_away(Visit)
+  | ticked(given_up: List<Visit>)
+
+pub type Cluster {
+  pub readonly now: Duration = 0s,
+  pub readonly nodes: List<Node>,
+  pub readonly sessions: List<Session> = [],
+  network: Network,
+  next_tick: Duration = tick_interval,
+}
+
+pub fn Cluster.new(replica_count: Size, seed: Int) -> Cluster {
+  empty = List.filled(replica_count, List<Edit>())
+  nodes = List.filled_by(replica_count, id => Node.up(Replica.start(id, empty, 0s)))
+  Cluster { nodes, network: Network(seed) }
+}
+
+// Sessions are numbered in the order that they're opened.
+pub fn Cluster.open_session(edit self, organizer: Str) {
+  @sessions.push(Session(@sessions.size, organizer))
+}
+
+pub fn Cluster.view(edit self, visit: Visit) {
+  request = @sessions[visit.session].view(visit.replica, @now)
+  @network.send(:request(visit.replica, request), @now)
+}
+
+// Returns the edit, as the session dated it.
+pub fn Cluster.change(edit self, visit: Visit, talk: Str, slot: Text?) -> Edit {
+  request = @sessions[visit.session].change(talk, slot, visit.replica, @now)
+  @network.send(:request(visit.replica, request), @now)
+  :change(made) = request.action else panic("a change carries its edit")
+  made
+}
+
+// Returns the request that's being tried again, or none if the session's last one was served.
+pub fn Cluster.retry(edit self, visit: Visit) -> Request? {
+  request = try @sessions[visit.session].retry(visit.replica, @now)
+  @network.send(:request(visit.replica, request), @now)
+  request
+}
+
+pub fn Cluster.crash(edit self, id: Size) {
+  if @nodes[id] is :up(running) { @nodes[id] = :down(copy running.journal.logs) }
+}
+
+pub fn Cluster.restart(edit self, id: Size) {
+  if @nodes[id] is :down(logs) { @nodes[id] = :up(Replica.start(id, copy logs, @now)) }
+}
+
+pub fn Cluster.faults(self) -> Faults { @network.faults }
+pub fn Cluster.set_faults(edit self, faults: Faults) { @network.faults = faults }
+pub fn Cluster.cut(edit self, a: Size, b: Size) { @network.cut(a, b) }
+pub fn Cluster.mend(edit self, a: Size, b: Size) { @network.mend(a, b) }
+
+// Ends every fault and restarts every replica. Returns the time by which they should all agree.
+// That's worked out from the timers, and not by looking, so that agreement can be checked then.
+pub fn Cluster.calm(edit self) -> Duration {
+  @network.calm()
+  for id in 0..@nodes.size { @restart(id) }
+
+  last_edit_accepted = (@network.last_due() else @now) + patience + catch_up_time
+  last_edit_accepted + pull_interval * @nodes.size
+}
+
+// Delivers the next packet or runs the next tick. Returns none once the clock has reached `until`.
+pub fn Cluster.step(edit self, until: Duration) -> Event? {
+  if @network.next(min(until, @next_tick)) is some(packet) {
+    @now = packet.due
+    return if packet.is_lost { :lost(packet.message) } else { @deliver(packet.message) }
+  }
+
+  if @next_tick > until {
+    @now = max(@now, until)
+    return none
+  }
+
+  @now = @next_tick
+  @next_tick += tick_interval
+  for id in 0..@nodes.size { @tick_replica(id) }
+  :ticked(@tick_sessions())
+}
+
+fn Cluster.deliver(edit self, message: Message) -> Event {
+  match message {
+    :reply(from, reply) => @deliver_reply(from, reply)
+    :request(to, _) | :pull(_, to, _) | :batch(_, to, _) => @deliver_to_replica(to, message)
+  }
+}
+
+fn Cluster.deliver_reply(edit self, from: Size, reply: Reply) -> Event {
+  visit = Visit { session: reply.request.session, replica: from }
+  if not @sessions[visit.session].receive(from, reply) { return :delivered(:reply(from, reply)) }
+
+  match reply.outcome {
+    :served(answer, _) => :answered(visit, answer)
+    :not_yet => :turned_away(visit)
+  }
+}
+
+fn Cluster.deliver_to_replica(edit self, id: Size, message: Message) -> Event {
+  :up(running) = edit @nodes[id] else return :lost(message)
+  outgoing = match message {
+    :request(_, request) => running.receive_request(request, @now)
+    :pull(from, _, token) => running.receive_pull(from, token)
+    :batch(_, _, batch) => running.receive_batch(batch)
+    :reply(_, _) => panic("replies go to sessions")
+  }
+
+  @network.send_all(outgoing, @now)
+  :delivered(message)
+}
+
+fn Cluster.tick_replica(edit self, id: Size) {
+  if edit @nodes[id] is :up(running) { @network.send_all(running.tick(@now), @now) }
+}
+
+// Returns the attempts that have run out of patience.
+fn Cluster.tick_sessions(edit self) -> List<Visit> {
+  var given_up = List<Visit>()
+  for id in 0..@sessions.size {
+    match @sessions[id].tick(@now) {
+      some(:resend(to, request)) => @network.send(:request(to, request), @now)
+      some(:give_up(at)) => given_up.push(Visit { session: id, replica: at })
+      none => {}
+    }
+  }
+
+  given_up
+}

@@ -1,0 +1,84 @@
+// Checks a run against the spec's promises, from the outside. It sees only what organizers did and
+// were told. It knows nothing of tokens or of how replicas rank edits: here, one edit is later than
+// another if it was made later in the run.
+import ./program { Edit, Program }
+
+pub table Promise | broken: Str {
+  own_edits       | "was not shown their own confirmed edit"
+  never_older     | "was shown an older program than they had read"
+  nothing_made_up | "was shown an edit that nobody made"
+  not_forgotten   | "has forgotten a confirmed edit"
+  agreement       | "disagrees with the first replica"
+}
+
+// `who` is an organizer's name, or a replica's.
+pub data Violation { who: Text, promise: Promise, talk: Text }
+
+// For each talk, the position of an edit in the order that edits were made.
+type Versions = Map<Text, Int>
+
+pub type Audit {
+  positions: Map<Edit, Int> = Map(),
+  confirmed_to_anyone: Versions = Map(),
+  confirmed_to: Map<Text, Versions> = Map(),
+  read_by: Map<Text, Versions> = Map(),
+}
+
+pub fn Audit.new() -> Audit { Audit {} }
+
+pub fn Audit.made(edit self, change: Edit) { _ = @positions.get_or_insert(change, @positions.size) }
+
+pub fn Audit.confirmed(edit self, organizer: Str, change: Edit) {
+  position = @positions.get(change) else panic("an edit is made before it's confirmed")
+  raise(edit @confirmed_to_anyone, change.talk, position)
+  raise(edit @confirmed_to.get_or_insert(organizer, Map()), change.talk, position)
+}
+
+pub fn Audit.shown(edit self, organizer: Str, program: Program) -> List<Violation> {
+  versions = @versions_in(program)
+  made_up = program.latest.keys().filter(talk => not versions.has(talk))
+  unwritten = talks_behind(versions, @confirmed_to.get_or_insert(organizer, Map()))
+
+  edit already_read = @read_by.get_or_insert(organizer, Map())
+  older = talks_behind(versions, already_read)
+  for talk, position in versions { raise(edit already_read, talk, position) }
+
+  violations(organizer, :nothing_made_up, made_up)
+    + violations(organizer, :own_edits, unwritten)
+    + violations(organizer, :never_older, older)
+}
+
+// Checks one replica's program after the network has settled.
+pub fn Audit.settled(self, replica: Str, program: Program, first: Program) -> List<Violation> {
+  var talks = Set.of(first.latest.keys())
+  talks.extend(program.latest.keys())
+  different = talks.keys().filter(talk => program.latest.get(talk) != first.latest.get(talk))
+  forgotten = talks_behind(@versions_in(program), @confirmed_to_anyone)
+  violations(replica, :agreement, different) + violations(replica, :not_forgotten, forgotten)
+}
+
+// Leaves out any edit that nobody made.
+fn Audit.versions_in(self, program: Program) -> Versions {
+  var versions = Versions()
+  for talk, change in program.latest {
+    if @positions.get(change) is some(position) { versions[talk] = position }
+  }
+
+  versions
+}
+
+fn raise(edit versions: Versions, talk: Str, position: Int) {
+  edit highest = versions.get_or_insert(talk, position)
+  highest = max(highest, position)
+}
+
+// The talks that are missing from `versions`, or are older there than is required.
+fn talks_behind(versions: Versions, required: Versions) -> List<Text> {
+  required.filter_map((talk, lowest) => {
+    if versions.get(talk) is some(position) and position >= lowest { none } else { copy talk }
+  })
+}
+
+fn violations(who: Str, promise: Promise, talks: [Text]) -> List<Violation> {
+  talks.map(talk => Violation { who, promise, talk })
+}

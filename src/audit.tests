@@ -1,0 +1,59 @@
+const first = Edit { time: 1, organizer: "bob", talk: "keynote", slot: "09:00" }
+const second = Edit { time: 2, organizer: "ann", talk: "keynote", slot: "10:00" }
+const third = Edit { time: 3, organizer: "bob", talk: "keynote", slot: none }
+
+fn audit_of(edits: [Edit]) -> Audit {
+  var audit = Audit()
+  for change in edits { audit.made(change) }
+  audit
+}
+
+fn showing(change: Edit?) -> Program {
+  var program = Program()
+  if change is some(made) { program.apply(made) }
+  program
+}
+
+fn broke(who: Str, promise: Promise) -> List<Violation> {
+  [Violation { who, promise, talk: "keynote" }]
+}
+
+test "an organizer has to see their confirmed edit or a later one, and others needn't" {
+  var audit = audit_of([first, second, third])
+  audit.confirmed("ann", second)
+  expect audit.shown("bob", showing(none)) == []
+  expect audit.shown("ann", showing(none)) == broke("ann", :own_edits)
+  expect audit.shown("ann", showing(first)) == broke("ann", :own_edits)
+  expect audit.shown("ann", showing(second)) == []
+  expect audit.shown("ann", showing(third)) == []
+}
+
+test "a program that goes back is caught, each time" {
+  var audit = audit_of([first, second])
+  expect audit.shown("cy", showing(second)) == []
+  for older in [showing(first), showing(first), showing(none)] {
+    expect audit.shown("cy", older) == broke("cy", :never_older)
+  }
+}
+
+test "later means made later, whatever time an edit carries" {
+  var audit = audit_of([third, second])
+  audit.confirmed("ann", second)
+  expect audit.shown("ann", showing(third)) == broke("ann", :own_edits)
+}
+
+test "an edit that nobody made is caught" {
+  var audit = audit_of([first])
+  expect audit.shown("ann", showing(second)) == broke("ann", :nothing_made_up)
+}
+
+test "settled replicas have to agree, and to have every confirmed edit" {
+  var audit = audit_of([first, second, third])
+  expect audit.settled("annex", showing(none), showing(first)) == broke("annex", :agreement)
+  expect audit.settled("annex", showing(first), showing(each(none, some(second))))
+    == broke("annex", :agreement)
+
+  audit.confirmed("ann", second)
+  expect audit.settled("annex", showing(first), showing(first)) == broke("annex", :not_forgotten)
+  expect audit.settled("annex", showing(third), showing(third)) == []
+}

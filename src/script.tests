@@ -1,0 +1,53 @@
+const every_line = """
+  replicas hall annex
+  ann at annex schedules keynote 09:00 Main Stage &
+  ann at hall cancels keynote
+  bob at hall reads
+  bob at annex retries
+  crash annex
+  restart hall
+  cut hall annex
+  mend annex hall
+  lose 100%
+  repeat 0%
+  delay 5ms to 1.5s
+  wait 2s
+  settle
+  """
+
+test "every kind of line is read, and written back the same" {
+  script = parse(every_line)
+  deed = Deed.change("keynote", "09:00 Main Stage")
+  expect script.steps[0] == :ask(Ask { organizer: "ann", replica: 1, deed, in_background: true })
+  expect script.lines().join("\n") == every_line
+}
+
+test "comments and blank lines are skipped, and one delay is exact" {
+  expect parse("# A note\r\n\r\n replicas  hall\r\n  # Another\r\ndelay\t1s\r\n").lines()
+    == ["replicas hall", "delay 1s to 1s"]
+}
+
+fn mistake_in(text: Str) -> Text {
+  _ = parse(text) catch mistake { return "{mistake.line_number}: {mistake.message}" }
+  "none"
+}
+
+expect mistake_in(each("", "settle", "replicas")) == "1: {no_replicas}"
+expect mistake_in("replicas a b a") == "1: two replicas are named `a`"
+expect mistake_in("replicas a\n\ncrash b") == "3: no replica is named `b`"
+expect mistake_in("replicas a\nreplicas b") == "2: can't understand `replicas b`"
+expect mistake_in("replicas a\ncut a a") == "2: a link joins two different replicas"
+expect mistake_in("replicas a\nlose 101%") == "2: expected 0% to 100%, but got `101%`"
+expect mistake_in("replicas a\nwait -1s") == "2: expected a time such as 250ms or 2s, but got `-1s`"
+expect mistake_in("replicas a\ndelay 2s to 1s") == "2: the shortest delay comes first"
+
+expect mistake_in("replicas a\nann at a {each("&", "schedules keynote", "schedules keynote &")}")
+  == "2: expected `reads`, `schedules TALK SLOT`, `cancels TALK` or `retries`"
+
+test "a damaged script is refused, or is read as one that reads back" (position: u16, byte: u8?) {
+  var bytes = copy every_line.bytes
+  at = Int(position) % bytes.size
+  if byte is some(replacement) { bytes[at] = replacement } else { bytes.truncate(at) }
+  script = parse(bytes.utf8_lossy()) catch _ { return }
+  expect parse(script.lines().join("\n")) == script
+}

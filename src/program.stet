@@ -45,13 +45,21 @@ pub fn Program.apply(edit self, change: Edit) {
 
 pub fn Program.apply_all(edit self, edits: [Edit]) {
   claim every change in edits { shows(self, change) }
-  claim every other: Edit { if shows(old self, other) { shows(self, other) } }
+  claim every other: Edit {
+    if shows(old self, other) { shows(self, other) }
+  }
+
   claim every talk, winner in @latest { edits.has(winner) or (old @latest).get(talk) == winner }
 
   for at, change in edits {
     invariant every done in edits[..at] { shows(self, done) }
-    invariant every other: Edit { if shows(old self, other) { shows(self, other) } }
-    invariant every talk, winner in @latest { edits.has(winner) or (old @latest).get(talk) == winner }
+    invariant every other: Edit {
+      if shows(old self, other) { shows(self, other) }
+    }
+
+    invariant every talk, winner in @latest {
+      edits.has(winner) or (old @latest).get(talk) == winner
+    }
 
     @apply(change)
   }

@@ -7,8 +7,9 @@ import ./token { Token }
 // How often a replica asks one of its peers for news, when nobody is waiting.
 pub const pull_interval = 1s
 
-// How long a replica tries to catch up before it says that it can't serve a request yet.
-pub const catch_up_time = 1s
+// How long a replica tries to catch up before it says that it can't serve a request yet. It ends
+// between two of a session's resends, or one would cross the refusal and start the wait again.
+pub const catch_up_time = 800ms
 
 pub data Waiting { request: Request, deadline: Duration }
 

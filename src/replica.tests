@@ -48,8 +48,8 @@ test "a replica that can't catch up says so once, and doesn't make the edit afte
   var replica = empty_replica(1)
   request = asking(:change(moved), [1, 0, 0])
   for now in [0s, 500ms] { _ = replica.receive_request(request, now) }
-  expect replica.tick(999ms) == []
-  expect replica.tick(1s).filter(sent => sent is :reply(_, _)) == [reply(1, request, :not_yet)]
+  expect replica.tick(799ms) == []
+  expect replica.tick(800ms) == [reply(1, request, :not_yet)]
 
   expect replica.receive_batch(Batch { after: Token {}, logs: [[keynote], [], []] }) == []
   expect replica.journal.logs == [[keynote], [], []]

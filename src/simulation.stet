@@ -1,0 +1,179 @@
+// Plays a script on a cluster, prints what happens, and has the audit check it.
+import ./audit { Audit, Violation }
+import ./cluster { Cluster, Event, Visit }
+import ./message { Answer }
+import ./network { Faults }
+import ./program { Program }
+import ./script { Ask, Script, Step }
+import ./wording { edit_text, program_lines, time_column, token_text }
+
+// How much is printed. A broken promise always is.
+pub type Detail = quiet | story
+
+pub data Totals {
+  edits_confirmed: Int = 0,
+  programs_shown: Int = 0,
+  turned_away: Int = 0,
+  unanswered: Int = 0,
+  crashes: Int = 0,
+  messages_delivered: Int = 0,
+  messages_lost: Int = 0,
+  violations: Int = 0,
+}
+
+type Simulation {
+  replicas: [Text],
+  detail: Detail,
+  cluster: Cluster,
+  session_ids: Map<Text, Size> = Map(),
+  audit: Audit = Audit(),
+  totals: Totals = Totals {},
+}
+
+// Every run ends with the network settling, whether or not the script says so.
+pub fn run(script: Script, seed: Int, detail: Detail) -> Totals {
+  cluster = Cluster(script.replicas.size, seed)
+  var simulation = Simulation { replicas: script.replicas, detail, cluster }
+  for step in script.steps { simulation.play(step, script.line_for(step)) }
+  if script.steps.last() is not some(:settle) { simulation.play(:settle, script.line_for(:settle)) }
+  simulation.totals
+}
+
+fn Simulation.play(edit self, step: Step, line: Str) {
+  // A request takes a moment to type, so of any two edits, one was made later.
+  if step is :ask(_) { @run_until(@cluster.now + 1ms) }
+  @say(line)
+
+  match step {
+    :ask(ask) => @ask(ask)
+    :crash(id) => {
+      if @cluster.nodes[id] is :up(_) { @totals.crashes += 1 }
+      @cluster.crash(id)
+    }
+    :restart(id) => @cluster.restart(id)
+    :cut(a, b) => @cluster.cut(a, b)
+    :mend(a, b) => @cluster.mend(a, b)
+    :lose(lose) => @cluster.set_faults(Faults { ..@cluster.faults(), lose })
+    :repeat(repeat) => @cluster.set_faults(Faults { ..@cluster.faults(), repeat })
+    :delay(delay) => @cluster.set_faults(Faults { ..@cluster.faults(), delay })
+    :wait(length) => @run_until(@cluster.now + length)
+    :settle => @settle()
+  }
+}
+
+fn Simulation.ask(edit self, ask: Ask) {
+  if not @session_ids.has(ask.organizer) {
+    @session_ids[ask.organizer] = @cluster.sessions.size
+    @cluster.open_session(ask.organizer)
+  }
+
+  visit = Visit { session: @session_ids[ask.organizer], replica: ask.replica }
+  match ask.deed {
+    :view => @cluster.view(visit)
+    :change(talk, slot) => @audit.made(@cluster.change(visit, talk, slot))
+    :retry => if @cluster.retry(visit) is none { @say("  {ask.organizer} has nothing to retry") }
+  }
+
+  if ask.in_background { return }
+  while @cluster.sessions[visit.session].attempt is some(attempt) {
+    // A session only notices its deadline at the tick after it.
+    if @cluster.step(attempt.deadline + 1s) is some(event) { @observe(event) }
+  }
+}
+
+fn Simulation.run_until(edit self, until: Duration) {
+  while @cluster.step(until) is some(event) { @observe(event) }
+}
+
+fn Simulation.observe(edit self, event: Event) {
+  match event {
+    :delivered(_) => @totals.messages_delivered += 1
+    :lost(_) => @totals.messages_lost += 1
+    :answered(visit, answer) => {
+      @totals.messages_delivered += 1
+      @observe_answer(visit, answer)
+    }
+    :turned_away(visit) => {
+      @totals.messages_delivered += 1
+      @totals.turned_away += 1
+      @say("  {@replicas[visit.replica]} is behind, and can't serve {@organizer(visit)} yet")
+    }
+    :ticked(given_up) => for visit in given_up {
+      @totals.unanswered += 1
+      @say("  {@organizer(visit)} got no answer from {@replicas[visit.replica]}")
+    }
+  }
+}
+
+fn Simulation.observe_answer(edit self, visit: Visit, answer: Answer) {
+  replica = @replicas[visit.replica]
+  organizer = @organizer(visit)
+  token = token_text(@cluster.sessions[visit.session].token, @replicas)
+  match answer {
+    :confirmed(change) => {
+      @totals.edits_confirmed += 1
+      @say("  {replica} confirms to {organizer} that {edit_text(change)}, token {token}")
+      @audit.confirmed(organizer, change)
+    }
+    :shown(program) => {
+      @totals.programs_shown += 1
+      @say("  {replica} shows {organizer} the program, token {token}")
+      @show(program)
+      @report(@audit.shown(organizer, program))
+    }
+  }
+}
+
+fn Simulation.settle(edit self) {
+  @run_until(@cluster.calm())
+
+  programs = @cluster.nodes.map(node => {
+    :up(running) = node else panic("settling restarts every replica")
+    copy running.journal.program
+  })
+
+  var violations = List<Violation>()
+  for id, program in programs {
+    violations += @audit.settled(@replicas[id], program, programs[0])
+  }
+
+  @report(violations)
+  if violations.is_empty() {
+    @say("  every replica agrees on the program")
+    @show(programs[0])
+  }
+}
+
+fn Simulation.organizer(self, visit: Visit) -> Text { @cluster.sessions[visit.session].organizer }
+
+fn Simulation.report(edit self, violations: [Violation]) {
+  @totals.violations += violations.size
+  for found in violations {
+    Console.print(
+      "{time_column(@cluster.now)}  BROKEN: {found.who} {found.promise.broken} ({found.talk})"
+    )
+  }
+}
+
+fn Simulation.say(self, line: Str) {
+  if @detail is not :quiet { Console.print("{time_column(@cluster.now)}  {line}") }
+}
+
+fn Simulation.show(self, program: Program) {
+  if @detail is :quiet { return }
+  for line in program_lines(program) { Console.print("               {line}") }
+}
+
+pub fn Totals.summary(self) -> Text {
+  verdict = if @violations == 0 {
+    "Every promise was kept."
+  } else {
+    "Promises broken: {@violations}."
+  }
+
+  """
+    Requests: {@edits_confirmed} confirmed, {@programs_shown} read, {@turned_away} turned away, {@unanswered} unanswered.
+    Messages: {@messages_delivered} delivered, {@messages_lost} lost. Crashes: {@crashes}.
+    {verdict}
+    """
+}

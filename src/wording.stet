@@ -1,0 +1,31 @@
+// How a run's values read in its output. `replicas` holds the replicas' names.
+import ./program { Edit, Program }
+import ./token { Token }
+
+// The time at the start of a line, as in "   1.250s".
+pub fn time_column(now: Duration) -> Text {
+  "{now.seconds()}.{(now.ms() % 1000).zero_pad(3)}s".pad_start(9)
+}
+
+pub fn token_text(token: Token, replicas: [Text]) -> Text {
+  var parts = List<Text>()
+  for origin, count in token.counts {
+    if count > 0 { parts.push("{replicas[origin]}:{count}") }
+  }
+
+  "[{parts.join(" ")}]"
+}
+
+pub fn edit_text(change: Edit) -> Text {
+  slot = change.slot else return "{change.talk} is canceled"
+  "{change.talk} is at {slot}"
+}
+
+// A line for each talk that isn't canceled, sorted by slot.
+pub fn program_lines(program: Program) -> List<Text> {
+  lines = program.latest.filter_map((talk, winner) => {
+    "{try winner.slot}: {talk} (by {winner.organizer})"
+  })
+
+  if lines.is_empty() { ["no talks"] } else { lines.sorted() }
+}

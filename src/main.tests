@@ -105,6 +105,23 @@ test "organizers act at once, and every message comes twice" with scenarios {
   })
 }
 
+test "the messages behind a catch-up can be shown" with scenarios {
+  with_tool(() => {
+    lines = "replicas a b c\ncrash c\nann at a cancels lunch\nrepeat 100%\nann at b reads"
+    printed = run_command("run - --show messages", input: lines).stdout.lines()
+    expect printed.has(
+      each(
+        "   0.011s      ann -> a: request 1, token []",
+        "   0.032s      ann -> b: request 2, token [a:1]",
+        "   0.042s      b -> a: pull after []",
+        "   0.042s      b -> c: pull after [] (lost)",
+        "   0.052s      a -> b: 1 edit",
+        "   0.062s      b -> ann: answer to request 2",
+      )
+    )
+  })
+}
+
 test "a wrong script is refused before any of it is played" with scenarios {
   with_tool(() => {
     expect run_command("run -", input: "replicas hall\nann at hall reads\ncrash annex")

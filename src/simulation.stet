@@ -1,14 +1,14 @@
 // Plays a script on a cluster, prints what happens, and has the audit check it.
 import ./audit { Audit, Violation }
 import ./cluster { Cluster, Event, Visit }
-import ./message { Answer }
+import ./message { Answer, Message }
 import ./network { Faults }
 import ./program { Program }
 import ./script { Ask, Script, Step }
-import ./wording { edit_text, program_lines, time_column, token_text }
+import ./wording { edit_text, message_text, program_lines, time_column, token_text }
 
 // How much is printed. A broken promise always is.
-pub type Detail = quiet | story
+pub type Detail = quiet | story | messages
 
 pub data Totals {
   edits_confirmed: Int = 0,
@@ -87,8 +87,14 @@ fn Simulation.run_until(edit self, until: Duration) {
 
 fn Simulation.observe(edit self, event: Event) {
   match event {
-    :delivered(_) => @totals.messages_delivered += 1
-    :lost(_) => @totals.messages_lost += 1
+    :delivered(message) => {
+      @totals.messages_delivered += 1
+      @trace_message(message, "")
+    }
+    :lost(message) => {
+      @totals.messages_lost += 1
+      @trace_message(message, " (lost)")
+    }
     :answered(visit, answer) => {
       @totals.messages_delivered += 1
       @observe_answer(visit, answer)
@@ -157,6 +163,12 @@ fn Simulation.report(edit self, violations: [Violation]) {
 
 fn Simulation.say(self, line: Str) {
   if @detail is not :quiet { Console.print("{time_column(@cluster.now)}  {line}") }
+}
+
+fn Simulation.trace_message(self, message: Message, fate: Str) {
+  if @detail is not :messages { return }
+  text = message_text(message, @replicas, session => @cluster.sessions[session].organizer)
+  @say("    {text}{fate}")
 }
 
 fn Simulation.show(self, program: Program) {

@@ -1,4 +1,5 @@
 // How a run's values read in its output. `replicas` holds the replicas' names.
+import ./message { Message }
 import ./program { Edit, Program }
 import ./token { Token }
 
@@ -28,4 +29,24 @@ pub fn program_lines(program: Program) -> List<Text> {
   })
 
   if lines.is_empty() { ["no talks"] } else { lines.sorted() }
+}
+
+// Says who sent a message to whom, and what's in it. `organizer` names a session's owner.
+pub fn message_text(message: Message, replicas: [Text], organizer: fn(Size) -> Text) -> Text {
+  match message {
+    :request(to, request) => {
+      token = token_text(request.token, replicas)
+      "{organizer(request.session)} -> {replicas[to]}: request {request.number}, token {token}"
+    }
+    :reply(from, reply) => {
+      kind = if reply.outcome is :not_yet { "refusal of" } else { "answer to" }
+      "{replicas[from]} -> {organizer(reply.request.session)}: {kind} request {reply.request.number}"
+    }
+    :pull(from, to, token) =>
+      "{replicas[from]} -> {replicas[to]}: pull after {token_text(token, replicas)}"
+    :batch(from, to, batch) => {
+      count = batch.logs.sum(log => log.size)
+      "{replicas[from]} -> {replicas[to]}: {count.with_noun("edit", "edits")}"
+    }
+  }
 }

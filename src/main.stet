@@ -3,6 +3,7 @@
 import cli
 import io
 import system
+import ./chaos { Shape }
 import ./script
 import ./simulation { Detail }
 
@@ -15,6 +16,8 @@ data Options {
 
 type Command =
   | run(script: cli.FileOrDash)  // play a script, or standard input for -
+  | random(Shape)                // play a script that's made up from the seed
+  | generate(Shape)              // print that script, to edit or to play with run
 
 Options is cli.Cli { seed as "--seed N", show as "--show", command as "COMMAND" }
 
@@ -25,7 +28,11 @@ fn play_file(file: cli.FileOrDash, options: Options) -> u8 {
     return refuse("line {mistake.line_number}: {mistake.message}")
   }
 
-  conclude(simulation.run(parsed, options.seed, options.show))
+  play(parsed, options)
+}
+
+fn play(chosen: script.Script, options: Options) -> u8 {
+  conclude(simulation.run(chosen, options.seed, options.show))
 }
 
 fn conclude(totals: simulation.Totals) -> u8 {
@@ -39,5 +46,10 @@ fn main() -> u8 {
   options = cli.read<Options>("gateway") catch e { return cli.report(e) }
   match options.command {
     :run(file) => play_file(file, options)
+    :random(shape) => play(chaos.generate(shape, options.seed), options)
+    :generate(shape) => {
+      for line in chaos.generate(shape, options.seed).lines() { Console.print(line) }
+      0
+    }
   }
 }

@@ -122,6 +122,23 @@ test "the messages behind a catch-up can be shown" with scenarios {
   })
 }
 
+test "a random run is its generated script, played with the same seed" with scenarios {
+  with_tool(() => {
+    options = "--seed 7 --replicas 4 --steps 40"
+    ran = run_command("random {options}")
+    expect ran.exit_code == 0
+    expect ran == run_command("run - --seed 7", input: run_command("generate {options}").stdout)
+    expect ran != run_command("random --seed 8 --replicas 4 --steps 40")
+  })
+}
+
+test "a count that's out of range is refused" with scenarios {
+  with_tool(() => {
+    option = each("--replicas", "--organizers", "--talks")
+    expect run_command("random {option} {each(0, Int.max_value())}").exit_code == 2
+  })
+}
+
 test "a wrong script is refused before any of it is played" with scenarios {
   with_tool(() => {
     expect run_command("run -", input: "replicas hall\nann at hall reads\ncrash annex")

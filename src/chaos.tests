@@ -1,0 +1,40 @@
+import ./script { parse }
+import ./simulation
+
+type Few = Int where 1 <= it <= 7
+
+test "every promise is kept, whatever the faults" (
+  seed: Int,
+  replicas: Few,
+  organizers: Few,
+  talks: Few,
+) {
+  generated = generate(Shape { replicas, organizers, talks, steps: 150 }, seed)
+  expect simulation.run(generated, seed, :quiet).violations == 0
+}
+
+// A cluster that refused everyone would keep every promise too.
+test "a long run meets every fault, and still serves most requests" {
+  totals = simulation.run(generate(Shape { steps: 3000 }, 1), 1, :quiet)
+  expect totals.violations == 0
+  expect totals.turned_away > 0 and totals.unanswered > 0
+  expect totals.crashes > 0 and totals.messages_lost > 0
+  expect totals.edits_confirmed + totals.programs_shown > totals.turned_away + totals.unanswered
+}
+
+test "with no faults, every request is served" (seed: Int, replicas: Few) {
+  generated = generate(Shape { replicas }, seed)
+  steps = generated.steps.filter_map(step => {
+    if step is :ask(ask) { Step.ask(Ask { ..ask, in_background: false }) } else { none }
+  })
+
+  totals = simulation.run(Script { ..generated, steps }, seed, :quiet)
+  expect totals.edits_confirmed
+    == steps.count(step => step is :ask(Ask { deed: :change(_, _), .. }))
+  expect totals.programs_shown == steps.count(step => step is :ask(Ask { deed: :view, .. }))
+}
+
+test "a generated script reads back the same" (seed: Int, replicas: Few) {
+  generated = generate(Shape { replicas }, seed)
+  expect parse(generated.lines().join("\n")) == generated
+}

@@ -1,5 +1,5 @@
 // Replicas and sessions on one simulated network and clock.
-import ./journal { Logs }
+import ./journal { Journal }
 import ./message { Answer, Message, Reply, Request }
 import ./network { Faults, Network }
 import ./program { Edit }
@@ -9,8 +9,8 @@ import ./session { Session, patience }
 // How often replicas and sessions look at their timers.
 const tick_interval = 100ms
 
-// A crash leaves only what's on disk.
-pub type Node = up(Replica) | down(Logs)
+// A replica that's down receives nothing, and its timers don't run.
+pub data Node { replica: Replica, is_up: Bool = true }
 
 pub data Visit { session: Size, replica: Size }
 
@@ -31,8 +31,7 @@ pub type Cluster {
 }
 
 pub fn Cluster.new(replica_count: Size, seed: Int) -> Cluster {
-  empty = List.filled(replica_count, List<Edit>())
-  nodes = List.filled_by(replica_count, id => Node.up(Replica.start(id, empty, 0s)))
+  nodes = List.filled_by(replica_count, id => Node { replica: Replica(id, Journal(replica_count)) })
   Cluster { nodes, network: Network(seed) }
 }
 
@@ -61,12 +60,12 @@ pub fn Cluster.retry(edit self, visit: Visit) -> Request? {
   request
 }
 
-pub fn Cluster.crash(edit self, id: Size) {
-  if @nodes[id] is :up(running) { @nodes[id] = :down(copy running.journal.logs) }
-}
+pub fn Cluster.crash(edit self, id: Size) { @nodes[id].is_up = false }
 
 pub fn Cluster.restart(edit self, id: Size) {
-  if @nodes[id] is :down(logs) { @nodes[id] = :up(Replica.start(id, copy logs, @now)) }
+  if @nodes[id].is_up { return }
+  @nodes[id].replica.restart(@now)
+  @nodes[id].is_up = true
 }
 
 pub fn Cluster.faults(self) -> Faults { @network.faults }
@@ -120,7 +119,8 @@ fn Cluster.deliver_reply(edit self, from: Size, reply: Reply) -> Event {
 }
 
 fn Cluster.deliver_to_replica(edit self, id: Size, message: Message) -> Event {
-  :up(running) = edit @nodes[id] else return :lost(message)
+  if not @nodes[id].is_up { return :lost(message) }
+  edit running = @nodes[id].replica
   outgoing = match message {
     :request(_, request) => running.receive_request(request, @now)
     :pull(from, _, token) => running.receive_pull(from, token)
@@ -133,7 +133,7 @@ fn Cluster.deliver_to_replica(edit self, id: Size, message: Message) -> Event {
 }
 
 fn Cluster.tick_replica(edit self, id: Size) {
-  if edit @nodes[id] is :up(running) { @network.send_all(running.tick(@now), @now) }
+  if @nodes[id].is_up { @network.send_all(@nodes[id].replica.tick(@now), @now) }
 }
 
 // Returns the attempts that have run out of patience.

@@ -24,7 +24,7 @@ fn Cluster.run_for(edit self, time: Duration) -> List<Event> {
 fn Cluster.settled_programs(edit self) -> List<Program> {
   until = @calm()
   _ = @run_for(until - @now)
-  @nodes.filter_map(node => if node is :up(running) { running.journal.program } else { none })
+  @nodes.filter(node => node.is_up).map(node => copy node.replica.journal.program)
 }
 
 fn program_of(edits: [Edit]) -> Program {

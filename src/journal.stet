@@ -5,7 +5,7 @@ import ./token { Token }
 // `logs[origin]` has the edits that replica `origin` accepted from organizers, in its order.
 pub type Logs = List<List<Edit>>
 
-// The logs are on disk. The program is in memory, and is rebuilt from them after a crash.
+// All of this is on disk, so a restart takes no longer as the logs grow.
 pub type Journal { pub readonly logs: Logs, pub readonly program: Program }
   // The program is the latest edit of each talk in the logs.
   claim every log in @logs {
@@ -35,21 +35,10 @@ pub spec fn is_part_of(batch: Batch, logs: [List<Edit>]) -> Bool {
   }
 }
 
-pub fn Journal.replay(take logs: Logs) -> Journal {
-  claim result.logs == old logs
+pub fn Journal.new(replica_count: Size) -> Journal {
+  claim result.logs.size == replica_count and every log in result.logs { log.is_empty() }
 
-  var program = Program()
-  for origin, log in logs {
-    invariant every done in logs[..origin] {
-      every change in done { shows(program, change) }
-    }
-
-    invariant every _, winner in program.latest { has_edit(logs, winner) }
-
-    program.apply_all(log)
-  }
-
-  Journal { logs, program }
+  Journal { logs: List.filled(replica_count, List<Edit>()), program: Program() }
 }
 
 // The token that stands for every edit here.

@@ -1,6 +1,6 @@
 // The rules that each replica follows. Each takes one message or the time, and returns the messages
-// to send. What it adds to the journal's logs is on disk before those go out.
-import ./journal { Batch, Journal, Logs }
+// to send. What it adds to the journal is on disk before those go out.
+import ./journal { Batch, Journal }
 import ./message { Answer, Message, Reply, Request }
 import ./token { Token }
 
@@ -22,12 +22,20 @@ pub type Replica {
 }
   claim @id < @journal.logs.size
 
-// Starts from what's on disk, which is one empty log for each replica the first time.
-pub fn Replica.start(id: Size, take logs: Logs, now: Duration) -> Replica {
-  require id < logs.size
-  claim result.id == id and result.journal.logs == old logs
+pub fn Replica.new(id: Size, take journal: Journal) -> Replica {
+  require id < journal.logs.size
+  claim result.id == id and result.journal.logs == (old journal).logs
 
-  Replica { id, journal: Journal.replay(logs), last_pulled: id, next_pull: now + pull_interval }
+  Replica { id, journal, last_pulled: id, next_pull: pull_interval }
+}
+
+// Starts again after a crash, with nothing but the journal.
+pub fn Replica.restart(edit self, now: Duration) {
+  claim identical(@journal, old @journal) and @waiting.is_empty()
+
+  @waiting.clear()
+  @last_pulled = @id
+  @next_pull = now + pull_interval
 }
 
 // Whether this replica holds every edit that the organizer has written or seen.

@@ -4,7 +4,13 @@ import ./program { Edit }
 const keynote = Edit { time: 1, organizer: "ann", talk: "keynote", slot: "09:00" }
 const moved = Edit { ..keynote, time: 2, slot: "10:00" }
 
-fn empty_replica(id: Size) -> Replica { Replica.start(id, [[], [], []], 0s) }
+fn replica_with(id: Size, logs: [List<Edit>]) -> Replica {
+  var journal = Journal(logs.size)
+  for origin, log in logs { journal.append(origin, log) }
+  Replica(id, journal)
+}
+
+fn empty_replica(id: Size) -> Replica { Replica(id, Journal(3)) }
 
 fn asking(action: Action, take counts: List<Size>) -> Request {
   Request { session: 0, number: 1, token: Token { counts }, action }
@@ -25,13 +31,13 @@ test "an edit is on disk when it's confirmed, and is logged once if it comes twi
 }
 
 test "a late copy of an old edit doesn't undo a newer one" {
-  var replica = Replica.start(1, [[keynote, moved], [], []], 0s)
+  var replica = replica_with(1, [[keynote, moved], [], []])
   _ = replica.receive_request(asking(:change(keynote), []), 0s)
   expect replica.journal.program.latest.values() == [moved]
 }
 
 test "a replica that's behind asks its peers, and answers once it has all that the token names" {
-  peer = Replica.start(2, [[keynote, moved], [], []], 0s)
+  peer = replica_with(2, [[keynote, moved], [], []])
   var replica = empty_replica(1)
   request = asking(:view, [2, 0, 0])
   nothing = Token { counts: [0, 0, 0] }
@@ -55,6 +61,14 @@ test "a replica that can't catch up says so once, and doesn't make the edit afte
   expect replica.journal.logs == [[keynote], [], []]
 }
 
+test "a restart keeps the journal, and forgets who was waiting" {
+  var replica = replica_with(0, [[keynote], []])
+  _ = replica.receive_request(asking(:view, [1, 1]), 0s)
+  replica.restart(5s)
+  expect replica.journal.program.latest.values() == [keynote]
+  expect replica.tick(5.9s) == []
+}
+
 test "a token that names a replica outside the cluster is never served" {
   var replica = empty_replica(0)
   expect replica.receive_request(asking(:view, [0, 0, 0, 1]), 0s)
@@ -62,7 +76,7 @@ test "a token that names a replica outside the cluster is never served" {
 }
 
 test "a peer that lacks nothing is sent nothing" {
-  expect Replica.start(0, [[keynote], []], 0s).receive_pull(1, Token { counts: [1, 5] }) == []
+  expect replica_with(0, [[keynote], []]).receive_pull(1, Token { counts: [1, 5] }) == []
 }
 
 test "a replica asks each of its peers in turn" {
@@ -73,6 +87,6 @@ test "a replica asks each of its peers in turn" {
   expect replica.tick(2s) == [:pull(1, 0, nothing)]
   expect replica.tick(3s) == [:pull(1, 2, nothing)]
 
-  var alone = Replica.start(0, [[]], 0s)
+  var alone = replica_with(0, [[]])
   expect alone.tick(1s) == []
 }

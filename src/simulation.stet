@@ -47,7 +47,7 @@ fn Simulation.play(edit self, step: Step, line: Str) {
   match step {
     :ask(ask) => @ask(ask)
     :crash(id) => {
-      if @cluster.nodes[id] is :up(_) { @totals.crashes += 1 }
+      if @cluster.nodes[id].is_up { @totals.crashes += 1 }
       @cluster.crash(id)
     }
     :restart(id) => @cluster.restart(id)
@@ -133,11 +133,7 @@ fn Simulation.observe_answer(edit self, visit: Visit, answer: Answer) {
 fn Simulation.settle(edit self) {
   @run_until(@cluster.calm())
 
-  programs = @cluster.nodes.map(node => {
-    :up(running) = node else panic("settling restarts every replica")
-    copy running.journal.program
-  })
-
+  programs = @cluster.nodes.map(node => copy node.replica.journal.program)
   var violations = List<Violation>()
   for id, program in programs {
     violations += @audit.settled(@replicas[id], program, programs[0])

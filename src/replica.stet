@@ -1,6 +1,7 @@
 // The rules that each replica follows. Each takes one message or the time, and returns the messages
 // to send. What it adds to the journal is on disk before those go out.
-import ./journal { Batch, Journal }
+import ./history { are_true, is_true, messages_stay_true }
+import ./journal { Batch, Journal, extends }
 import ./message { Answer, Message, Reply, Request }
 import ./token { Token }
 
@@ -22,6 +23,11 @@ pub type Replica {
 }
   claim @id < @journal.logs.size
 
+  // Nothing that's on disk is ever lost or changed.
+  claim every method {
+    @id == old @id and extends(@journal.logs, (old @journal).logs)
+  }
+
 pub fn Replica.new(id: Size, take journal: Journal) -> Replica {
   require id < journal.logs.size
   claim result.id == id and result.journal.logs == (old journal).logs
@@ -41,6 +47,13 @@ pub fn Replica.restart(edit self, now: Duration) {
 // Whether this replica holds every edit that the organizer has written or seen.
 fn Replica.can_serve(self, request: Request) -> Bool { @journal.token().covers(request.token) }
 
+pub spec fn has_only_added_own_edits(replica: Replica, before: Replica) -> Bool {
+  extends(replica.journal.logs, before.journal.logs)
+    and every origin in 0..replica.journal.logs.size {
+      origin == replica.id or replica.journal.logs[origin] == before.journal.logs[origin]
+    }
+}
+
 pub fn Replica.receive_request(edit self, request: Request, now: Duration) -> List<Message> {
   // A replica that isn't behind answers at once. One that is changes nothing, and only asks peers.
   claim if (old self).can_serve(request) {
@@ -50,6 +63,9 @@ pub fn Replica.receive_request(edit self, request: Request, now: Duration) -> Li
       and @waiting.any(held => held.request == request)
       and every message in result { message is :pull(_, _, _) }
   }
+
+  claim are_true(result, @journal.logs)
+  claim has_only_added_own_edits(self, old self)
 
   if @can_serve(request) { return [@serve(request)] }
   if not @waiting.any(held => held.request == request) {
@@ -67,6 +83,9 @@ pub fn Replica.receive_request(edit self, request: Request, now: Duration) -> Li
 
 fn Replica.serve(edit self, request: Request) -> Message {
   proved require @can_serve(request)
+  claim result is :reply(_, reply) and reply.request == request and reply.outcome is :served(_, _)
+  claim is_true(result, @journal.logs)
+  claim has_only_added_own_edits(self, old self)
 
   answer: Answer = match request.action {
     :view => :shown(@journal.program)
@@ -81,6 +100,8 @@ fn Replica.serve(edit self, request: Request) -> Message {
 }
 
 pub fn Replica.receive_pull(self, peer: Size, token: Token) -> List<Message> {
+  claim are_true(result, @journal.logs)
+
   if token.covers(@journal.token()) { return [] }
   [:batch(@id, peer, @journal.batch_after(token))]
 }
@@ -88,11 +109,37 @@ pub fn Replica.receive_pull(self, peer: Size, token: Token) -> List<Message> {
 // Takes in a peer's edits, and serves the requests that were waiting for them.
 pub fn Replica.receive_batch(edit self, batch: Batch) -> List<Message> {
   require batch.logs.size == @journal.logs.size
+  claim are_true(result, @journal.logs)
+
+  // Each new edit from another replica goes where the batch says that it belongs.
+  claim every origin in 0..@journal.logs.size {
+    every at in (old @journal).logs[origin].size..@journal.logs[origin].size {
+      origin == @id
+        or batch.logs[origin].get(at - batch.after.count(origin)) == @journal.logs[origin][at]
+    }
+  }
 
   @journal.merge(batch)
+  @serve_waiting()
+}
+
+fn Replica.serve_waiting(edit self) -> List<Message> {
+  claim are_true(result, @journal.logs)
+  claim has_only_added_own_edits(self, old self)
+
   var replies = List<Message>()
   for held in replace(edit @waiting, []) {
-    if @can_serve(held.request) { replies.push(@serve(held.request)) } else { @waiting.push(held) }
+    invariant @id == old @id and has_only_added_own_edits(self, old self)
+    invariant are_true(replies, @journal.logs)
+
+    if @can_serve(held.request) {
+      spec before = @journal.logs
+      reply = @serve(held.request)
+      proof messages_stay_true(replies, before, @journal.logs)
+      replies.push(reply)
+    } else {
+      @waiting.push(held)
+    }
   }
 
   replies
@@ -101,6 +148,7 @@ pub fn Replica.receive_batch(edit self, batch: Batch) -> List<Message> {
 // Turns away the requests that have waited too long, and asks the next peer for news if it's time.
 pub fn Replica.tick(edit self, now: Duration) -> List<Message> {
   claim @journal.logs == old @journal.logs
+  claim are_true(result, @journal.logs)
 
   var messages = List<Message>()
   for held in replace(edit @waiting, []) {

@@ -1,0 +1,68 @@
+// What tokens and messages mean, for proofs. A history is the true log of each replica: all the
+// edits that it has accepted from organizers. Other replicas hold the start of that log.
+import ./journal { extends, is_part_of }
+import ./message { Message, Reply }
+import ./program { Edit, Program, shows }
+import ./token { Token }
+
+pub spec fn stands_for(token: Token, change: Edit, history: [List<Edit>]) -> Bool {
+  any origin in 0..history.size {
+    any at in 0..history[origin].size { at < token.count(origin) and history[origin][at] == change }
+  }
+}
+
+// Whether the program is the latest of just the edits that the token stands for.
+pub spec fn reflects(program: Program, token: Token, history: [List<Edit>]) -> Bool {
+  (every origin in 0..history.size {
+    token.count(origin) <= history[origin].size
+      and every at in 0..token.count(origin) { shows(program, history[origin][at]) }
+  }) and every _, winner in program.latest { stands_for(token, winner, history) }
+}
+
+// A served request's token only moves forward, and stands for what the organizer is told.
+pub spec fn is_true_reply(reply: Reply, history: [List<Edit>]) -> Bool {
+  :served(answer, token) = reply.outcome else return true
+  (every origin in 0..history.size { token.count(origin) >= reply.request.token.count(origin) })
+    and match answer {
+      :shown(program) => reply.request.action is :view and reflects(program, token, history)
+      :confirmed(change) =>
+        reply.request.action == :change(change) and stands_for(token, change, history)
+    }
+}
+
+pub spec fn is_true(message: Message, history: [List<Edit>]) -> Bool {
+  match message {
+    :request(_, _) | :pull(_, _, _) => true
+    :reply(_, reply) => is_true_reply(reply, history)
+    :batch(_, _, batch) => is_part_of(batch, history)
+  }
+}
+
+pub spec fn are_true(messages: [Message], history: [List<Edit>]) -> Bool {
+  every message in messages { is_true(message, history) }
+}
+
+pub proof fn token_keeps_its_meaning(
+  token: Token,
+  change: Edit,
+  earlier: [List<Edit>],
+  later: [List<Edit>],
+) {
+  require extends(later, earlier), stands_for(token, change, earlier)
+  claim stands_for(token, change, later)
+}
+
+// This is why a message can be delayed or repeated for any length of time.
+pub proof fn message_stays_true(message: Message, earlier: [List<Edit>], later: [List<Edit>]) {
+  require extends(later, earlier), is_true(message, earlier)
+  claim is_true(message, later)
+}
+
+pub proof fn messages_stay_true(messages: [Message], earlier: [List<Edit>], later: [List<Edit>]) {
+  require extends(later, earlier), are_true(messages, earlier)
+  claim are_true(messages, later)
+
+  prove every message in messages { is_true(message, later) } by {
+    message_stays_true(message, earlier, later)
+  }
+}

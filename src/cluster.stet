@@ -1,8 +1,11 @@
 // Replicas and sessions on one simulated network and clock.
-import ./journal { Journal }
+import ./history {
+  are_true, is_true, is_true_reply, messages_stay_true, stands_for, token_keeps_its_meaning,
+}
+import ./journal { Journal, Logs, extends }
 import ./message { Answer, Message, Reply, Request }
 import ./network { Faults, Network }
-import ./program { Edit }
+import ./program { Edit, shows }
 import ./replica { Replica, catch_up_time, pull_interval }
 import ./session { Session, patience }
 
@@ -28,11 +31,42 @@ pub type Cluster {
   pub readonly sessions: List<Session> = [],
   network: Network,
   next_tick: Duration = tick_interval,
+  history: ProofOnly<Logs>,
+}
+  // Each replica has all of its own log, and the start of every other.
+  claim @history.size == @nodes.size and every id, node in @nodes {
+    node.replica.id == id
+      and extends(@history, node.replica.journal.logs)
+      and @history[id] == node.replica.journal.logs[id]
+  }
+
+  claim are_true(@network.sent, @history)
+
+  // A token stands for all that its organizer has had confirmed or has read.
+  claim every session in @sessions {
+    every change in session.known { stands_for(session.token, change, @history) }
+  }
+
+  // A session's record of those edits only grows.
+  claim every method {
+    @sessions.size >= (old @sessions).size
+      and every id, session in old @sessions { session.known.is_prefix_of(@sessions[id].known) }
+  }
+
+// What an event has to satisfy, given the sessions before and after it.
+pub spec fn keeps_promises(event: Event, before: [Session], after: [Session]) -> Bool {
+  :answered(visit, answer) = event else return true
+  visit.session < before.size == after.size and match answer {
+    :confirmed(change) => after[visit.session].known.has(change)
+    :shown(program) => (every change in before[visit.session].known { shows(program, change) })
+      and every _, winner in program.latest { after[visit.session].known.has(winner) }
+  }
 }
 
 pub fn Cluster.new(replica_count: Size, seed: Int) -> Cluster {
   nodes = List.filled_by(replica_count, id => Node { replica: Replica(id, Journal(replica_count)) })
-  Cluster { nodes, network: Network(seed) }
+  spec empty = nodes.map(_ => List<Edit>())
+  Cluster { nodes, network: Network(seed), history: proof_only(empty) }
 }
 
 // Sessions are numbered in the order that they're opened.
@@ -85,6 +119,10 @@ pub fn Cluster.calm(edit self) -> Duration {
 
 // Delivers the next packet or runs the next tick. Returns none once the clock has reached `until`.
 pub fn Cluster.step(edit self, until: Duration) -> Event? {
+  // A program that's shown has every edit that was ever confirmed or shown to that organizer, or
+  // a later one that replaced it.
+  claim if result is some(event) { keeps_promises(event, old @sessions, @sessions) }
+
   if @network.next(min(until, @next_tick)) is some(packet) {
     @now = packet.due
     return if packet.is_lost { :lost(packet.message) } else { @deliver(packet.message) }
@@ -102,6 +140,9 @@ pub fn Cluster.step(edit self, until: Duration) -> Event? {
 }
 
 fn Cluster.deliver(edit self, message: Message) -> Event {
+  proved require is_true(message, @history)
+  claim keeps_promises(result, old @sessions, @sessions)
+
   match message {
     :reply(from, reply) => @deliver_reply(from, reply)
     :request(to, _) | :pull(_, to, _) | :batch(_, to, _) => @deliver_to_replica(to, message)
@@ -109,6 +150,9 @@ fn Cluster.deliver(edit self, message: Message) -> Event {
 }
 
 fn Cluster.deliver_reply(edit self, from: Size, reply: Reply) -> Event {
+  proved require is_true_reply(reply, @history)
+  claim keeps_promises(result, old @sessions, @sessions)
+
   visit = Visit { session: reply.request.session, replica: from }
   if not @sessions[visit.session].receive(from, reply) { return :delivered(:reply(from, reply)) }
 
@@ -119,6 +163,9 @@ fn Cluster.deliver_reply(edit self, from: Size, reply: Reply) -> Event {
 }
 
 fn Cluster.deliver_to_replica(edit self, id: Size, message: Message) -> Event {
+  proved require is_true(message, @history)
+  claim result is :delivered(_) | :lost(_)
+
   if not @nodes[id].is_up { return :lost(message) }
   edit running = @nodes[id].replica
   outgoing = match message {
@@ -126,6 +173,17 @@ fn Cluster.deliver_to_replica(edit self, id: Size, message: Message) -> Event {
     :pull(from, _, token) => running.receive_pull(from, token)
     :batch(_, _, batch) => running.receive_batch(batch)
     :reply(_, _) => panic("replies go to sessions")
+  }
+
+  spec logs = @nodes[id].replica.journal.logs
+  @history = proof_only(@history.with_item_at(id, logs[id]))
+  prove extends(@history, old @history) and extends(@history, logs)
+  proof messages_stay_true(@network.sent, old @history, @history)
+  proof messages_stay_true(outgoing, logs, @history)
+  prove every session in @sessions {
+    every change in session.known { stands_for(session.token, change, @history) }
+  } by {
+    token_keeps_its_meaning(session.token, change, old @history, @history)
   }
 
   @network.send_all(outgoing, @now)

@@ -35,7 +35,7 @@ pub fn Network.new(seed: Int) -> Network { Network { rng: random.new(seed) } }
 fn is_sooner(a: Packet, b: Packet) -> Bool { (a.due, a.number) < (b.due, b.number) }
 
 pub fn Network.send(edit self, message: Message, now: Duration) {
-  claim @sent == old @sent + [message]
+  claim identical(@sent, old @sent + [message])
 
   @sent = proof_only(@sent + [message])
   @enqueue(message, now)
@@ -43,10 +43,10 @@ pub fn Network.send(edit self, message: Message, now: Duration) {
 }
 
 pub fn Network.send_all(edit self, messages: [Message], now: Duration) {
-  claim @sent == old @sent + messages
+  claim identical(@sent, old @sent + messages)
 
   for at, message in messages {
-    invariant @sent == old @sent + messages[..at]
+    invariant identical(@sent, old @sent + messages[..at])
 
     @send(message, now)
   }
@@ -63,7 +63,7 @@ fn Network.enqueue(edit self, message: Message, now: Duration) {
 
 // Takes the next packet, if it's due by this time. It's lost if its link is cut when it arrives.
 pub fn Network.next(edit self, time: Duration) -> Packet? {
-  claim @sent == old @sent
+  claim identical(@sent, old @sent)
   claim if result is some(packet) { @sent.has(packet.message) }
 
   if (try @queue.peek()).due > time { return none }

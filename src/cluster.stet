@@ -2,7 +2,7 @@
 import ./history {
   are_true, is_true, is_true_reply, messages_stay_true, stands_for, token_keeps_its_meaning,
 }
-import ./journal { Journal, Logs, extends }
+import ./journal { Journal, Logs, extends, has_edit, same_logs_same_program }
 import ./message { Answer, Message, Reply, Request }
 import ./network { Faults, Network }
 import ./program { Edit, shows }
@@ -206,4 +206,32 @@ fn Cluster.tick_sessions(edit self) -> List<Visit> {
   }
 
   given_up
+}
+
+// Whatever has crashed, an edit that an organizer had confirmed, or has read, is on some disk.
+pub proof fn nothing_is_forgotten(cluster: Cluster) {
+  claim every session in cluster.sessions {
+    every change in session.known {
+      any node in cluster.nodes { has_edit(node.replica.journal.logs, change) }
+    }
+  }
+}
+
+// Whether this replica holds as many of each replica's edits as that replica does itself.
+pub spec fn is_caught_up(replica: Replica, nodes: [Node]) -> Bool {
+  every origin, node in nodes {
+    replica.journal.logs[origin].size >= node.replica.journal.logs[origin].size
+  }
+}
+
+// Replicas that have caught up show one program, with every confirmed edit or a later one.
+pub proof fn caught_up_replicas_agree(cluster: Cluster, a: Size, b: Size) {
+  require a < cluster.nodes.size and is_caught_up(cluster.nodes[a].replica, cluster.nodes)
+  require b < cluster.nodes.size and is_caught_up(cluster.nodes[b].replica, cluster.nodes)
+  claim cluster.nodes[a].replica.journal.program == cluster.nodes[b].replica.journal.program
+  claim every session in cluster.sessions {
+    every change in session.known { shows(cluster.nodes[a].replica.journal.program, change) }
+  }
+
+  same_logs_same_program(cluster.nodes[a].replica.journal, cluster.nodes[b].replica.journal)
 }

@@ -109,3 +109,9 @@ pub fn Journal.merge(edit self, batch: Batch) {
     @append(origin, edits[min(already_held, edits.size)..])
   }
 }
+
+// The order in which edits arrived doesn't matter.
+pub proof fn same_logs_same_program(a: Journal, b: Journal) {
+  require a.logs == b.logs
+  claim a.program == b.program
+}

@@ -62,6 +62,7 @@ pub proof fn messages_stay_true(messages: [Message], earlier: [List<Edit>], late
   require extends(later, earlier), are_true(messages, earlier)
   claim are_true(messages, later)
 
+  // Each one stays true by itself, since logs only grow.
   prove every message in messages { is_true(message, later) } by {
     message_stays_true(message, earlier, later)
   }

@@ -94,17 +94,6 @@ pub fn Journal.merge(edit self, batch: Batch) {
 
   if not @token().covers(batch.after) { return }
   for origin, edits in batch.logs {
-    invariant @logs.size == batch.logs.size
-    invariant every done in 0..origin {
-      @logs[done]
-        == (old @logs)[done]
-          + batch.logs[done][
-            min((old @logs)[done].size - batch.after.count(done), batch.logs[done].size)..
-          ]
-    }
-
-    invariant every left in origin..@logs.size { @logs[left] == (old @logs)[left] }
-
     already_held = @logs[origin].size - batch.after.count(origin)
     @append(origin, edits[min(already_held, edits.size)..])
   }

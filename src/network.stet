@@ -45,11 +45,7 @@ pub fn Network.send(edit self, message: Message, now: Duration) {
 pub fn Network.send_all(edit self, messages: [Message], now: Duration) {
   claim identical(@sent, old @sent + messages)
 
-  for at, message in messages {
-    invariant identical(@sent, old @sent + messages[..at])
-
-    @send(message, now)
-  }
+  for message in messages { @send(message, now) }
 }
 
 fn Network.enqueue(edit self, message: Message, now: Duration) {

@@ -51,18 +51,7 @@ pub fn Program.apply_all(edit self, edits: [Edit]) {
 
   claim every talk, winner in @latest { edits.has(winner) or (old @latest).get(talk) == winner }
 
-  for at, change in edits {
-    invariant every done in edits[..at] { shows(self, done) }
-    invariant every other: Edit {
-      if shows(old self, other) { shows(self, other) }
-    }
-
-    invariant every talk, winner in @latest {
-      edits.has(winner) or (old @latest).get(talk) == winner
-    }
-
-    @apply(change)
-  }
+  for change in edits { @apply(change) }
 }
 
 // The time of the newest edit, or 0 if there's none.

@@ -129,9 +129,6 @@ fn Replica.serve_waiting(edit self) -> List<Message> {
 
   var replies = List<Message>()
   for held in replace(edit @waiting, []) {
-    invariant @id == old @id and has_only_added_own_edits(self, old self)
-    invariant are_true(replies, @journal.logs)
-
     if @can_serve(held.request) {
       spec before = @journal.logs
       reply = @serve(held.request)

@@ -18,3 +18,22 @@
    of an old edit never undoes it.
 5. A confirmed edit is never forgotten, whichever replicas crash.
 6. Once the network settles, every replica shows the same program.
+
+## Other rules that a user would notice
+- An edit waits for a replica to catch up, just as a read does.
+- A confirmation's token covers all that the replica held, and not just the organizer's own edit.
+- An edit is confirmed even if a later one has already replaced it.
+- An edit is confirmed once one replica has it. If that replica crashes before passing it on, its
+  organizer can't be served anywhere until it restarts.
+- A request is sent again about every half second, and the organizer gives up after 3 seconds. A
+  reply that comes after that is ignored, unless they're retrying the request.
+- An organizer has one request out at a time. A new one abandons the last, and nothing more is
+  printed about that one or counted, though its edit may still take effect.
+- Organizers don't crash or lose their tokens. Cut links are only between replicas.
+- Each request line takes 1ms before it's sent, so two edits in a script never tie.
+- Canceling a talk that doesn't exist is an edit like any other. Crashing a replica that's down, or
+  restarting one that's up, does nothing.
+- `settle` waits for every delayed message, and then 3.8 seconds and one more for each replica.
+- A run's real time grows with its simulated time, so a `wait` or a `delay` of years is slow.
+- `--steps` doesn't count the three lines that make a random script's network rough, at its start
+  and after each `settle`.

@@ -83,4 +83,5 @@ of messages.
 - Reading scripts, printing, and the audit itself.
 
 The tests play random scripts on up to 40 replicas, and one of a million steps, which takes a few
-seconds. Logs are never trimmed, so memory grows with the number of edits.
+seconds. Logs are never trimmed, so memory grows with the number of edits. It also grows with the
+square of the number of replicas: a random run on 1,000 takes about 140 MB and half a minute.

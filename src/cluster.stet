@@ -53,6 +53,13 @@ pub type Cluster {
       and every id, session in old @sessions { session.known.is_prefix_of(@sessions[id].known) }
   }
 
+  // No replica loses an edit, even in a crash.
+  claim every method {
+    @nodes.size == (old @nodes).size and every id, node in old @nodes {
+      extends(@nodes[id].replica.journal.logs, node.replica.journal.logs)
+    }
+  }
+
 // What an event has to satisfy, given the sessions before and after it.
 pub spec fn keeps_promises(event: Event, before: [Session], after: [Session]) -> Bool {
   :answered(visit, answer) = event else return true

@@ -45,7 +45,13 @@ pub fn Replica.restart(edit self, now: Duration) {
 }
 
 // Whether this replica holds every edit that the organizer has written or seen.
-fn Replica.can_serve(self, request: Request) -> Bool { @journal.token().covers(request.token) }
+fn Replica.can_serve(self, request: Request) -> Bool {
+  claim result == every origin, count in request.token.counts {
+    count <= if origin < @journal.logs.size { @journal.logs[origin].size } else { 0 }
+  }
+
+  @journal.token().covers(request.token)
+}
 
 pub spec fn has_only_added_own_edits(replica: Replica, before: Replica) -> Bool {
   extends(replica.journal.logs, before.journal.logs)

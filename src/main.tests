@@ -148,6 +148,7 @@ test "a wrong script is refused before any of it is played" with scenarios {
   })
 }
 
-test "a broken promise makes the exit code 1" {
+test "a broken promise is in the verdict, and makes the exit code 1" {
   expect conclude(simulation.Totals { violations: 1 }) == 1
+  expect Console.print.calls[0].args.t.ends_with("\nPromises broken: 1.")
 }

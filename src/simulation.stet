@@ -30,13 +30,17 @@ type Simulation {
   totals: Totals = Totals {},
 }
 
-// Every run ends with the network settling, whether or not the script says so.
 pub fn run(script: Script, seed: Int, detail: Detail) -> Totals {
   cluster = Cluster(script.replicas.size, seed)
   var simulation = Simulation { replicas: script.replicas, detail, cluster }
-  for step in script.steps { simulation.play(step, script.line_for(step)) }
-  if script.steps.last() is not some(:settle) { simulation.play(:settle, script.line_for(:settle)) }
-  simulation.totals
+  simulation.play_script(script)
+}
+
+// Every run ends with the network settling, whether or not the script says so.
+fn Simulation.play_script(edit self, script: Script) -> Totals {
+  for step in script.steps { @play(step, script.line_for(step)) }
+  if script.steps.last() is not some(:settle) { @play(:settle, script.line_for(:settle)) }
+  @totals
 }
 
 fn Simulation.play(edit self, step: Step, line: Str) {
@@ -132,7 +136,10 @@ fn Simulation.observe_answer(edit self, visit: Visit, answer: Answer) {
 
 fn Simulation.settle(edit self) {
   @run_until(@cluster.calm())
+  @audit_replicas()
+}
 
+fn Simulation.audit_replicas(edit self) {
   programs = @cluster.nodes.map(node => copy node.replica.journal.program)
   var violations = List<Violation>()
   for id, program in programs {

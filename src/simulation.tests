@@ -1,0 +1,81 @@
+// A real cluster keeps every promise, so no script can show that a run uses its audit. These tests
+// break each promise from outside the cluster, and expect the run to say so.
+import ./program { Edit }
+import ./script { parse }
+
+const venues: List<Text> = ["hall", "annex", "cafe"]
+
+fn script_of(lines: [Str]) -> Script { parse("replicas {venues.join(" ")}\n{lines.join("\n")}") }
+
+// Plays these lines, and stops without letting the network settle.
+fn midway(lines: [Str], detail: Detail = :quiet) -> Simulation {
+  var simulation = Simulation { replicas: venues, detail, cluster: Cluster(venues.size, 1) }
+  for step in script_of(lines).steps { simulation.play(step, "") }
+  simulation
+}
+
+// Every disk and every token is wiped, behind the audit's back.
+fn Simulation.lose_everything(edit self) {
+  @cluster = Cluster(venues.size, 1)
+  @session_ids.clear()
+}
+
+// The lines that were printed, without their times.
+fn printed() -> List<Text> { Console.print.calls.map(call => "{call.args.t[11..]}") }
+
+fn broken() -> List<Text> {
+  printed().filter_map(line => "{try line.strip_prefix("BROKEN: ")}")
+}
+
+test "a run reports confirmed edits that aren't shown, and are gone in the end" {
+  var simulation = midway(["ann at hall schedules keynote 09:00"], each(Detail.all))
+  simulation.lose_everything()
+  totals = simulation.play_script(script_of(["bob at hall reads", "ann at annex reads"]))
+  expect broken() == [
+    "ann was not shown their own confirmed edit (keynote)",
+    "hall has forgotten a confirmed edit (keynote)",
+    "annex has forgotten a confirmed edit (keynote)",
+    "cafe has forgotten a confirmed edit (keynote)",
+  ]
+  expect totals.violations == 4
+  expect not printed().has("  every replica agrees on the program")
+}
+
+test "a run reports a program that goes back, for each talk" {
+  var simulation =
+    midway(["ann at hall cancels keynote", "ann at hall cancels lunch", "bob at hall reads"])
+  simulation.lose_everything()
+  simulation.play(script_of(["bob at hall reads"]).steps[0], "")
+  expect broken() == [
+    "bob was shown an older program than they had read (keynote)",
+    "bob was shown an older program than they had read (lunch)",
+  ]
+  expect simulation.totals.violations == 2
+}
+
+test "a run reports an edit that nobody made" {
+  var simulation = midway(["ann at hall reads"]), forged = Program()
+  forged.apply(Edit { time: 1, organizer: "bob", talk: "keynote", slot: "09:00" })
+  simulation.observe(:answered(Visit { session: 0, replica: 0 }, :shown(forged)))
+  expect broken() == ["ann was shown an edit that nobody made (keynote)"]
+  expect simulation.totals.violations == 1
+}
+
+// The edit has arrived but isn't confirmed yet, so nothing is wrong except that replicas differ.
+test "a run reports replicas that disagree, whichever is the odd one" {
+  odd_one = each("hall", "annex", "cafe")
+  var simulation = midway(["ann at {odd_one} schedules keynote 09:00 &", "wait 15ms"], :story)
+  simulation.audit_replicas()
+
+  differing = if odd_one == "hall" { venues[1..] } else { venues.filter(name => name == odd_one) }
+  expect broken() == differing.map(name => "{name} disagrees with the first replica (keynote)")
+  expect simulation.totals.violations == differing.size
+  expect not printed().has("  every replica agrees on the program")
+}
+
+test "each settle in a script is audited, and so is its end" {
+  var simulation = midway(["ann at hall schedules keynote 09:00"])
+  simulation.lose_everything()
+  last_line = each("wait 1s", "settle")
+  expect simulation.play_script(script_of(["settle", last_line])).violations == 2 * venues.size
+}

@@ -3,7 +3,7 @@ import ./history {
   are_true, is_true, is_true_reply, messages_stay_true, stands_for, token_keeps_its_meaning,
 }
 import ./journal { Journal, Logs, extends, has_edit, same_logs_same_program }
-import ./message { Answer, Message, Reply, Request }
+import ./message { Answer, Message, Reply, Request, sender }
 import ./network { Faults, Network }
 import ./program { Edit, shows }
 import ./replica { Replica, catch_up_time, pull_interval }
@@ -60,6 +60,21 @@ pub type Cluster {
     }
   }
 
+  // A replica that's down sends nothing.
+  claim every method {
+    (old @network).sent.is_prefix_of(@network.sent)
+      and every at in (old @network).sent.size..@network.sent.size {
+        if sender(@network.sent[at]) is some(id) { id < @nodes.size and @nodes[id].is_up }
+      }
+  }
+
+  // Nor does it change, until it's restarted.
+  claim every method {
+    every id, node in old @nodes {
+      if not node.is_up and not @nodes[id].is_up { identical(@nodes[id], node) }
+    }
+  }
+
 // What an event has to satisfy, given the sessions before and after it.
 pub spec fn keeps_promises(event: Event, before: [Session], after: [Session]) -> Bool {
   :answered(visit, answer) = event else return true
@@ -101,9 +116,21 @@ pub fn Cluster.retry(edit self, visit: Visit) -> Request? {
   request
 }
 
-pub fn Cluster.crash(edit self, id: Size) { @nodes[id].is_up = false }
+pub fn Cluster.crash(edit self, id: Size) {
+  claim not @nodes[id].is_up
+
+  @nodes[id].is_up = false
+}
 
 pub fn Cluster.restart(edit self, id: Size) {
+  // A crash loses the requests that were waiting. A replica that didn't crash is left alone.
+  claim @nodes[id].is_up
+  claim if (old @nodes)[id].is_up {
+    identical(self, old self)
+  } else {
+    @nodes[id].replica.waiting.is_empty()
+  }
+
   if @nodes[id].is_up { return }
   @nodes[id].replica.restart(@now)
   @nodes[id].is_up = true
@@ -129,6 +156,9 @@ pub fn Cluster.step(edit self, until: Duration) -> Event? {
   // A program that's shown has every edit that was ever confirmed or shown to that organizer, or
   // a later one that replaced it.
   claim if result is some(event) { keeps_promises(event, old @sessions, @sessions) }
+
+  // Time and messages never stop a replica, or bring one back.
+  claim every id, node in old @nodes { @nodes[id].is_up == node.is_up }
 
   if @network.next(min(until, @next_tick)) is some(packet) {
     @now = packet.due

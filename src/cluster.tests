@@ -68,3 +68,64 @@ test "two organizers who edit one talk at the same instant end up with one progr
   bobs = cluster.change(Visit { session: 1, replica: each(0..3) }, "keynote", "10:00")
   expect cluster.settled_programs() == List.filled(3, program_of([bobs]))
 }
+
+// Runs for a while, and returns every event that came of a message from this replica.
+fn Cluster.heard_from(edit self, id: Size, time: Duration) -> List<Event> {
+  until = @now + time
+  var heard = List<Event>()
+  while @step(until) is some(event) {
+    is_from_it = match event {
+      :answered(visit, _) | :turned_away(visit) => visit.replica == id
+      :delivered(message) | :lost(message) =>
+        message is :reply(from, _) | :pull(from, _, _) | :batch(from, _, _) and from == id
+      :ticked(_) => false
+    }
+
+    if is_from_it { heard.push(event) }
+  }
+
+  heard
+}
+
+// The annex has an edit that its peers lack, and is holding Ann's request until it can catch up.
+fn annex_is_busy() -> Cluster {
+  var cluster = three_replicas()
+  for peer in [0, 2] { cluster.cut(1, peer) }
+  _ = cluster.change(ann_at_hall, "keynote", "09:00")
+  _ = cluster.change(Visit { session: 1, replica: 1 }, "lunch", "12:00")
+  _ = cluster.run_for(20ms)
+  cluster.view(ann_at_annex)
+  _ = cluster.run_for(50ms)
+  for peer in [0, 2] { cluster.mend(1, peer) }
+  expect cluster.nodes[1].replica.waiting.size == 1
+  cluster
+}
+
+test "a crashed replica sends no pulls, edits, answers or refusals, until it restarts" {
+  var cluster = annex_is_busy()
+  cluster.crash(1)
+  crashed = copy cluster.nodes[1]
+  cluster.view(Visit { session: 1, replica: 1 })
+  expect cluster.heard_from(1, 10s) == []
+  expect cluster.nodes[1] == crashed
+
+  cluster.restart(1)
+  expect cluster.heard_from(1, 2s).any(event => event is :delivered(:pull(_, _, _)))
+}
+
+test "what a replica sent before it crashed still arrives" {
+  var cluster = three_replicas()
+  made = cluster.change(ann_at_hall, "keynote", "09:00")
+  _ = cluster.run_for(15ms)
+  cluster.crash(0)
+  expect cluster.heard_from(0, 10s) == [:answered(ann_at_hall, :confirmed(made))]
+}
+
+test "a restart forgets who was waiting, but only after a crash" {
+  var cluster = annex_is_busy()
+  cluster.restart(1)
+  expect cluster.nodes[1].replica.waiting.size == 1
+  cluster.crash(1)
+  cluster.restart(1)
+  expect cluster.nodes[1].replica.waiting == []
+}

@@ -19,3 +19,15 @@ pub type Message =
   | reply(from: Size, Reply)
   | pull(from: Size, to: Size, Token)  // Asks a peer for the edits that this token doesn't cover.
   | batch(from: Size, to: Size, Batch)
+
+// The replica that sent a message, or none if an organizer did.
+pub spec fn sender(message: Message) -> Size? {
+  match message {
+    :request(_, _) => none
+    :reply(from, _) | :pull(from, _, _) | :batch(from, _, _) => from
+  }
+}
+
+pub spec fn are_from(messages: [Message], replica: Size) -> Bool {
+  every message in messages { sender(message) == replica }
+}

@@ -2,7 +2,7 @@
 // to send. What it adds to the journal is on disk before those go out.
 import ./history { are_true, is_true, messages_stay_true }
 import ./journal { Batch, Journal, extends }
-import ./message { Answer, Message, Reply, Request }
+import ./message { Answer, Message, Reply, Request, are_from }
 import ./token { Token }
 
 // How often a replica asks one of its peers for news, when nobody is waiting.
@@ -70,7 +70,7 @@ pub fn Replica.receive_request(edit self, request: Request, now: Duration) -> Li
       and every message in result { message is :pull(_, _, _) }
   }
 
-  claim are_true(result, @journal.logs)
+  claim are_true(result, @journal.logs) and are_from(result, @id)
   claim has_only_added_own_edits(self, old self)
 
   if @can_serve(request) { return [@serve(request)] }
@@ -90,7 +90,7 @@ pub fn Replica.receive_request(edit self, request: Request, now: Duration) -> Li
 fn Replica.serve(edit self, request: Request) -> Message {
   proved require @can_serve(request)
   claim result is :reply(_, reply) and reply.request == request and reply.outcome is :served(_, _)
-  claim is_true(result, @journal.logs)
+  claim is_true(result, @journal.logs) and are_from([result], @id)
   claim has_only_added_own_edits(self, old self)
 
   answer: Answer = match request.action {
@@ -106,7 +106,7 @@ fn Replica.serve(edit self, request: Request) -> Message {
 }
 
 pub fn Replica.receive_pull(self, peer: Size, token: Token) -> List<Message> {
-  claim are_true(result, @journal.logs)
+  claim are_true(result, @journal.logs) and are_from(result, @id)
 
   if token.covers(@journal.token()) { return [] }
   [:batch(@id, peer, @journal.batch_after(token))]
@@ -115,7 +115,7 @@ pub fn Replica.receive_pull(self, peer: Size, token: Token) -> List<Message> {
 // Takes in a peer's edits, and serves the requests that were waiting for them.
 pub fn Replica.receive_batch(edit self, batch: Batch) -> List<Message> {
   require batch.logs.size == @journal.logs.size
-  claim are_true(result, @journal.logs)
+  claim are_true(result, @journal.logs) and are_from(result, @id)
 
   // Each new edit from another replica goes where the batch says that it belongs.
   claim every origin in 0..@journal.logs.size {
@@ -130,7 +130,7 @@ pub fn Replica.receive_batch(edit self, batch: Batch) -> List<Message> {
 }
 
 fn Replica.serve_waiting(edit self) -> List<Message> {
-  claim are_true(result, @journal.logs)
+  claim are_true(result, @journal.logs) and are_from(result, @id)
   claim has_only_added_own_edits(self, old self)
 
   var replies = List<Message>()
@@ -151,7 +151,7 @@ fn Replica.serve_waiting(edit self) -> List<Message> {
 // Turns away the requests that have waited too long, and asks the next peer for news if it's time.
 pub fn Replica.tick(edit self, now: Duration) -> List<Message> {
   claim @journal.logs == old @journal.logs
-  claim are_true(result, @journal.logs)
+  claim are_true(result, @journal.logs) and are_from(result, @id)
 
   var messages = List<Message>()
   for held in replace(edit @waiting, []) {

@@ -3,7 +3,7 @@ import ./history {
   are_true, is_true, is_true_reply, messages_stay_true, stands_for, token_keeps_its_meaning,
 }
 import ./journal { Journal, Logs, extends, has_edit, same_logs_same_program }
-import ./message { Answer, Message, Reply, Request, sender }
+import ./message { Action, Answer, Message, Reply, Request, sender }
 import ./network { Faults, Network }
 import ./program { Edit, shows }
 import ./replica { Replica, catch_up_time, pull_interval }
@@ -47,10 +47,14 @@ pub type Cluster {
     every change in session.known { stands_for(session.token, change, @history) }
   }
 
-  // A session's record of those edits only grows.
+  claim every id, session in @sessions { session.id == id }
+
+  // A session keeps its organizer, and its record of those edits only grows.
   claim every method {
-    @sessions.size >= (old @sessions).size
-      and every id, session in old @sessions { session.known.is_prefix_of(@sessions[id].known) }
+    @sessions.size >= (old @sessions).size and every id, session in old @sessions {
+      @sessions[id].organizer == session.organizer
+        and session.known.is_prefix_of(@sessions[id].known)
+    }
   }
 
   // No replica loses an edit, even in a crash.
@@ -85,6 +89,31 @@ pub spec fn keeps_promises(event: Event, before: [Session], after: [Session]) ->
   }
 }
 
+// An answer is to the request that the organizer has out, which stays as it is until then.
+pub spec fn answers_what_was_asked(event: Event, before: [Session], after: [Session]) -> Bool {
+  before.size == after.size and every id, session in before {
+    if event is :answered(visit, answer) and visit.session == id {
+      after[id].unserved is none and session.unserved is some(request) and match answer {
+        :confirmed(change) => request.action == :change(change)
+        :shown(_) => request.action is :view
+      }
+    } else {
+      after[id].unserved == session.unserved
+    }
+  }
+}
+
+// Whether all that happened is that this session sent its latest request to this replica.
+pub spec fn has_only_sent(cluster: Cluster, before: Cluster, visit: Visit, action: Action) -> Bool {
+  visit.session < cluster.sessions.size == before.sessions.size
+    and cluster.sessions[visit.session].unserved is some(request)
+    and request.action == action
+    and cluster.network.sent == before.network.sent + [:request(visit.replica, request)]
+    and every id, session in before.sessions {
+      id == visit.session or identical(cluster.sessions[id], session)
+    }
+}
+
 pub fn Cluster.new(replica_count: Size, seed: Int) -> Cluster {
   nodes = List.filled_by(replica_count, id => Node { replica: Replica(id, Journal(replica_count)) })
   spec empty = nodes.map(_ => List<Edit>())
@@ -93,16 +122,25 @@ pub fn Cluster.new(replica_count: Size, seed: Int) -> Cluster {
 
 // Sessions are numbered in the order that they're opened.
 pub fn Cluster.open_session(edit self, organizer: Str) {
+  claim @sessions.size == (old @sessions).size + 1
+  claim @sessions[(old @sessions).size].organizer == organizer
+
   @sessions.push(Session(@sessions.size, organizer))
 }
 
 pub fn Cluster.view(edit self, visit: Visit) {
+  claim has_only_sent(self, old self, visit, :view)
+
   request = @sessions[visit.session].view(visit.replica, @now)
   @network.send(:request(visit.replica, request), @now)
 }
 
 // Returns the edit, as the session dated it.
 pub fn Cluster.change(edit self, visit: Visit, talk: Str, slot: Text?) -> Edit {
+  claim result.talk == talk and result.slot == slot
+  claim result.organizer == @sessions[visit.session].organizer
+  claim has_only_sent(self, old self, visit, :change(result))
+
   request = @sessions[visit.session].change(talk, slot, visit.replica, @now)
   @network.send(:request(visit.replica, request), @now)
   :change(made) = request.action else panic("a change carries its edit")
@@ -111,6 +149,9 @@ pub fn Cluster.change(edit self, visit: Visit, talk: Str, slot: Text?) -> Edit {
 
 // Returns the request that's being tried again, or none if the session's last one was served.
 pub fn Cluster.retry(edit self, visit: Visit) -> Request? {
+  claim result == (old @sessions)[visit.session].unserved
+  claim if result is some(request) { has_only_sent(self, old self, visit, request.action) }
+
   request = try @sessions[visit.session].retry(visit.replica, @now)
   @network.send(:request(visit.replica, request), @now)
   request
@@ -156,6 +197,11 @@ pub fn Cluster.step(edit self, until: Duration) -> Event? {
   // A program that's shown has every edit that was ever confirmed or shown to that organizer, or
   // a later one that replaced it.
   claim if result is some(event) { keeps_promises(event, old @sessions, @sessions) }
+  claim if result is some(event) {
+    answers_what_was_asked(event, old @sessions, @sessions)
+  } else {
+    identical(@sessions, old @sessions)
+  }
 
   // Time and messages never stop a replica, or bring one back.
   claim every id, node in old @nodes { @nodes[id].is_up == node.is_up }
@@ -179,6 +225,7 @@ pub fn Cluster.step(edit self, until: Duration) -> Event? {
 fn Cluster.deliver(edit self, message: Message) -> Event {
   proved require is_true(message, @history)
   claim keeps_promises(result, old @sessions, @sessions)
+  claim answers_what_was_asked(result, old @sessions, @sessions)
 
   match message {
     :reply(from, reply) => @deliver_reply(from, reply)
@@ -189,6 +236,7 @@ fn Cluster.deliver(edit self, message: Message) -> Event {
 fn Cluster.deliver_reply(edit self, from: Size, reply: Reply) -> Event {
   proved require is_true_reply(reply, @history)
   claim keeps_promises(result, old @sessions, @sessions)
+  claim answers_what_was_asked(result, old @sessions, @sessions)
 
   visit = Visit { session: reply.request.session, replica: from }
   if not @sessions[visit.session].receive(from, reply) { return :delivered(:reply(from, reply)) }
@@ -233,6 +281,8 @@ fn Cluster.tick_replica(edit self, id: Size) {
 
 // Returns the attempts that have run out of patience.
 fn Cluster.tick_sessions(edit self) -> List<Visit> {
+  claim every id, session in old @sessions { @sessions[id].unserved == session.unserved }
+
   var given_up = List<Visit>()
   for id in 0..@sessions.size {
     match @sessions[id].tick(@now) {

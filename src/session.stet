@@ -28,21 +28,32 @@ pub type Session {
   // Every edit that was confirmed to the organizer, or was in a program that they were shown.
   pub readonly known: ProofOnly<List<Edit>> = proof_only([]),
 }
-  claim if @unserved is some(request) { request.token == @token }
+  claim if @unserved is some(request) { request.session == @id and request.token == @token }
   claim if @unserved is some(request) and request.action is :change(made) {
-    made.time <= @newest_time
+    made.organizer == @organizer and made.time <= @newest_time
   }
   claim every change in @known { change.time <= @newest_time }
   claim every method { @newest_time >= old @newest_time }
+  claim every method { @id == old @id and @organizer == old @organizer }
 
 pub fn Session.new(id: Size, organizer: Str) -> Session { Session { id, organizer } }
 
 // Starts a request, and stops waiting for any earlier one.
 pub fn Session.view(edit self, replica: Size, now: Duration) -> Request {
+  claim result.action is :view and @unserved == result
+
   @start(:view, replica, now)
 }
 
 pub fn Session.change(edit self, talk: Str, slot: Text?, replica: Size, now: Duration) -> Request {
+  // The edit is the one that was asked for, and is dated no earlier than the clock says.
+  claim result.action is :change(made)
+    and made.talk == talk
+    and made.slot == slot
+    and made.organizer == @organizer
+    and made.time >= now.ms()
+  claim @unserved == result
+
   // The edit replaces all that the organizer has made or seen, whatever the clock says.
   claim result.action is :change(made)
     and made.time > old @newest_time
@@ -54,7 +65,9 @@ pub fn Session.change(edit self, talk: Str, slot: Text?, replica: Size, now: Dur
 }
 
 fn Session.start(edit self, take action: Action, replica: Size, now: Duration) -> Request {
-  proved require if action is :change(made) { made.time <= @newest_time }
+  proved require if action is :change(made) {
+    made.organizer == @organizer and made.time <= @newest_time
+  }
 
   @requests_made += 1
   request = Request { session: @id, number: @requests_made, token: @token, action }
@@ -66,6 +79,8 @@ fn Session.start(edit self, take action: Action, replica: Size, now: Duration) -
 // Tries the latest request again, at any replica. Returns none if it has been served. An edit keeps
 // its time, so it does no harm if the first attempt got through as well.
 pub fn Session.retry(edit self, replica: Size, now: Duration) -> Request? {
+  claim result == old @unserved and @unserved == old @unserved
+
   request = try @unserved
   @attempt = new_attempt(replica, now)
   request
@@ -81,8 +96,17 @@ pub fn Session.receive(edit self, from: Size, reply: Reply) -> Bool {
     reply.request.action == :change(made)
   }
 
+  // The answer to the request that's out is always taken, and no reply to any other is.
+  claim if result { old @unserved == reply.request }
+  claim if old @attempt is not none
+      and old @unserved == reply.request
+      and reply.outcome is :served(_, _) {
+    result
+  }
+
   claim if result and reply.outcome is :served(answer, token) {
     reply.request.token == old @token
+      and @unserved is none
       and @token == token
       and @known
         == old @known + match answer {
@@ -90,7 +114,7 @@ pub fn Session.receive(edit self, from: Size, reply: Reply) -> Bool {
           :confirmed(made) => [made]
         }
   } else {
-    @token == old @token and @known == old @known
+    @token == old @token and @known == old @known and @unserved == old @unserved
   }
 
   attempt = @attempt else return false
@@ -119,6 +143,9 @@ pub fn Session.receive(edit self, from: Size, reply: Reply) -> Bool {
 pub type Timeout = resend(replica: Size, Request) | give_up(replica: Size)
 
 pub fn Session.tick(edit self, now: Duration) -> Timeout? {
+  claim @unserved == old @unserved
+  claim if result is some(:resend(_, request)) { @unserved == request }
+
   attempt = try @attempt
   if now >= attempt.deadline {
     @attempt = none

@@ -6,7 +6,7 @@ import ./journal { Journal, Logs, extends, has_edit, same_logs_same_program }
 import ./message { Action, Answer, Message, Reply, Request, sender }
 import ./network { Faults, Network }
 import ./program { Edit, shows }
-import ./replica { Replica, catch_up_time, pull_interval }
+import ./replica { Replica, catch_up_time, has_heard_of, pull_interval }
 import ./session { Session, patience }
 
 // How often replicas and sessions look at their timers.
@@ -32,6 +32,9 @@ pub type Cluster {
   network: Network,
   next_tick: Duration = tick_interval,
   history: ProofOnly<Logs>,
+
+  // Every edit that `change` has returned.
+  asked_for: ProofOnly<List<Edit>> = proof_only([]),
 }
   // Each replica has all of its own log, and the start of every other.
   claim @history.size == @nodes.size and every id, node in @nodes {
@@ -45,6 +48,19 @@ pub type Cluster {
   // A token stands for all that its organizer has had confirmed or has read.
   claim every session in @sessions {
     every change in session.known { stands_for(session.token, change, @history) }
+  }
+
+  // Nothing is made up. An edit is only on a device, the network or a replica if it was asked for.
+  claim every session in @sessions {
+    if session.unserved is some(request) { was_asked_for(request, @asked_for) }
+  }
+  claim every message in @network.sent {
+    if message is :request(_, request) { was_asked_for(request, @asked_for) }
+  }
+  claim every node in @nodes {
+    every change: Edit {
+      if has_heard_of(node.replica, change) { @asked_for.has(change) }
+    }
   }
 
   claim every id, session in @sessions { session.id == id }
@@ -78,6 +94,10 @@ pub type Cluster {
       if not node.is_up and not @nodes[id].is_up { identical(@nodes[id], node) }
     }
   }
+
+spec fn was_asked_for(request: Request, asked_for: [Edit]) -> Bool {
+  if request.action is :change(change) { asked_for.has(change) } else { true }
+}
 
 // What an event has to satisfy, given the sessions before and after it.
 pub spec fn keeps_promises(event: Event, before: [Session], after: [Session]) -> Bool {
@@ -140,10 +160,14 @@ pub fn Cluster.change(edit self, visit: Visit, talk: Str, slot: Text?) -> Edit {
   claim result.talk == talk and result.slot == slot
   claim result.organizer == @sessions[visit.session].organizer
   claim has_only_sent(self, old self, visit, :change(result))
+  claim result.time >= @now.ms()
+  claim every earlier in @sessions[visit.session].known { result.replaces(earlier) }
+  claim @asked_for == old @asked_for + [result]
 
   request = @sessions[visit.session].change(talk, slot, visit.replica, @now)
   @network.send(:request(visit.replica, request), @now)
   :change(made) = request.action else panic("a change carries its edit")
+  @asked_for = proof_only(@asked_for + [made])
   made
 }
 
@@ -223,7 +247,7 @@ pub fn Cluster.step(edit self, until: Duration) -> Event? {
 }
 
 fn Cluster.deliver(edit self, message: Message) -> Event {
-  proved require is_true(message, @history)
+  proved require @network.sent.has(message)
   claim keeps_promises(result, old @sessions, @sessions)
   claim answers_what_was_asked(result, old @sessions, @sessions)
 
@@ -248,7 +272,7 @@ fn Cluster.deliver_reply(edit self, from: Size, reply: Reply) -> Event {
 }
 
 fn Cluster.deliver_to_replica(edit self, id: Size, message: Message) -> Event {
-  proved require is_true(message, @history)
+  proved require @network.sent.has(message)
   claim result is :delivered(_) | :lost(_)
 
   if not @nodes[id].is_up { return :lost(message) }
@@ -302,6 +326,15 @@ pub proof fn nothing_is_forgotten(cluster: Cluster) {
       any node in cluster.nodes { has_edit(node.replica.journal.logs, change) }
     }
   }
+}
+
+// Whatever an organizer has had confirmed or has read, some organizer asked for just that edit.
+pub proof fn nothing_is_made_up(cluster: Cluster) {
+  claim every session in cluster.sessions {
+    every change in session.known { cluster.asked_for.has(change) }
+  }
+
+  nothing_is_forgotten(cluster)
 }
 
 // Whether this replica holds as many of each replica's edits as that replica does itself.

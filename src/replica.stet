@@ -1,8 +1,9 @@
 // The rules that each replica follows. Each takes one message or the time, and returns the messages
 // to send. What it adds to the journal is on disk before those go out.
 import ./history { are_true, is_true, messages_stay_true }
-import ./journal { Batch, Journal, extends }
+import ./journal { Batch, Journal, extends, has_edit }
 import ./message { Answer, Message, Reply, Request, are_from }
+import ./program { Edit }
 import ./token { Token }
 
 // How often a replica asks one of its peers for news, when nobody is waiting.
@@ -30,7 +31,7 @@ pub type Replica {
 
 pub fn Replica.new(id: Size, take journal: Journal) -> Replica {
   require id < journal.logs.size
-  claim result.id == id and result.journal.logs == (old journal).logs
+  claim result.id == id and result.journal.logs == (old journal).logs and result.waiting.is_empty()
 
   Replica { id, journal, last_pulled: id, next_pull: pull_interval }
 }
@@ -60,6 +61,12 @@ pub spec fn has_only_added_own_edits(replica: Replica, before: Replica) -> Bool 
     }
 }
 
+// Whether the edit is in the replica's logs, or in a request that's waiting there.
+pub spec fn has_heard_of(replica: Replica, change: Edit) -> Bool {
+  has_edit(replica.journal.logs, change)
+    or any held in replica.waiting { held.request.action == :change(change) }
+}
+
 pub fn Replica.receive_request(edit self, request: Request, now: Duration) -> List<Message> {
   // A replica that isn't behind answers at once. One that is changes nothing, and only asks peers.
   claim if (old self).can_serve(request) {
@@ -72,6 +79,11 @@ pub fn Replica.receive_request(edit self, request: Request, now: Duration) -> Li
 
   claim are_true(result, @journal.logs) and are_from(result, @id)
   claim has_only_added_own_edits(self, old self)
+  claim every change: Edit {
+    if has_heard_of(self, change) {
+      has_heard_of(old self, change) or request.action == :change(change)
+    }
+  }
 
   if @can_serve(request) { return [@serve(request)] }
   if not @waiting.any(held => held.request == request) {
@@ -92,6 +104,12 @@ fn Replica.serve(edit self, request: Request) -> Message {
   claim result is :reply(_, reply) and reply.request == request and reply.outcome is :served(_, _)
   claim is_true(result, @journal.logs) and are_from([result], @id)
   claim has_only_added_own_edits(self, old self)
+  claim @waiting == old @waiting
+  claim every change: Edit {
+    if has_edit(@journal.logs, change) {
+      has_edit((old @journal).logs, change) or request.action == :change(change)
+    }
+  }
 
   answer: Answer = match request.action {
     :view => :shown(@journal.program)
@@ -125,6 +143,12 @@ pub fn Replica.receive_batch(edit self, batch: Batch) -> List<Message> {
     }
   }
 
+  claim every change: Edit {
+    if has_heard_of(self, change) {
+      has_heard_of(old self, change) or has_edit(batch.logs, change)
+    }
+  }
+
   @journal.merge(batch)
   @serve_waiting()
 }
@@ -132,6 +156,9 @@ pub fn Replica.receive_batch(edit self, batch: Batch) -> List<Message> {
 fn Replica.serve_waiting(edit self) -> List<Message> {
   claim are_true(result, @journal.logs) and are_from(result, @id)
   claim has_only_added_own_edits(self, old self)
+  claim every change: Edit {
+    if has_heard_of(self, change) { has_heard_of(old self, change) }
+  }
 
   var replies = List<Message>()
   for held in replace(edit @waiting, []) {
@@ -152,6 +179,7 @@ fn Replica.serve_waiting(edit self) -> List<Message> {
 pub fn Replica.tick(edit self, now: Duration) -> List<Message> {
   claim @journal.logs == old @journal.logs
   claim are_true(result, @journal.logs) and are_from(result, @id)
+  claim every held in @waiting { (old @waiting).has(held) }
 
   var messages = List<Message>()
   for held in replace(edit @waiting, []) {

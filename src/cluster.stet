@@ -276,6 +276,22 @@ fn Cluster.deliver_to_replica(edit self, id: Size, message: Message) -> Event {
   claim result is :delivered(_) | :lost(_)
 
   if not @nodes[id].is_up { return :lost(message) }
+
+  // Each edit in a batch is also in the log of the replica that accepted it.
+  prove if message is :batch(_, _, batch) {
+    every origin in 0..batch.logs.size {
+      every at in 0..batch.logs[origin].size {
+        has_heard_of(@nodes[origin].replica, batch.logs[origin][at])
+      }
+    }
+  }
+
+  prove if message is :batch(_, _, batch) {
+    every change: Edit {
+      if has_edit(batch.logs, change) { @asked_for.has(change) }
+    }
+  }
+
   edit running = @nodes[id].replica
   outgoing = match message {
     :request(_, request) => running.receive_request(request, @now)

@@ -23,6 +23,18 @@ pub spec fn extends(logs: [List<Edit>], earlier: [List<Edit>]) -> Bool {
     and every origin in 0..logs.size { earlier[origin].is_prefix_of(logs[origin]) }
 }
 
+// Whether the logs have every edit that the token stands for.
+pub spec fn holds(logs: [List<Edit>], token: Token) -> Bool {
+  every origin, count in token.counts {
+    count <= if origin < logs.size { logs[origin].size } else { 0 }
+  }
+}
+
+// Whether the token stands for just the edits in the logs.
+pub spec fn is_token_of(token: Token, logs: [List<Edit>]) -> Bool {
+  token.counts.size == logs.size and every origin, log in logs { token.counts[origin] == log.size }
+}
+
 // What one replica sends another: `logs[origin]` continues that log from `after.count(origin)`.
 pub data Batch { after: Token, logs: Logs }
 
@@ -35,6 +47,12 @@ pub spec fn is_part_of(batch: Batch, logs: [List<Edit>]) -> Bool {
   }
 }
 
+// How far the batch goes in one origin's log.
+pub spec fn end_of(batch: Batch, origin: Int) -> Int {
+  batch.after.count(origin)
+    + if 0 <= origin < batch.logs.size { batch.logs[origin].size } else { 0 }
+}
+
 pub fn Journal.new(replica_count: Size) -> Journal {
   claim result.logs.size == replica_count and every log in result.logs { log.is_empty() }
 
@@ -43,8 +61,7 @@ pub fn Journal.new(replica_count: Size) -> Journal {
 
 // The token that stands for every edit here.
 pub fn Journal.token(self) -> Token {
-  claim result.counts.size == @logs.size
-  claim every origin in 0..@logs.size { result.counts[origin] == @logs[origin].size }
+  claim is_token_of(result, @logs)
 
   Token { counts: @logs.map(log => log.size) }
 }

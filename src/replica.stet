@@ -1,7 +1,7 @@
 // The rules that each replica follows. Each takes one message or the time, and returns the messages
 // to send. What it adds to the journal is on disk before those go out.
 import ./history { are_true, is_true, messages_stay_true }
-import ./journal { Batch, Journal, extends, has_edit }
+import ./journal { Batch, Journal, end_of, extends, has_edit, holds, is_token_of }
 import ./message { Answer, Message, Reply, Request, are_from }
 import ./program { Edit }
 import ./token { Token }
@@ -47,9 +47,7 @@ pub fn Replica.restart(edit self, now: Duration) {
 
 // Whether this replica holds every edit that the organizer has written or seen.
 fn Replica.can_serve(self, request: Request) -> Bool {
-  claim result == every origin, count in request.token.counts {
-    count <= if origin < @journal.logs.size { @journal.logs[origin].size } else { 0 }
-  }
+  claim result == holds(@journal.logs, request.token)
 
   @journal.token().covers(request.token)
 }
@@ -123,16 +121,50 @@ fn Replica.serve(edit self, request: Request) -> Message {
   :reply(@id, Reply { request, outcome: :served(answer, @journal.token()) })
 }
 
+// A peer that lacks anything is sent all of it.
+pub spec fn answers_pull(replica: Replica, peer: Size, token: Token, sent: [Message]) -> Bool {
+  logs = replica.journal.logs
+  (every origin, log in logs { token.count(origin) >= log.size })
+    or (sent is [:batch(_, to, batch)]
+      and to == peer
+      and batch.after == token
+      and every origin, log in logs { end_of(batch, origin) >= log.size })
+}
+
 pub fn Replica.receive_pull(self, peer: Size, token: Token) -> List<Message> {
+  claim answers_pull(self, peer, token, result)
   claim are_true(result, @journal.logs) and are_from(result, @id)
 
   if token.covers(@journal.token()) { return [] }
   [:batch(@id, peer, @journal.batch_after(token))]
 }
 
+pub spec fn has_taken_in(replica: Replica, batch: Batch) -> Bool {
+  every origin, log in replica.journal.logs { log.size >= end_of(batch, origin) }
+}
+
+spec fn serves(sent: [Message], request: Request) -> Bool {
+  any message in sent {
+    message is :reply(_, reply) and reply.request == request and reply.outcome is :served(_, _)
+  }
+}
+
+// Each request that was waiting is served, unless the replica is still behind it. A token that
+// counts more of a replica's own edits than it has made is a forgery, and has no such promise.
+pub spec fn serves_all_it_can(replica: Replica, before: Replica, sent: [Message]) -> Bool {
+  (every held in before.waiting { serves(sent, held.request) or replica.waiting.has(held) })
+    and every held in replica.waiting {
+      before.waiting.has(held)
+        and (not holds(replica.journal.logs, held.request.token)
+          or held.request.token.count(before.id) > before.journal.logs[before.id].size)
+    }
+}
+
 // Takes in a peer's edits, and serves the requests that were waiting for them.
 pub fn Replica.receive_batch(edit self, batch: Batch) -> List<Message> {
   require batch.logs.size == @journal.logs.size
+  claim if holds((old @journal).logs, batch.after) { has_taken_in(self, batch) }
+  claim serves_all_it_can(self, old self, result)
   claim are_true(result, @journal.logs) and are_from(result, @id)
 
   // Each new edit from another replica goes where the batch says that it belongs.
@@ -154,6 +186,7 @@ pub fn Replica.receive_batch(edit self, batch: Batch) -> List<Message> {
 }
 
 fn Replica.serve_waiting(edit self) -> List<Message> {
+  claim serves_all_it_can(self, old self, result)
   claim are_true(result, @journal.logs) and are_from(result, @id)
   claim has_only_added_own_edits(self, old self)
   claim every change: Edit {

@@ -22,7 +22,7 @@ pub type Replica {
   last_pulled: Size,
   next_pull: Duration,
 }
-  claim @id < @journal.logs.size
+  claim @id < @journal.logs.size and @last_pulled < @journal.logs.size
 
   // Nothing that's on disk is ever lost or changed.
   claim every method {
@@ -39,6 +39,7 @@ pub fn Replica.new(id: Size, take journal: Journal) -> Replica {
 // Starts again after a crash, with nothing but the journal.
 pub fn Replica.restart(edit self, now: Duration) {
   claim identical(@journal, old @journal) and @waiting.is_empty()
+  claim @next_pull == now + pull_interval
 
   @waiting.clear()
   @last_pulled = @id
@@ -65,16 +66,52 @@ pub spec fn has_heard_of(replica: Replica, change: Edit) -> Bool {
     or any held in replica.waiting { held.request.action == :change(change) }
 }
 
-pub fn Replica.receive_request(edit self, request: Request, now: Duration) -> List<Message> {
-  // A replica that isn't behind answers at once. One that is changes nothing, and only asks peers.
-  claim if (old self).can_serve(request) {
-    result is [:reply(_, reply)] and reply.request == request and reply.outcome is :served(_, _)
+spec fn asks(replica: Replica, peer: Int, sent: [Message]) -> Bool {
+  any message in sent {
+    message is :pull(from, to, token)
+      and from == replica.id
+      and to == peer
+      and is_token_of(token, replica.journal.logs)
+  }
+}
+
+// A replica that isn't behind answers at once. One that is changes nothing on disk, holds the
+// request, and only asks its peers, all of them.
+pub spec fn answers_or_asks(
+  replica: Replica,
+  before: Replica,
+  request: Request,
+  sent: [Message],
+) -> Bool {
+  if holds(before.journal.logs, request.token) {
+    sent.size == 1 and serves(sent, request)
   } else {
-    @journal.logs == old @journal.logs
-      and @waiting.any(held => held.request == request)
-      and every message in result { message is :pull(_, _, _) }
+    replica.journal.logs == before.journal.logs
+      and replica.waiting.any(held => held.request == request)
+      and (every message in sent { message is :pull(_, _, _) })
+      and every peer in 0..replica.journal.logs.size {
+        peer == replica.id or asks(replica, peer, sent)
+      }
+  }
+}
+
+// However busy a replica is, that doesn't put off its next pull or change whose turn it is.
+spec fn has_same_timer(replica: Replica, before: Replica) -> Bool {
+  replica.next_pull == before.next_pull and replica.last_pulled == before.last_pulled
+}
+
+pub fn Replica.receive_request(edit self, request: Request, now: Duration) -> List<Message> {
+  claim answers_or_asks(self, old self, request, result)
+
+  // A request's wait starts when it first arrives, and nothing that arrives later changes it.
+  claim if holds((old @journal).logs, request.token)
+      or (old @waiting).any(held => held.request == request) {
+    @waiting == old @waiting
+  } else {
+    @waiting == old @waiting + [Waiting { request, deadline: now + catch_up_time }]
   }
 
+  claim has_same_timer(self, old self)
   claim are_true(result, @journal.logs) and are_from(result, @id)
   claim has_only_added_own_edits(self, old self)
   claim every change: Edit {
@@ -165,6 +202,7 @@ pub fn Replica.receive_batch(edit self, batch: Batch) -> List<Message> {
   require batch.logs.size == @journal.logs.size
   claim if holds((old @journal).logs, batch.after) { has_taken_in(self, batch) }
   claim serves_all_it_can(self, old self, result)
+  claim has_same_timer(self, old self)
   claim are_true(result, @journal.logs) and are_from(result, @id)
 
   // Each new edit from another replica goes where the batch says that it belongs.
@@ -208,11 +246,54 @@ fn Replica.serve_waiting(edit self) -> List<Message> {
   replies
 }
 
+spec fn refuses(sent: [Message], request: Request) -> Bool {
+  any message in sent {
+    message is :reply(_, reply) and reply.request == request and reply.outcome is :not_yet
+  }
+}
+
+// How many pulls away this peer's turn is. The next pull counts as one.
+spec fn turns_until(replica: Replica, peer: Int) -> Int {
+  count = replica.journal.logs.size
+  place = if peer >= replica.id { peer - replica.id } else { peer - replica.id + count }
+  last = replica.last_pulled
+    - replica.id
+    + if replica.last_pulled >= replica.id { 0 } else { count }
+  if place > last { place - last } else { place - last + count - 1 }
+}
+
+// No peer is passed over: each is asked within as many pulls as there are peers.
+spec fn takes_a_turn(replica: Replica, before: Replica, sent: [Message]) -> Bool {
+  every peer in 0..before.journal.logs.size {
+    if peer != before.id {
+      1 <= turns_until(before, peer) < before.journal.logs.size
+        and if turns_until(before, peer) == 1 {
+          asks(replica, peer, sent)
+        } else {
+          turns_until(replica, peer) == turns_until(before, peer) - 1
+        }
+    }
+  }
+}
+
+// A request waits until its deadline and is then refused, and a pull goes out when it's due.
+pub spec fn runs_timers(replica: Replica, before: Replica, now: Duration, sent: [Message]) -> Bool {
+  (every held in before.waiting {
+    if now >= held.deadline { refuses(sent, held.request) } else { replica.waiting.has(held) }
+  })
+    and (every held in replica.waiting { before.waiting.has(held) and now < held.deadline })
+    and if now >= before.next_pull and before.journal.logs.size > 1 {
+      takes_a_turn(replica, before, sent) and replica.next_pull == now + pull_interval
+    } else {
+      has_same_timer(replica, before)
+    }
+}
+
 // Turns away the requests that have waited too long, and asks the next peer for news if it's time.
 pub fn Replica.tick(edit self, now: Duration) -> List<Message> {
+  claim runs_timers(self, old self, now, result)
   claim @journal.logs == old @journal.logs
   claim are_true(result, @journal.logs) and are_from(result, @id)
-  claim every held in @waiting { (old @waiting).has(held) }
 
   var messages = List<Message>()
   for held in replace(edit @waiting, []) {

@@ -2,7 +2,7 @@
 import ./history {
   are_true, is_true, is_true_reply, messages_stay_true, stands_for, token_keeps_its_meaning,
 }
-import ./journal { Journal, Logs, extends, has_edit, same_logs_same_program }
+import ./journal { Journal, Logs, extends, has_edit, holds, same_logs_same_program }
 import ./message { Action, Answer, Message, Reply, Request, sender }
 import ./network { Faults, Network }
 import ./program { Edit, shows }
@@ -48,6 +48,17 @@ pub type Cluster {
   // A token stands for all that its organizer has had confirmed or has read.
   claim every session in @sessions {
     every change in session.known { stands_for(session.token, change, @history) }
+  }
+
+  // A token counts only edits that exist, so there's always a way to catch up with it.
+  claim every session in @sessions { holds(@history, session.token) }
+
+  // Nobody is kept waiting at a replica that could serve them.
+  claim every node in @nodes {
+    every held in node.replica.waiting {
+      holds(@history, held.request.token)
+        and not holds(node.replica.journal.logs, held.request.token)
+    }
   }
 
   // Nothing is made up. An edit is only on a device, the network or a replica if it was asked for.
@@ -370,4 +381,14 @@ pub proof fn caught_up_replicas_agree(cluster: Cluster, a: Size, b: Size) {
   }
 
   same_logs_same_program(cluster.nodes[a].replica.journal, cluster.nodes[b].replica.journal)
+}
+
+// Nobody is locked out: a replica that has caught up is behind no token, and has nobody waiting.
+pub proof fn caught_up_replicas_serve_everyone(cluster: Cluster, id: Size) {
+  require id < cluster.nodes.size and is_caught_up(cluster.nodes[id].replica, cluster.nodes)
+  claim every session in cluster.sessions {
+    holds(cluster.nodes[id].replica.journal.logs, session.token)
+  }
+
+  claim cluster.nodes[id].replica.waiting.is_empty()
 }

@@ -1,6 +1,6 @@
 // What tokens and messages mean, for proofs. A history is the true log of each replica: all the
 // edits that it has accepted from organizers. Other replicas hold the start of that log.
-import ./journal { extends, is_part_of }
+import ./journal { extends, holds, is_part_of }
 import ./message { Message, Reply }
 import ./program { Edit, Program, shows }
 import ./token { Token }
@@ -19,10 +19,12 @@ pub spec fn reflects(program: Program, token: Token, history: [List<Edit>]) -> B
   }) and every _, winner in program.latest { stands_for(token, winner, history) }
 }
 
-// A served request's token only moves forward, and stands for what the organizer is told.
+// A served request's token only moves forward, counts only edits that exist, and stands for what
+// the organizer is told.
 pub spec fn is_true_reply(reply: Reply, history: [List<Edit>]) -> Bool {
   :served(answer, token) = reply.outcome else return true
   (every origin in 0..history.size { token.count(origin) >= reply.request.token.count(origin) })
+    and holds(history, token)
     and match answer {
       :shown(program) => reply.request.action is :view and reflects(program, token, history)
       :confirmed(change) =>
@@ -32,7 +34,8 @@ pub spec fn is_true_reply(reply: Reply, history: [List<Edit>]) -> Bool {
 
 pub spec fn is_true(message: Message, history: [List<Edit>]) -> Bool {
   match message {
-    :request(_, _) | :pull(_, _, _) => true
+    :request(_, request) => holds(history, request.token)
+    :pull(_, _, _) => true
     :reply(_, reply) => is_true_reply(reply, history)
     :batch(_, _, batch) => is_part_of(batch, history)
   }

@@ -6,7 +6,10 @@ import ./journal { Journal, Logs, extends, has_edit, holds, same_logs_same_progr
 import ./message { Action, Answer, Message, Reply, Request, sender }
 import ./network { Faults, Network }
 import ./program { Edit, shows }
-import ./replica { Replica, catch_up_time, has_heard_of, pull_interval }
+import ./replica {
+  Replica, answers_or_asks, answers_pull, catch_up_time, has_heard_of, has_taken_in, pull_interval,
+  serves_all_it_can,
+}
 import ./session { Session, patience }
 
 // How often replicas and sessions look at their timers.
@@ -44,6 +47,8 @@ pub type Cluster {
   }
 
   claim are_true(@network.sent, @history)
+
+  claim every message in @network.sent { leaves_no_gap(message, @nodes) }
 
   // A token stands for all that its organizer has had confirmed or has read.
   claim every session in @sessions {
@@ -106,6 +111,15 @@ pub type Cluster {
     }
   }
 
+// A batch starts from edits that its receiver already holds, so it's never ignored, however late.
+spec fn leaves_no_gap(message: Message, nodes: [Node]) -> Bool {
+  match message {
+    :pull(from, _, token) => from < nodes.size and holds(nodes[from].replica.journal.logs, token)
+    :batch(_, to, batch) => to < nodes.size and holds(nodes[to].replica.journal.logs, batch.after)
+    :request(_, _) | :reply(_, _) => true
+  }
+}
+
 spec fn was_asked_for(request: Request, asked_for: [Edit]) -> Bool {
   if request.action is :change(change) { asked_for.has(change) } else { true }
 }
@@ -143,6 +157,28 @@ pub spec fn has_only_sent(cluster: Cluster, before: Cluster, visit: Visit, actio
     and every id, session in before.sessions {
       id == visit.session or identical(cluster.sessions[id], session)
     }
+}
+
+spec fn sent_since(cluster: Cluster, before: Cluster) -> [Message] {
+  cluster.network.sent[min(before.network.sent.size, cluster.network.sent.size)..]
+}
+
+// Whoever gets a message follows the rule for it, and all that they send goes to the network.
+pub spec fn acts_on(event: Event, cluster: Cluster, before: Cluster) -> Bool {
+  :delivered(message) = event else return true
+  sent = sent_since(cluster, before)
+  match message {
+    :request(to, request) =>
+      answers_or_asks(cluster.nodes[to].replica, before.nodes[to].replica, request, sent)
+    :pull(from, to, token) => answers_pull(cluster.nodes[to].replica, from, token, sent)
+    :batch(_, to, batch) => has_taken_in(cluster.nodes[to].replica, batch)
+      and serves_all_it_can(cluster.nodes[to].replica, before.nodes[to].replica, sent)
+
+    // A reply that isn't passed on is a refusal, or else nobody was waiting for it.
+    :reply(_, reply) => reply.outcome is :not_yet
+      or before.sessions[reply.request.session].attempt is none
+      or before.sessions[reply.request.session].unserved != reply.request
+  }
 }
 
 pub fn Cluster.new(replica_count: Size, seed: Int) -> Cluster {
@@ -238,6 +274,8 @@ pub fn Cluster.step(edit self, until: Duration) -> Event? {
     identical(@sessions, old @sessions)
   }
 
+  claim if result is some(event) { acts_on(event, self, old self) }
+
   // Time and messages never stop a replica, or bring one back.
   claim every id, node in old @nodes { @nodes[id].is_up == node.is_up }
 
@@ -261,6 +299,7 @@ fn Cluster.deliver(edit self, message: Message) -> Event {
   proved require @network.sent.has(message)
   claim keeps_promises(result, old @sessions, @sessions)
   claim answers_what_was_asked(result, old @sessions, @sessions)
+  claim acts_on(result, self, old self)
 
   match message {
     :reply(from, reply) => @deliver_reply(from, reply)
@@ -272,6 +311,7 @@ fn Cluster.deliver_reply(edit self, from: Size, reply: Reply) -> Event {
   proved require is_true_reply(reply, @history)
   claim keeps_promises(result, old @sessions, @sessions)
   claim answers_what_was_asked(result, old @sessions, @sessions)
+  claim acts_on(result, self, old self)
 
   visit = Visit { session: reply.request.session, replica: from }
   if not @sessions[visit.session].receive(from, reply) { return :delivered(:reply(from, reply)) }
@@ -284,7 +324,9 @@ fn Cluster.deliver_reply(edit self, from: Size, reply: Reply) -> Event {
 
 fn Cluster.deliver_to_replica(edit self, id: Size, message: Message) -> Event {
   proved require @network.sent.has(message)
-  claim result is :delivered(_) | :lost(_)
+  proved require message is :request(to, _) | :pull(_, to, _) | :batch(_, to, _) and to == id
+  claim result == if @nodes[id].is_up { :delivered(message) } else { :lost(message) }
+  claim acts_on(result, self, old self)
 
   if not @nodes[id].is_up { return :lost(message) }
 

@@ -27,7 +27,3 @@ pub spec fn sender(message: Message) -> Size? {
     :reply(from, _) | :pull(from, _, _) | :batch(from, _, _) => from
   }
 }
-
-pub spec fn are_from(messages: [Message], replica: Size) -> Bool {
-  every message in messages { sender(message) == replica }
-}

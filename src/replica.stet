@@ -2,7 +2,7 @@
 // to send. What it adds to the journal is on disk before those go out.
 import ./history { are_true, is_true, messages_stay_true }
 import ./journal { Batch, Journal, end_of, extends, has_edit, holds, is_token_of }
-import ./message { Answer, Message, Reply, Request, are_from }
+import ./message { Answer, Message, Reply, Request, sender }
 import ./program { Edit }
 import ./token { Token }
 
@@ -53,6 +53,18 @@ fn Replica.can_serve(self, request: Request) -> Bool {
   @journal.token().covers(request.token)
 }
 
+// Each message names this replica as its sender, and a pull says just what the replica holds.
+spec fn are_from(sent: [Message], replica: Replica) -> Bool {
+  every message in sent {
+    sender(message) == replica.id
+      and if message is :pull(_, _, token) {
+        is_token_of(token, replica.journal.logs)
+      } else {
+        true
+      }
+  }
+}
+
 pub spec fn has_only_added_own_edits(replica: Replica, before: Replica) -> Bool {
   extends(replica.journal.logs, before.journal.logs)
     and every origin in 0..replica.journal.logs.size {
@@ -68,10 +80,7 @@ pub spec fn has_heard_of(replica: Replica, change: Edit) -> Bool {
 
 spec fn asks(replica: Replica, peer: Int, sent: [Message]) -> Bool {
   any message in sent {
-    message is :pull(from, to, token)
-      and from == replica.id
-      and to == peer
-      and is_token_of(token, replica.journal.logs)
+    message is :pull(from, to, _) and from == replica.id and to == peer
   }
 }
 
@@ -112,7 +121,7 @@ pub fn Replica.receive_request(edit self, request: Request, now: Duration) -> Li
   }
 
   claim has_same_timer(self, old self)
-  claim are_true(result, @journal.logs) and are_from(result, @id)
+  claim are_true(result, @journal.logs) and are_from(result, self)
   claim has_only_added_own_edits(self, old self)
   claim every change: Edit {
     if has_heard_of(self, change) {
@@ -137,7 +146,7 @@ pub fn Replica.receive_request(edit self, request: Request, now: Duration) -> Li
 fn Replica.serve(edit self, request: Request) -> Message {
   proved require @can_serve(request)
   claim result is :reply(_, reply) and reply.request == request and reply.outcome is :served(_, _)
-  claim is_true(result, @journal.logs) and are_from([result], @id)
+  claim is_true(result, @journal.logs) and are_from([result], self)
   claim has_only_added_own_edits(self, old self)
   claim @waiting == old @waiting
   claim every change: Edit {
@@ -161,16 +170,16 @@ fn Replica.serve(edit self, request: Request) -> Message {
 // A peer that lacks anything is sent all of it.
 pub spec fn answers_pull(replica: Replica, peer: Size, token: Token, sent: [Message]) -> Bool {
   logs = replica.journal.logs
-  (every origin, log in logs { token.count(origin) >= log.size })
-    or (sent is [:batch(_, to, batch)]
-      and to == peer
-      and batch.after == token
-      and every origin, log in logs { end_of(batch, origin) >= log.size })
+  if every origin, log in logs { token.count(origin) >= log.size } { return sent.is_empty() }
+  sent is [:batch(_, to, batch)]
+    and to == peer
+    and batch.after == token
+    and every origin, log in logs { end_of(batch, origin) >= log.size }
 }
 
 pub fn Replica.receive_pull(self, peer: Size, token: Token) -> List<Message> {
   claim answers_pull(self, peer, token, result)
-  claim are_true(result, @journal.logs) and are_from(result, @id)
+  claim are_true(result, @journal.logs) and are_from(result, self)
 
   if token.covers(@journal.token()) { return [] }
   [:batch(@id, peer, @journal.batch_after(token))]
@@ -202,8 +211,9 @@ pub fn Replica.receive_batch(edit self, batch: Batch) -> List<Message> {
   require batch.logs.size == @journal.logs.size
   claim if holds((old @journal).logs, batch.after) { has_taken_in(self, batch) }
   claim serves_all_it_can(self, old self, result)
+  claim every message in result { message is :reply(_, _) }
   claim has_same_timer(self, old self)
-  claim are_true(result, @journal.logs) and are_from(result, @id)
+  claim are_true(result, @journal.logs) and are_from(result, self)
 
   // Each new edit from another replica goes where the batch says that it belongs.
   claim every origin in 0..@journal.logs.size {
@@ -225,7 +235,8 @@ pub fn Replica.receive_batch(edit self, batch: Batch) -> List<Message> {
 
 fn Replica.serve_waiting(edit self) -> List<Message> {
   claim serves_all_it_can(self, old self, result)
-  claim are_true(result, @journal.logs) and are_from(result, @id)
+  claim every message in result { message is :reply(_, _) }
+  claim are_true(result, @journal.logs) and are_from(result, self)
   claim has_only_added_own_edits(self, old self)
   claim every change: Edit {
     if has_heard_of(self, change) { has_heard_of(old self, change) }
@@ -292,8 +303,9 @@ pub spec fn runs_timers(replica: Replica, before: Replica, now: Duration, sent: 
 // Turns away the requests that have waited too long, and asks the next peer for news if it's time.
 pub fn Replica.tick(edit self, now: Duration) -> List<Message> {
   claim runs_timers(self, old self, now, result)
+  claim every message in result { message is not :batch(_, _, _) }
   claim @journal.logs == old @journal.logs
-  claim are_true(result, @journal.logs) and are_from(result, @id)
+  claim are_true(result, @journal.logs) and are_from(result, self)
 
   var messages = List<Message>()
   for held in replace(edit @waiting, []) {

@@ -8,7 +8,7 @@ import ./network { Faults, Network }
 import ./program { Edit, shows }
 import ./replica {
   Replica, answers_or_asks, answers_pull, catch_up_time, has_heard_of, has_taken_in, pull_interval,
-  serves_all_it_can,
+  runs_timers, serves_all_it_can,
 }
 import ./session { Session, patience }
 
@@ -163,8 +163,20 @@ spec fn sent_since(cluster: Cluster, before: Cluster) -> [Message] {
   cluster.network.sent[min(before.network.sent.size, cluster.network.sent.size)..]
 }
 
-// Whoever gets a message follows the rule for it, and all that they send goes to the network.
+// Whether this replica has run its timers, if it's up.
+spec fn has_ticked(cluster: Cluster, before: Cluster, id: Int) -> Bool {
+  node = cluster.nodes[id]
+  sent = sent_since(cluster, before)
+  not node.is_up or runs_timers(node.replica, before.nodes[id].replica, cluster.now, sent)
+}
+
+// Whoever gets a message or a tick follows the rule for it, and all that they send goes to the
+// network.
 pub spec fn acts_on(event: Event, cluster: Cluster, before: Cluster) -> Bool {
+  if event is :ticked(_) {
+    return every id in 0..cluster.nodes.size { has_ticked(cluster, before, id) }
+  }
+
   :delivered(message) = event else return true
   sent = sent_since(cluster, before)
   match message {
@@ -291,8 +303,19 @@ pub fn Cluster.step(edit self, until: Duration) -> Event? {
 
   @now = @next_tick
   @next_tick += tick_interval
-  for id in 0..@nodes.size { @tick_replica(id) }
-  :ticked(@tick_sessions())
+  for id in 0..@nodes.size {
+    invariant every done in 0..id { has_ticked(self, old self, done) }
+    invariant every later in id..@nodes.size { identical(@nodes[later], (old @nodes)[later]) }
+
+    spec midway = self
+    @tick_replica(id)
+    proof ticks_add_up(old self, midway, self)
+  }
+
+  spec ticked = self
+  given_up = @tick_sessions()
+  proof ticks_add_up(old self, ticked, self)
+  :ticked(given_up)
 }
 
 fn Cluster.deliver(edit self, message: Message) -> Event {
@@ -369,6 +392,10 @@ fn Cluster.deliver_to_replica(edit self, id: Size, message: Message) -> Event {
 }
 
 fn Cluster.tick_replica(edit self, id: Size) {
+  claim has_ticked(self, old self, id)
+  claim @nodes[id].is_up == (old @nodes)[id].is_up
+  claim every other, node in old @nodes { other == id or identical(@nodes[other], node) }
+
   if @nodes[id].is_up { @network.send_all(@nodes[id].replica.tick(@now), @now) }
 }
 
@@ -388,6 +415,26 @@ fn Cluster.tick_sessions(edit self) -> List<Visit> {
   given_up
 }
 
+// A replica has still ticked if others tick before it or after it.
+proof fn ticks_add_up(first: Cluster, second: Cluster, third: Cluster) {
+  require first.nodes.size == second.nodes.size == third.nodes.size and second.now == third.now
+  require first.network.sent.is_prefix_of(second.network.sent)
+  require second.network.sent.is_prefix_of(third.network.sent)
+  claim every id, node in second.nodes {
+    if has_ticked(second, first, id) and identical(node, third.nodes[id]) {
+      has_ticked(third, first, id)
+    }
+  }
+
+  claim every id, node in second.nodes {
+    if identical(first.nodes[id], node) and has_ticked(third, second, id) {
+      has_ticked(third, first, id)
+    }
+  }
+
+  prove sent_since(third, first) == sent_since(second, first) + sent_since(third, second)
+}
+
 // Whatever has crashed, an edit that an organizer had confirmed, or has read, is on some disk.
 pub proof fn nothing_is_forgotten(cluster: Cluster) {
   claim every session in cluster.sessions {
@@ -402,8 +449,6 @@ pub proof fn nothing_is_made_up(cluster: Cluster) {
   claim every session in cluster.sessions {
     every change in session.known { cluster.asked_for.has(change) }
   }
-
-  nothing_is_forgotten(cluster)
 }
 
 // Whether this replica holds as many of each replica's edits as that replica does itself.

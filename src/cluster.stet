@@ -96,6 +96,17 @@ pub type Cluster {
     }
   }
 
+  // No replica's program goes back to an edit that was outranked.
+  claim every method {
+    every id, node in old @nodes {
+      every change: Edit {
+        if shows(node.replica.journal.program, change) {
+          shows(@nodes[id].replica.journal.program, change)
+        }
+      }
+    }
+  }
+
   // A replica that's down sends nothing.
   claim every method {
     (old @network).sent.is_prefix_of(@network.sent)

@@ -9,6 +9,9 @@ pub data Edit { time: Int, organizer: Text, talk: Text, slot: Text? }
 // The later edit of a talk wins. The other fields break ties, the same way on every replica.
 pub fn Edit.replaces(self, other: Edit) -> Bool {
   claim if @time != other.time { result == (@time > other.time) }
+  claim if @time == other.time and @organizer != other.organizer {
+    result == (@organizer > other.organizer)
+  }
 
   if @time != other.time { return @time > other.time }
   if @organizer != other.organizer { return @organizer > other.organizer }

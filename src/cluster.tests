@@ -1,4 +1,4 @@
-import ./network { Delay }
+import ./network { Delay, Percent }
 import ./program { Program }
 
 const ann_at_hall = Visit { session: 0, replica: 0 }
@@ -128,4 +128,85 @@ test "a restart forgets who was waiting, but only after a crash" {
   cluster.crash(1)
   cluster.restart(1)
   expect cluster.nodes[1].replica.waiting == []
+}
+
+test "a request that's lost is sent again, and served" {
+  var cluster = three_replicas()
+  cluster.set_faults(Faults { lose: 100 })
+  made = cluster.change(ann_at_annex, "keynote", "09:00")
+  cluster.set_faults(Faults {})
+  expect cluster.run_for(519ms) == []
+  expect cluster.run_for(1ms) == [:answered(ann_at_annex, :confirmed(made))]
+}
+
+// The proofs cover each link of catching up. The rest of these tests are about its timing.
+fn Cluster.expect_to_settle(edit self) {
+  until = @calm()
+  _ = @run_for(until - @now)
+  expect @nodes.all(node => node.is_up and node.replica.journal == @nodes[0].replica.journal)
+  expect @sessions.all(session => session.attempt is none)
+
+  // Everyone is served everywhere, in one round trip.
+  for replica in 0..@nodes.size {
+    visits = List.filled_by(@sessions.size, session => Visit { session, replica })
+    for visit in visits { @view(visit) }
+    program = copy @nodes[0].replica.journal.program
+    expect @run_for(20ms) == visits.map(visit => Event.answered(visit, :shown(program)))
+  }
+}
+
+test "the last edit to arrive reaches every replica in time, with nobody asking for it" {
+  count = each(1, 2, 3, 4, 9)
+  var cluster = Cluster(count, 1)
+  cluster.open_session("ann")
+  delay = each(20s, 20.45s, 20.95s)
+  cluster.set_faults(Faults { delay: Delay { shortest: delay, longest: delay } })
+  made = cluster.change(Visit { session: 0, replica: each(0..count) }, "keynote", "09:00")
+
+  // No resend gets through, so the slow copy is the only one.
+  cluster.set_faults(Faults { lose: 100 })
+  expect cluster.run_for(4s).size == 1
+  expect cluster.settled_programs() == List.filled(count, program_of([made]))
+}
+
+// Unlike a script's lines, these take no time, so organizers often act at the same instant.
+type Move =
+  | view(Who, Where)
+  | change(Who, Where, Word, Word?)
+  | retry(Who, Where)
+  | crash(Where)
+  | restart(Where)
+  | cut(Where, Where)
+  | faults(lose: Percent, repeat: Percent, longest: Tenths)
+  | wait(Tenths)
+
+type Who = Int where 0 <= it < 3
+type Where = Int where 0 <= it < 4
+type Word = one | two
+type Tenths = Int where 0 <= it <= 50
+
+fn Cluster.make(edit self, move: Move) {
+  match move {
+    :view(session, replica) => @view(Visit { session, replica })
+    :change(session, replica, talk, slot) => {
+      _ = @change(Visit { session, replica }, talk.name, slot.map(word => "{word.name}"))
+    }
+    :retry(session, replica) => { _ = @retry(Visit { session, replica }) }
+    :crash(id) => @crash(id)
+    :restart(id) => @restart(id)
+    :cut(a, b) => @cut(a, b)
+    :faults(lose, repeat, longest) =>
+      @set_faults(Faults { lose, repeat, delay: Delay { shortest: 0s, longest: 100ms * longest } })
+    :wait(length) => { _ = @run_for(100ms * length) }
+  }
+}
+
+test "whatever came before, settling leaves the same edits on every disk" (
+  seed: Int,
+  moves: List<Move>,
+) {
+  var cluster = Cluster(4, seed)
+  for organizer in ["ann", "bob", "cy"] { cluster.open_session(organizer) }
+  for move in moves { cluster.make(move) }
+  cluster.expect_to_settle()
 }

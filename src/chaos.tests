@@ -22,6 +22,24 @@ test "a long run meets every fault, and still serves most requests" {
   expect totals.edits_confirmed + totals.programs_shown > totals.turned_away + totals.unanswered
 }
 
+// Random runs only test what their scripts contain.
+test "a random script has every kind of line, and is rough again after it settles" {
+  lines = generate(Shape { steps: 3000 }, 1).lines()
+  for word in [
+    "reads", "schedules", "cancels", "retries", "&", "crash", "restart", "cut", "mend", "wait",
+    "settle", "5s",
+  ] {
+    expect lines.any(line => line.words().has(word))
+  }
+
+  expect lines.any(line => line.ends_with(" reads"))
+  for at, line in lines {
+    if at == 0 or line == "settle" {
+      expect lines[at + 1..at + 4] == ["lose 15%", "repeat 15%", "delay 5ms to 300ms"]
+    }
+  }
+}
+
 test "with no faults, every request is served" (seed: Int, replicas: Few) {
   generated = generate(Shape { replicas }, seed)
   steps = generated.steps.filter_map(step => {

@@ -132,6 +132,14 @@ test "a random run is its generated script, played with the same seed" with scen
   })
 }
 
+test "the seed decides a script's faults" with scenarios {
+  with_tool(() => {
+    input = "replicas hall\ndelay 0s to 1s\nann at hall reads"
+    expect run_command("run - --seed 1", input: input)
+      != run_command("run - --seed 2", input: input)
+  })
+}
+
 test "a count that's out of range is refused" with scenarios {
   with_tool(() => {
     option = each("--replicas", "--organizers", "--talks")

@@ -1,3 +1,4 @@
+import ./journal { Batch }
 import ./token { Token }
 
 fn pull(from: Size, to: Size) -> Message { :pull(from, to, Token {}) }
@@ -54,4 +55,11 @@ test "a cut link loses messages both ways, until it's mended" {
   if each(true, false) { network.mend(0, 1) } else { network.calm() }
   network.send(pull(0, 1), 0s)
   expect drain(edit network).map(packet => packet.is_lost) == [false]
+}
+
+test "a cut link loses edits that were already on their way" {
+  var network = Network(1)
+  network.send(:batch(0, 1, Batch { after: Token {}, logs: [] }), 0s)
+  network.cut(0, 1)
+  expect drain(edit network).map(packet => packet.is_lost) == [true]
 }

@@ -1,5 +1,6 @@
 // A real cluster keeps every promise, so no script can show that a run uses its audit. These tests
 // break each promise from outside the cluster, and expect the run to say so.
+import ./network { Delay }
 import ./program { Edit }
 import ./script { parse }
 
@@ -78,4 +79,21 @@ test "each settle in a script is audited, and so is its end" {
   simulation.lose_everything()
   last_line = each("wait 1s", "settle")
   expect simulation.play_script(script_of(["settle", last_line])).violations == 2 * venues.size
+}
+
+test "each kind of fault is set by its line, and leaves the others alone" {
+  lines = ["lose 20%", "repeat 30%", "delay 1s to 2s"]
+  first = each(0..3)
+  expect midway(lines[first..] + lines[..first]).cluster.faults()
+    == Faults { lose: 20, repeat: 30, delay: Delay { shortest: 1s, longest: 2s } }
+}
+
+test "a wait is as long as it says" {
+  expect midway(["wait 1.5s", "wait 2ms"]).cluster.now == 1502ms
+}
+
+test "each crash and each unanswered request is counted once" {
+  lines = ["crash hall", "crash hall", "ann at hall reads", "restart hall", "crash hall"]
+  totals = midway(lines).totals
+  expect totals.crashes == 2 and totals.unanswered == 1
 }

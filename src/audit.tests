@@ -57,3 +57,10 @@ test "settled replicas have to agree, and to have every confirmed edit" {
   expect audit.settled("annex", showing(first), showing(first)) == broke("annex", :not_forgotten)
   expect audit.settled("annex", showing(third), showing(third)) == []
 }
+
+test "an old edit that's confirmed late doesn't excuse forgetting a newer one" {
+  var audit = audit_of([first, second])
+  audit.confirmed("ann", second)
+  audit.confirmed("bob", first)
+  expect audit.settled("annex", showing(first), showing(first)) == broke("annex", :not_forgotten)
+}

@@ -279,6 +279,9 @@ pub fn Cluster.mend(edit self, a: Size, b: Size) { @network.mend(a, b) }
 // Ends every fault and restarts every replica. Returns the time by which they should all agree.
 // That's worked out from the timers, and not by looking, so that agreement can be checked then.
 pub fn Cluster.calm(edit self) -> Duration {
+  claim every node in @nodes { node.is_up }
+  claim @network.faults == Faults {}
+
   @network.calm()
   for id in 0..@nodes.size { @restart(id) }
 

@@ -156,12 +156,13 @@ fn Cluster.expect_to_settle(edit self) {
 }
 
 test "the last edit to arrive reaches every replica in time, with nobody asking for it" {
-  count = each(1, 2, 3, 4, 9)
+  count = each(1, 2, 3, 4, 9, 60)
   var cluster = Cluster(count, 1)
   cluster.open_session("ann")
   delay = each(20s, 20.45s, 20.95s)
   cluster.set_faults(Faults { delay: Delay { shortest: delay, longest: delay } })
-  made = cluster.change(Visit { session: 0, replica: each(0..count) }, "keynote", "09:00")
+  origin = if count < 10 { each(0..count) } else { count / 2 }
+  made = cluster.change(Visit { session: 0, replica: origin }, "keynote", "09:00")
 
   // No resend gets through, so the slow copy is the only one.
   cluster.set_faults(Faults { lose: 100 })

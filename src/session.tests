@@ -49,6 +49,11 @@ test "a request is sent again until patience runs out, and can then be retried u
   expect session.tick(3s) == :give_up(1)
   expect session.tick(4s) is none
   expect session.retry(0, 5s) == request
+
+  // A retry gets the same patience as a new request.
+  expect session.tick(5499ms) is none
+  expect session.tick(7999ms) == :resend(0, request)
+  expect session.tick(8s) == :give_up(0)
 }
 
 test "only the replica that's being tried can turn a request away" {

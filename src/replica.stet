@@ -78,6 +78,16 @@ pub spec fn has_heard_of(replica: Replica, change: Edit) -> Bool {
     or any held in replica.waiting { held.request.action == :change(change) }
 }
 
+spec fn confirms(sent: [Message], change: Edit) -> Bool {
+  any message in sent {
+    message is :reply(_, reply) and reply.outcome is :served(:confirmed(made), _) and made == change
+  }
+}
+
+spec fn is_new(change: Edit, replica: Replica, before: Replica) -> Bool {
+  has_edit(replica.journal.logs, change) and not has_edit(before.journal.logs, change)
+}
+
 spec fn asks(replica: Replica, peer: Int, sent: [Message]) -> Bool {
   any message in sent {
     message is :pull(from, to, _) and from == replica.id and to == peer
@@ -127,6 +137,11 @@ pub fn Replica.receive_request(edit self, request: Request, now: Duration) -> Li
     if has_heard_of(self, change) {
       has_heard_of(old self, change) or request.action == :change(change)
     }
+  }
+
+  // An organizer's edit only goes into the logs as it's confirmed, and so never while it's waiting.
+  claim every change: Edit {
+    if is_new(change, self, old self) { confirms(result, change) }
   }
 
   if @can_serve(request) { return [@serve(request)] }
@@ -229,6 +244,10 @@ pub fn Replica.receive_batch(edit self, batch: Batch) -> List<Message> {
     }
   }
 
+  claim every change: Edit {
+    if is_new(change, self, old self) { has_edit(batch.logs, change) or confirms(result, change) }
+  }
+
   @journal.merge(batch)
   @serve_waiting()
 }
@@ -240,6 +259,10 @@ fn Replica.serve_waiting(edit self) -> List<Message> {
   claim has_only_added_own_edits(self, old self)
   claim every change: Edit {
     if has_heard_of(self, change) { has_heard_of(old self, change) }
+  }
+
+  claim every change: Edit {
+    if is_new(change, self, old self) { confirms(result, change) }
   }
 
   var replies = List<Message>()

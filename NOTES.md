@@ -18,6 +18,9 @@
    of an old edit never undoes it.
 5. A confirmed edit is never forgotten, whichever replicas crash.
 6. Once the network settles, every replica shows the same program.
+7. The edit that's confirmed to me is the one that I asked for, and I'm never shown one that nobody
+   asked for.
+8. A replica that has crashed is silent until it restarts. What it had sent may still arrive.
 
 ## Other rules that a user would notice
 - An edit waits for a replica to catch up, just as a read does.

@@ -65,22 +65,50 @@ src/cluster.stet joins those to the network, and has the proofs about the whole 
 These hold for any number of replicas and organizers, any crashes, and any loss, delay or repeating
 of messages.
 
+**What organizers are told**
+- The edit that's sent has the talk, the slot and the organizer that were asked for, and it's the
+  one that's confirmed. No replica holds or shows an edit that nobody asked for.
 - A program that an organizer is shown has every edit that was confirmed to them, and every edit
   that they were shown before, or a later edit of that talk. On a tie in time, names decide.
-- A replica that's behind a request's token neither answers it nor makes its edit until it has
-  caught up. One that isn't behind answers as soon as the request arrives.
 - A new edit outranks all that its organizer had made or seen, even if their clock is wrong, and
   no replica ever goes back to an edit that's outranked.
+
+**When a replica answers**
+- A replica that's up and isn't behind a request's token answers as soon as the request arrives.
+- One that's behind asks all of its peers, and neither answers nor makes the edit meanwhile. Unless
+  it crashes, it answers as soon as it has caught up, or else refuses when its timers next run
+  after the wait is over.
+
+**Crashes**
+- A replica that's down sends nothing, and doesn't change.
 - A confirmed edit is on some replica's disk, and stays there.
-- Replicas that have caught up with all the others show the same program, which has every confirmed
-  edit or a later one.
+
+**Catching up**
+- A replica that's up sends a pull whenever its timers run and one is due. Peers take turns, so each
+  is asked within as many pulls as there are peers, unless a restart begins the turns again.
+- A peer that gets a pull sends every edit that it has and the asker lacked. When those arrive, the
+  asker takes them all in, however late they are.
+- Settling restarts every replica. Those that have caught up with all the others show the same
+  program, which has every confirmed edit or a later one, and are behind nobody's token.
+
+## Where the proofs stop
+
+- They cover each step of catching up, but not that the steps are all done by the time that `settle`
+  ends. So "once the network settles, all replicas agree" is only tested as a whole.
+- They're about the cluster's calls and events, and not about the script or the printed words.
+- They say nothing of a call that panics. Indexes, arithmetic and a few assumptions, such as that a
+  replica's number exists, are checked at run time.
 
 ## What's only tested
 
-- That replicas do catch up once the network settles, and that a waiting request is served or
-  turned away in time. The audit also checks agreement in every run.
-- That a healthy network serves every request, and that faults happen as often as asked.
-- Reading scripts, printing, and the audit itself.
+- That every replica has caught up when `settle` ends, even if nobody asks for the last edit.
+- That timers run ten times a second, and that an organizer sends a request again, hears a refusal
+  and gives up on time.
+- That a healthy network delivers every message and serves every request, that faults happen as
+  often as asked, and that random scripts have every kind.
+- Reading scripts, and printing. One test checks the promises again from a run's printed words.
+- The audit, which checks every run as it's played. Tests break each promise on purpose, and expect
+  the run to print it and count it (src/simulation.tests).
 
 The tests play random scripts on up to 40 replicas, and one of a million steps, which takes a few
 seconds. Logs are never trimmed, so memory grows with the number of edits. It also grows with the

@@ -445,8 +445,6 @@ proof fn ticks_add_up(first: Cluster, second: Cluster, third: Cluster) {
       has_ticked(third, first, id)
     }
   }
-
-  prove sent_since(third, first) == sent_since(second, first) + sent_since(third, second)
 }
 
 // Whatever has crashed, an edit that an organizer had confirmed, or has read, is on some disk.

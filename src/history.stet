@@ -67,6 +67,7 @@ pub proof fn messages_stay_true(messages: [Message], earlier: [List<Edit>], late
 
   // Each one stays true by itself, since logs only grow.
   prove every message in messages { is_true(message, later) } by {
+    // The prover can do without this, but it's the reason.
     message_stays_true(message, earlier, later)
   }
 }

@@ -105,6 +105,36 @@ test "organizers act at once, and every message comes twice" with scenarios {
   })
 }
 
+test "a late copy of a replaced edit leaves nobody behind" with scenarios {
+  with_tool(() => {
+    expect responses([
+      "delay 5s",
+      "ann at hall schedules keynote 09:00 &",  // This copy is slow, and a resend overtakes it.
+      "delay 10ms",
+      "wait 1s",
+      "ann at hall schedules keynote 10:00",
+      "ann at annex reads",
+      "cut hall annex",
+      "cut cafe annex",
+      "wait 5s",
+      "ann at hall reads",
+      "ann at annex reads",
+    ])
+      == [
+        "hall confirms to ann that keynote is at 09:00, token [hall:1]",
+        "hall confirms to ann that keynote is at 10:00, token [hall:2]",
+        "annex shows ann the program, token [hall:2]",
+        "10:00: keynote (by ann)",
+        "hall shows ann the program, token [hall:2]",
+        "10:00: keynote (by ann)",
+        "annex shows ann the program, token [hall:2]",
+        "10:00: keynote (by ann)",
+        "every replica agrees on the program",
+        "10:00: keynote (by ann)",
+      ]
+  })
+}
+
 test "the messages behind a catch-up can be shown" with scenarios {
   with_tool(() => {
     lines = "replicas a b c\ncrash c\nann at a cancels lunch\nrepeat 100%\nann at b reads"

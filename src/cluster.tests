@@ -211,3 +211,11 @@ test "whatever came before, settling leaves the same edits on every disk" (
   for move in moves { cluster.make(move) }
   cluster.expect_to_settle()
 }
+
+test "however often an edit arrives, a replica counts it once" (seed: Int, moves: List<Move>) {
+  var cluster = Cluster(4, seed)
+  for organizer in ["ann", "bob", "cy"] { cluster.open_session(organizer) }
+  for move in moves { cluster.make(move) }
+  _ = cluster.settled_programs()
+  for log in cluster.nodes[0].replica.journal.logs { expect Set.of(log).size == log.size }
+}

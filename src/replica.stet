@@ -88,6 +88,16 @@ spec fn is_new(change: Edit, replica: Replica, before: Replica) -> Bool {
   has_edit(replica.journal.logs, change) and not has_edit(before.journal.logs, change)
 }
 
+// A replica never logs an edit as its own if it has it already, even if it has since been replaced.
+// That would raise the count in tokens, and leave its peers behind for nothing.
+spec fn logs_no_repeat(replica: Replica, before: Replica) -> Bool {
+  own = replica.journal.logs[replica.id]
+  every at in before.journal.logs[before.id].size..own.size {
+    not has_edit(before.journal.logs, own[at])
+      and every earlier in 0..at { own[earlier] != own[at] }
+  }
+}
+
 spec fn asks(replica: Replica, peer: Int, sent: [Message]) -> Bool {
   any message in sent {
     message is :pull(from, to, _) and from == replica.id and to == peer
@@ -132,7 +142,7 @@ pub fn Replica.receive_request(edit self, request: Request, now: Duration) -> Li
 
   claim has_same_timer(self, old self)
   claim are_true(result, @journal.logs) and are_from(result, self)
-  claim has_only_added_own_edits(self, old self)
+  claim has_only_added_own_edits(self, old self) and logs_no_repeat(self, old self)
   claim every change: Edit {
     if has_heard_of(self, change) {
       has_heard_of(old self, change) or request.action == :change(change)
@@ -162,7 +172,7 @@ fn Replica.serve(edit self, request: Request) -> Message {
   proved require @can_serve(request)
   claim result is :reply(_, reply) and reply.request == request and reply.outcome is :served(_, _)
   claim is_true(result, @journal.logs) and are_from([result], self)
-  claim has_only_added_own_edits(self, old self)
+  claim has_only_added_own_edits(self, old self) and logs_no_repeat(self, old self)
   claim @waiting == old @waiting
   claim every change: Edit {
     if has_edit(@journal.logs, change) {
@@ -256,7 +266,7 @@ fn Replica.serve_waiting(edit self) -> List<Message> {
   claim serves_all_it_can(self, old self, result)
   claim every message in result { message is :reply(_, _) }
   claim are_true(result, @journal.logs) and are_from(result, self)
-  claim has_only_added_own_edits(self, old self)
+  claim has_only_added_own_edits(self, old self) and logs_no_repeat(self, old self)
   claim every change: Edit {
     if has_heard_of(self, change) { has_heard_of(old self, change) }
   }

@@ -6,7 +6,15 @@ import ./token { Token }
 pub type Logs = List<List<Edit>>
 
 // All of this is on disk, so a restart takes no longer as the logs grow.
-pub type Journal { pub readonly logs: Logs, pub readonly program: Program }
+pub type Journal {
+  pub readonly logs: Logs,
+  pub readonly program: Program,
+
+  // Every edit in the logs, so that a repeat is recognized without a search.
+  pub readonly edits: Set<Edit> = Set(),
+}
+  claim every change: Edit { @edits.has(change) == has_edit(@logs, change) }
+
   // The program is the latest edit of each talk in the logs.
   claim every log in @logs {
     every change in log { shows(@program, change) }
@@ -72,6 +80,7 @@ pub fn Journal.append(edit self, origin: Size, edits: [Edit]) {
 
   @logs[origin].extend(edits)
   @program.apply_all(edits)
+  @edits.extend(edits)
 }
 
 // The edits here that a replica with this token lacks.

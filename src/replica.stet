@@ -183,8 +183,7 @@ fn Replica.serve(edit self, request: Request) -> Message {
   answer: Answer = match request.action {
     :view => :shown(@journal.program)
     :change(change) => {
-      is_repeat = @journal.program.latest.get(change.talk) == change
-      if not is_repeat { @journal.append(@id, [change]) }
+      if not @journal.edits.has(change) { @journal.append(@id, [change]) }
       :confirmed(change)
     }
   }

@@ -135,6 +135,58 @@ test "a late copy of a replaced edit leaves nobody behind" with scenarios {
   })
 }
 
+test "a slow refusal doesn't end a retry at a replica that has caught up" with scenarios {
+  with_tool(() => {
+    expect responses([
+      "cut hall annex",
+      "cut cafe annex",
+      "ann at hall schedules keynote 09:00",
+      "ann at annex schedules keynote 10:00 &",
+      "wait 700ms",
+      "delay 2s",  // The annex's refusal is slow.
+      "wait 200ms",
+      "delay 10ms",
+      "mend hall annex",
+      "bob at hall reads",
+      "bob at annex reads",
+      "delay 1s",
+      "ann at annex retries",
+    ])
+      == [
+        "hall confirms to ann that keynote is at 09:00, token [hall:1]",
+        "hall shows bob the program, token [hall:1]",
+        "09:00: keynote (by ann)",
+        "annex shows bob the program, token [hall:1]",
+        "09:00: keynote (by ann)",
+        "annex confirms to ann that keynote is at 10:00, token [hall:1 annex:1]",
+        "every replica agrees on the program",
+        "10:00: keynote (by ann)",
+      ]
+  })
+}
+
+test "a retry gives the replica its full time to catch up" with scenarios {
+  with_tool(() => {
+    expect responses([
+      "cut hall annex",
+      "cut cafe annex",
+      "ann at hall schedules keynote 09:00",
+      "ann at annex reads &",
+      "wait 700ms",
+      "ann at annex retries &",
+      "wait 300ms",
+      "mend hall annex",
+    ])
+      == [
+        "hall confirms to ann that keynote is at 09:00, token [hall:1]",
+        "annex shows ann the program, token [hall:1]",
+        "09:00: keynote (by ann)",
+        "every replica agrees on the program",
+        "09:00: keynote (by ann)",
+      ]
+  })
+}
+
 test "the messages behind a catch-up can be shown" with scenarios {
   with_tool(() => {
     lines = "replicas a b c\ncrash c\nann at a cancels lunch\nrepeat 100%\nann at b reads"

@@ -178,6 +178,7 @@ type Move =
   | crash(Where)
   | restart(Where)
   | cut(Where, Where)
+  | mend(Where, Where)
   | faults(lose: Percent, repeat: Percent, longest: Tenths)
   | wait(Tenths)
 
@@ -196,6 +197,7 @@ fn Cluster.make(edit self, move: Move) {
     :crash(id) => @crash(id)
     :restart(id) => @restart(id)
     :cut(a, b) => @cut(a, b)
+    :mend(a, b) => @mend(a, b)
     :faults(lose, repeat, longest) =>
       @set_faults(Faults { lose, repeat, delay: Delay { shortest: 0s, longest: 100ms * longest } })
     :wait(length) => { _ = @run_for(100ms * length) }
@@ -218,4 +220,64 @@ test "however often an edit arrives, a replica counts it once" (seed: Int, moves
   for move in moves { cluster.make(move) }
   _ = cluster.settled_programs()
   for log in cluster.nodes[0].replica.journal.logs { expect Set.of(log).size == log.size }
+}
+
+// Follows a run from outside, to see whether each refusal was deserved.
+type Onlooker {
+  cluster: Cluster,
+
+  // For each session, when it last asked or retried, and when its replica was last seen to be
+  // behind.
+  asked_at: [Duration; 3] = [0s; 3],
+  behind_at: [Duration; 3] = [0s; 3],
+}
+
+fn Onlooker.make(edit self, move: Move) {
+  if move is :view(who, _) | :change(who, _, _, _) | :retry(who, _) {
+    @asked_at[who] = @cluster.now
+  }
+
+  if move is :wait(length) { @watch_for(100ms * length) } else { @cluster.make(move) }
+}
+
+fn Onlooker.watch_for(edit self, time: Duration) {
+  until = @cluster.now + time
+  while @cluster.step(until) is some(event) {
+    if event is :turned_away(visit) {
+      expect @behind_at[visit.session] >= @asked_at[visit.session] + 800ms
+    }
+
+    for who, session in @cluster.sessions {
+      attempt = session.attempt else continue
+      held = @cluster.nodes[attempt.replica].replica.journal.token()
+      if not held.covers(session.token) { @behind_at[who] = @cluster.now }
+    }
+  }
+}
+
+test "nobody is turned away, unless their replica was still behind 0.8s after they asked" (
+  seed: Int,
+  moves: List<(Move, Tenths, Who)>,
+) {
+  var cluster = Cluster(4, seed)
+
+  // Everyone has an edit that the last replica lacks, and has just asked there.
+  for who, organizer in ["ann", "bob", "cy"] {
+    cluster.open_session(organizer)
+    cluster.cut(who, 3)
+    _ = cluster.change(Visit { session: who, replica: who }, "keynote", "09:00")
+  }
+
+  _ = cluster.run_for(20ms)
+  var onlooker = Onlooker { cluster }
+  for who in 0..3 { onlooker.make(:view(who, 3)) }
+
+  // Drawn moves seldom retry at the same replica by themselves, so someone does after each.
+  for (move, pause, who) in moves {
+    onlooker.make(move)
+    onlooker.watch_for(20ms * pause)
+    onlooker.make(:retry(who, 3))
+  }
+
+  onlooker.watch_for(10s)
 }

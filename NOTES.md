@@ -28,8 +28,9 @@
 - An edit is confirmed even if a later one has already replaced it.
 - An edit is confirmed once one replica has it. If that replica crashes before passing it on, its
   organizer can't be served anywhere until it restarts.
-- A request is sent again about every half second, and the organizer gives up after 3 seconds. A
-  reply that comes after that is ignored, unless they're retrying the request.
+- A request is sent again about every half second, and the organizer gives up after 3 seconds. An
+  answer that comes after that is ignored, unless they're retrying the request.
+- A retry gives the replica its full time to catch up, and a refusal of an earlier attempt is ignored.
 - An organizer has one request out at a time. A new one abandons the last, and nothing more is
   printed about that one or counted, though its edit may still take effect.
 - Organizers don't crash or lose their tokens. Cut links are only between replicas.

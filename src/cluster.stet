@@ -10,7 +10,7 @@ import ./replica {
   Replica, answers_or_asks, answers_pull, catch_up_time, has_heard_of, has_taken_in, pull_interval,
   runs_timers, serves_all_it_can,
 }
-import ./session { Session, patience }
+import ./session { Session, is_waiting_for, patience }
 
 // How often replicas and sessions look at their timers.
 const tick_interval = 100ms
@@ -197,10 +197,8 @@ pub spec fn acts_on(event: Event, cluster: Cluster, before: Cluster) -> Bool {
     :batch(_, to, batch) => has_taken_in(cluster.nodes[to].replica, batch)
       and serves_all_it_can(cluster.nodes[to].replica, before.nodes[to].replica, sent)
 
-    // A reply that isn't passed on is a refusal, or else nobody was waiting for it.
-    :reply(_, reply) => reply.outcome is :not_yet
-      or before.sessions[reply.request.session].attempt is none
-      or before.sessions[reply.request.session].unserved != reply.request
+    // A reply is passed on unless nobody was waiting for it.
+    :reply(_, reply) => not is_waiting_for(before.sessions[reply.request.session], reply)
   }
 }
 
@@ -243,7 +241,12 @@ pub fn Cluster.change(edit self, visit: Visit, talk: Str, slot: Text?) -> Edit {
 
 // Returns the request that's being tried again, or none if the session's last one was served.
 pub fn Cluster.retry(edit self, visit: Visit) -> Request? {
-  claim result == (old @sessions)[visit.session].unserved
+  claim if (old @sessions)[visit.session].unserved is some(earlier) {
+    result is some(request) and request.is_same_as(earlier) and request.retries > earlier.retries
+  } else {
+    result is none
+  }
+
   claim if result is some(request) { has_only_sent(self, old self, visit, request.action) }
 
   request = try @sessions[visit.session].retry(visit.replica, @now)
@@ -351,7 +354,7 @@ fn Cluster.deliver_reply(edit self, from: Size, reply: Reply) -> Event {
   claim acts_on(result, self, old self)
 
   visit = Visit { session: reply.request.session, replica: from }
-  if not @sessions[visit.session].receive(from, reply) { return :delivered(:reply(from, reply)) }
+  if not @sessions[visit.session].receive(reply) { return :delivered(:reply(from, reply)) }
 
   match reply.outcome {
     :served(answer, _) => :answered(visit, answer)

@@ -204,6 +204,20 @@ test "the messages behind a catch-up can be shown" with scenarios {
   })
 }
 
+test "the messages of a retry say which attempt they belong to" with scenarios {
+  with_tool(() => {
+    lines = "replicas a\nann at a reads &\nann at a retries"
+    printed = run_command("run - --show messages", input: lines).stdout.lines()
+    expect printed.has(
+      each(
+        "   0.011s      ann -> a: request 1, token []",
+        "   0.012s      ann -> a: request 1 (retry 1), token []",
+        "   0.022s      a -> ann: answer to request 1 (retry 1)",
+      )
+    )
+  })
+}
+
 test "a random run is its generated script, played with the same seed" with scenarios {
   with_tool(() => {
     options = "--seed 7 --replicas 4 --steps 40"

@@ -5,8 +5,19 @@ import ./token { Token }
 
 pub type Action = view | change(Edit)
 
-// `number` tells a session's requests apart. A request that's sent again keeps its number.
-pub data Request { session: Size, number: Int, token: Token, action: Action }
+// `number` tells a session's requests apart, and `retries` tells the attempts at one request apart.
+// A device that sends a request again during an attempt keeps both.
+pub data Request { session: Size, number: Int, retries: Int = 0, token: Token, action: Action }
+
+// Whether these are attempts at the same request.
+pub fn Request.is_same_as(self, other: Request) -> Bool {
+  claim result == (self == Request { ..other, retries: @retries })
+
+  @session == other.session
+    and @number == other.number
+    and @token == other.token
+    and @action == other.action
+}
 
 pub type Answer = shown(Program) | confirmed(Edit)
 pub type Outcome = served(Answer, Token) | not_yet

@@ -79,9 +79,16 @@ fn Session.start(edit self, take action: Action, replica: Size, now: Duration) -
 // Tries the latest request again, at any replica. Returns none if it has been served. An edit keeps
 // its time, so it does no harm if the first attempt got through as well.
 pub fn Session.retry(edit self, replica: Size, now: Duration) -> Request? {
-  claim result == old @unserved and @unserved == old @unserved
+  claim @unserved == result
+  claim if old @unserved is some(earlier) {
+    result is some(request) and request.is_same_as(earlier) and request.retries > earlier.retries
+  } else {
+    result is none
+  }
 
-  request = try @unserved
+  var request = try @unserved
+  request.retries += 1
+  @unserved = request
   @attempt = new_attempt(replica, now)
   request
 }
@@ -90,20 +97,22 @@ fn new_attempt(replica: Size, now: Duration) -> Attempt {
   Attempt { replica, resend_at: now + resend_interval, deadline: now + patience }
 }
 
+// An answer is good whichever attempt it was sent for. A refusal only speaks for its own, since the
+// organizer may have walked to another replica, or this one may have caught up.
+pub spec fn is_waiting_for(session: Session, reply: Reply) -> Bool {
+  session.attempt is not none and session.unserved is some(request) and match reply.outcome {
+    :served(_, _) => reply.request.is_same_as(request)
+    :not_yet => reply.request == request
+  }
+}
+
 // Returns whether the reply ends the attempt, and so is passed on to the organizer.
-pub fn Session.receive(edit self, from: Size, reply: Reply) -> Bool {
+pub fn Session.receive(edit self, reply: Reply) -> Bool {
   proved require if reply.outcome is :served(:confirmed(made), _) {
     reply.request.action == :change(made)
   }
 
-  // The answer to the request that's out is always taken, and no reply to any other is.
-  claim if result { old @unserved == reply.request }
-  claim if old @attempt is not none
-      and old @unserved == reply.request
-      and reply.outcome is :served(_, _) {
-    result
-  }
-
+  claim result == is_waiting_for(old self, reply)
   claim if result and reply.outcome is :served(answer, token) {
     reply.request.token == old @token
       and @unserved is none
@@ -117,12 +126,11 @@ pub fn Session.receive(edit self, from: Size, reply: Reply) -> Bool {
     @token == old @token and @known == old @known and @unserved == old @unserved
   }
 
-  attempt = @attempt else return false
-  if @unserved != reply.request { return false }
+  request = @unserved else return false
+  if @attempt is none or not reply.request.is_same_as(request) { return false }
 
   match reply.outcome {
-    // A replica that the organizer has walked away from doesn't speak for the one they're at.
-    :not_yet => if from != attempt.replica { return false }
+    :not_yet => if reply.request.retries != request.retries { return false }
     :served(answer, token) => {
       @unserved = none
       @token = token

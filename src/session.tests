@@ -16,7 +16,7 @@ test "the token that comes back goes out with the next request" {
   var session = Session(0, "ann")
   first = session.view(0, 0s)
   expect first.token == Token {}
-  expect session.receive(0, showing(first, []))
+  expect session.receive(showing(first, []))
   expect session.view(1, 1s).token == later_token
 }
 
@@ -24,9 +24,9 @@ test "a repeated reply, or one to an earlier request, is ignored" {
   var session = Session(0, "ann")
   first = session.view(0, 0s)
   second = session.view(0, 0s)
-  expect not session.receive(0, showing(first, []))
-  expect session.receive(0, showing(second, []))
-  expect not session.receive(0, showing(second, []))
+  expect not session.receive(showing(first, []))
+  expect session.receive(showing(second, []))
+  expect not session.receive(showing(second, []))
 }
 
 test "an edit is dated by the clock, but after all that its organizer has made or seen" {
@@ -36,11 +36,11 @@ test "an edit is dated by the clock, but after all that its organizer has made o
 
   from_fast_clock = Edit { time: 900_000, organizer: "bob", talk: "keynote", slot: none }
   request = session.view(0, 6s)
-  expect session.receive(0, showing(request, [from_fast_clock]))
+  expect session.receive(showing(request, [from_fast_clock]))
   expect time_of(session.change("keynote", "11:00", 0, 7s)) == 900_001
 }
 
-test "a request is sent again until patience runs out, and can then be retried unchanged" {
+test "a request is sent again until patience runs out, and can then be retried with the same edit" {
   var session = Session(0, "ann")
   request = session.change("keynote", "09:00", 1, 0s)
   expect session.tick(499ms) is none
@@ -48,26 +48,35 @@ test "a request is sent again until patience runs out, and can then be retried u
   expect session.tick(999ms) is none
   expect session.tick(3s) == :give_up(1)
   expect session.tick(4s) is none
-  expect session.retry(0, 5s) == request
+  retried = Request { ..request, retries: 1 }
+  expect session.retry(0, 5s) == retried
 
   // A retry gets the same patience as a new request.
   expect session.tick(5499ms) is none
-  expect session.tick(7999ms) == :resend(0, request)
+  expect session.tick(7999ms) == :resend(0, retried)
   expect session.tick(8s) == :give_up(0)
 }
 
-test "only the replica that's being tried can turn a request away" {
+test "only a refusal of the latest attempt turns a request away" {
   var session = Session(0, "ann")
-  refusal = Reply { request: session.view(0, 0s), outcome: :not_yet }
-  _ = session.retry(1, 1s)
-  expect not session.receive(0, refusal)
-  expect session.receive(1, refusal)
+  first = session.view(0, 0s)
+  second = session.retry(each(0, 1), 1s) else panic("it wasn't served")
+  expect not session.receive(Reply { request: first, outcome: :not_yet })
+  expect session.receive(Reply { request: second, outcome: :not_yet })
   expect session.attempt is none and session.token == Token {}
+}
+
+test "an answer to an earlier attempt still serves a retry" {
+  var session = Session(0, "ann")
+  first = session.view(0, 0s)
+  _ = session.retry(each(0, 1), 1s)
+  expect session.receive(showing(first, []))
+  expect session.attempt is none and session.token == later_token
 }
 
 test "a request that was served can't be retried" {
   var session = Session(0, "ann")
   request = session.view(0, 0s)
-  expect session.receive(0, showing(request, []))
+  expect session.receive(showing(request, []))
   expect session.retry(1, 1s) is none
 }

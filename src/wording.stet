@@ -1,5 +1,5 @@
 // How a run's values read in its output. `replicas` holds the replicas' names.
-import ./message { Message }
+import ./message { Message, Request }
 import ./program { Edit, Program }
 import ./token { Token }
 
@@ -31,16 +31,21 @@ pub fn program_lines(program: Program) -> List<Text> {
   if lines.is_empty() { ["no talks"] } else { lines.sorted() }
 }
 
+fn request_text(request: Request) -> Text {
+  suffix = if request.retries == 0 { "" } else { " (retry {request.retries})" }
+  "request {request.number}{suffix}"
+}
+
 // Says who sent a message to whom, and what's in it. `organizer` names a session's owner.
 pub fn message_text(message: Message, replicas: [Text], organizer: fn(Size) -> Text) -> Text {
   match message {
     :request(to, request) => {
       token = token_text(request.token, replicas)
-      "{organizer(request.session)} -> {replicas[to]}: request {request.number}, token {token}"
+      "{organizer(request.session)} -> {replicas[to]}: {request_text(request)}, token {token}"
     }
     :reply(from, reply) => {
       kind = if reply.outcome is :not_yet { "refusal of" } else { "answer to" }
-      "{replicas[from]} -> {organizer(reply.request.session)}: {kind} request {reply.request.number}"
+      "{replicas[from]} -> {organizer(reply.request.session)}: {kind} {request_text(reply.request)}"
     }
     :pull(from, to, token) =>
       "{replicas[from]} -> {replicas[to]}: pull after {token_text(token, replicas)}"

@@ -7,8 +7,8 @@ import ./message { Action, Answer, Message, Reply, Request, sender }
 import ./network { Faults, Network }
 import ./program { Edit, shows }
 import ./replica {
-  Replica, answers_or_asks, answers_pull, catch_up_time, has_heard_of, has_taken_in, pull_interval,
-  runs_timers, serves_all_it_can,
+  Replica, answers_or_asks, answers_pull, catch_up_time, has_heard_of, has_taken_in,
+  is_not_refused_early, pull_interval, runs_timers, serves_all_it_can,
 }
 import ./session { Session, is_waiting_for, patience }
 
@@ -122,6 +122,16 @@ pub type Cluster {
     }
   }
 
+  // A replica only refuses a request that it's still behind, once that has waited its full time.
+  claim every method {
+    every at in (old @network).sent.size..@network.sent.size {
+      if @network.sent[at] is :reply(from, _) {
+        from < (old @nodes).size
+          and is_not_refused_early(@network.sent[at], (old @nodes)[from].replica, @now)
+      }
+    }
+  }
+
 // A batch starts from edits that its receiver already holds, so it's never ignored, however late.
 spec fn leaves_no_gap(message: Message, nodes: [Node]) -> Bool {
   match message {
@@ -186,6 +196,12 @@ spec fn has_ticked(cluster: Cluster, before: Cluster, id: Int) -> Bool {
 pub spec fn acts_on(event: Event, cluster: Cluster, before: Cluster) -> Bool {
   if event is :ticked(_) {
     return every id in 0..cluster.nodes.size { has_ticked(cluster, before, id) }
+  }
+
+  // An organizer is only turned away if that replica refused their latest attempt.
+  if event is :turned_away(visit) {
+    return before.sessions[visit.session].unserved is some(request)
+      and before.network.sent.has(:reply(visit.replica, Reply { request, outcome: :not_yet }))
   }
 
   :delivered(message) = event else return true
@@ -348,6 +364,7 @@ fn Cluster.deliver(edit self, message: Message) -> Event {
 }
 
 fn Cluster.deliver_reply(edit self, from: Size, reply: Reply) -> Event {
+  proved require @network.sent.has(:reply(from, reply))
   proved require is_true_reply(reply, @history)
   claim keeps_promises(result, old @sessions, @sessions)
   claim answers_what_was_asked(result, old @sessions, @sessions)

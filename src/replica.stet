@@ -235,7 +235,10 @@ pub fn Replica.receive_batch(edit self, batch: Batch) -> List<Message> {
   require batch.logs.size == @journal.logs.size
   claim if holds((old @journal).logs, batch.after) { has_taken_in(self, batch) }
   claim serves_all_it_can(self, old self, result)
-  claim every message in result { message is :reply(_, _) }
+  claim every message in result {
+    message is :reply(_, reply) and reply.outcome is :served(_, _)
+  }
+
   claim has_same_timer(self, old self)
   claim are_true(result, @journal.logs) and are_from(result, self)
 
@@ -263,7 +266,10 @@ pub fn Replica.receive_batch(edit self, batch: Batch) -> List<Message> {
 
 fn Replica.serve_waiting(edit self) -> List<Message> {
   claim serves_all_it_can(self, old self, result)
-  claim every message in result { message is :reply(_, _) }
+  claim every message in result {
+    message is :reply(_, reply) and reply.outcome is :served(_, _)
+  }
+
   claim are_true(result, @journal.logs) and are_from(result, self)
   claim has_only_added_own_edits(self, old self) and logs_no_repeat(self, old self)
   claim every change: Edit {
@@ -293,6 +299,13 @@ spec fn refuses(sent: [Message], request: Request) -> Bool {
   any message in sent {
     message is :reply(_, reply) and reply.request == request and reply.outcome is :not_yet
   }
+}
+
+// If the message is a refusal, it's of a request that was waiting here, and whose wait is over.
+pub spec fn is_not_refused_early(message: Message, replica: Replica, now: Duration) -> Bool {
+  :reply(_, reply) = message else return true
+  reply.outcome is not :not_yet
+    or any held in replica.waiting { held.request == reply.request and now >= held.deadline }
 }
 
 // How many pulls away this peer's turn is. The next pull counts as one.
@@ -335,6 +348,7 @@ pub spec fn runs_timers(replica: Replica, before: Replica, now: Duration, sent: 
 // Turns away the requests that have waited too long, and asks the next peer for news if it's time.
 pub fn Replica.tick(edit self, now: Duration) -> List<Message> {
   claim runs_timers(self, old self, now, result)
+  claim every message in result { is_not_refused_early(message, old self, now) }
   claim every message in result { message is not :batch(_, _, _) }
   claim @journal.logs == old @journal.logs
   claim are_true(result, @journal.logs) and are_from(result, self)

@@ -10,7 +10,7 @@ import ./replica {
   Replica, answers_or_asks, answers_pull, catch_up_time, has_heard_of, has_taken_in,
   is_not_refused_early, pull_interval, runs_timers, serves_all_it_can,
 }
-import ./session { Session, is_waiting_for, patience }
+import ./session { Session, is_dated_fairly, is_waiting_for, patience }
 
 // How often replicas and sessions look at their timers.
 const tick_interval = 100ms
@@ -244,7 +244,7 @@ pub fn Cluster.change(edit self, visit: Visit, talk: Str, slot: Text?) -> Edit {
   claim result.talk == talk and result.slot == slot
   claim result.organizer == @sessions[visit.session].organizer
   claim has_only_sent(self, old self, visit, :change(result))
-  claim result.time >= @now.ms()
+  claim is_dated_fairly(result, (old @sessions)[visit.session], @now)
   claim every earlier in @sessions[visit.session].known { result.replaces(earlier) }
   claim @asked_for == old @asked_for + [result]
 

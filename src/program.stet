@@ -60,6 +60,7 @@ pub fn Program.apply_all(edit self, edits: [Edit]) {
 // The time of the newest edit, or 0 if there's none.
 pub fn Program.newest_time(self) -> Int {
   claim every _, winner in @latest { winner.time <= result }
+  claim result == 0 or any _, winner in @latest { winner.time == result }
 
   var newest = 0
   for _, winner in @latest { newest = max(newest, winner.time) }

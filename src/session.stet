@@ -23,7 +23,7 @@ pub type Session {
   requests_made: Int = 0,
 
   // The time of the newest edit that the organizer has made or seen.
-  newest_time: Int = 0,
+  pub readonly newest_time: Int = 0,
 
   // Every edit that was confirmed to the organizer, or was in a program that they were shown.
   pub readonly known: ProofOnly<List<Edit>> = proof_only([]),
@@ -33,10 +33,31 @@ pub type Session {
     made.organizer == @organizer and made.time <= @newest_time
   }
   claim every change in @known { change.time <= @newest_time }
+  claim @newest_time >= 0
   claim every method { @newest_time >= old @newest_time }
+
+  // Only an edit that's made or seen moves that time on, so the next one isn't dated needlessly
+  // late.
+  claim every method {
+    @newest_time == old @newest_time
+      or (any change in @known { change.time == @newest_time })
+      or (@unserved is some(request)
+        and request.action is :change(made)
+        and made.time == @newest_time)
+  }
   claim every method { @id == old @id and @organizer == old @organizer }
 
-pub fn Session.new(id: Size, organizer: Str) -> Session { Session { id, organizer } }
+pub fn Session.new(id: Size, organizer: Str) -> Session {
+  claim result.newest_time == 0
+
+  Session { id, organizer }
+}
+
+// An edit is dated by the clock, unless its organizer has made or seen one that's dated no earlier.
+// Any later date would let it outrank someone else's edit that was really made after it.
+pub spec fn is_dated_fairly(made: Edit, session: Session, now: Duration) -> Bool {
+  made.time == if now.ms() > session.newest_time { now.ms() } else { session.newest_time + 1 }
+}
 
 // Starts a request, and stops waiting for any earlier one.
 pub fn Session.view(edit self, replica: Size, now: Duration) -> Request {
@@ -46,12 +67,12 @@ pub fn Session.view(edit self, replica: Size, now: Duration) -> Request {
 }
 
 pub fn Session.change(edit self, talk: Str, slot: Text?, replica: Size, now: Duration) -> Request {
-  // The edit is the one that was asked for, and is dated no earlier than the clock says.
+  // The edit is the one that was asked for, and has its true date.
   claim result.action is :change(made)
     and made.talk == talk
     and made.slot == slot
     and made.organizer == @organizer
-    and made.time >= now.ms()
+    and is_dated_fairly(made, old self, now)
   claim @unserved == result
 
   // The edit replaces all that the organizer has made or seen, whatever the clock says.

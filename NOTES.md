@@ -5,7 +5,13 @@
   device's clock, even if it reaches a replica first. An edit always counts as later than whatever
   its organizer had written or seen, however wrong that clock is. The simulated clocks are exact.
 - **May an edit that was never confirmed still take effect?** Yes. If only the confirmation was
-  lost, the organizer can't tell, so "no answer" and "can't serve yet" both mean "unknown".
+  lost, the organizer can't tell, and a copy that was sent again may be served after a refusal. So
+  "no answer" and "can't serve yet" both mean "unknown".
+- **Is one disk enough to confirm an edit?** Yes. If that replica crashes before passing the edit on,
+  everyone whose token covers it, even from a read, is refused everywhere until it restarts. Waiting
+  for a second disk would avoid that, but a replica that's cut off couldn't then confirm anything.
+- **Should a confirmation say that the edit has already been replaced?** It doesn't. A late retry is
+  told "keynote is at 09:00" by a replica that shows someone's later 10:00.
 - **Do two talks in one room at one time compete?** No. Only edits of the same talk do. A slot is
   text that replicas don't interpret, so a double booking is shown and not refused.
 
@@ -13,7 +19,7 @@
 1. I always see my confirmed edits, or later edits that replaced them.
 2. I'm never shown an older program than one I've already read.
 3. A replica that's behind my token catches up first, or tells me that it can't serve me yet. One
-   that isn't behind answers me at once.
+   that isn't behind answers me at once. A refusal of an earlier attempt never ends my retry.
 4. My new edit replaces whatever I had written or seen for that talk, and a late or repeated copy
    of an old edit never undoes it.
 5. A confirmed edit is never forgotten, whichever replicas crash.
@@ -25,15 +31,16 @@
 ## Other rules that a user would notice
 - An edit waits for a replica to catch up, just as a read does.
 - A confirmation's token covers all that the replica held, and not just the organizer's own edit.
-- An edit is confirmed even if a later one has already replaced it.
-- An edit is confirmed once one replica has it. If that replica crashes before passing it on, its
-  organizer can't be served anywhere until it restarts.
+- An edit that two replicas accept before either hears from the other is counted under both. So a
+  replica that has it from only one of them can be behind a token.
 - A request is sent again about every half second, and the organizer gives up after 3 seconds. An
   answer that comes after that is ignored, unless they're retrying the request.
-- A retry gives the replica its full time to catch up, and a refusal of an earlier attempt is ignored.
+- A retry gives the replica its full time to catch up.
 - An organizer has one request out at a time. A new one abandons the last, and nothing more is
   printed about that one or counted, though its edit may still take effect.
 - Organizers don't crash or lose their tokens. Cut links are only between replicas.
+- A cut link or a crashed replica loses what arrives meanwhile, whenever it was sent.
+- A `#` after the start of a line is an ordinary word. It becomes part of a slot, or a replica's name.
 - Each request line takes 1ms before it's sent, so two edits in a script never tie.
 - Canceling a talk that doesn't exist is an edit like any other. Crashing a replica that's down, or
   restarting one that's up, does nothing.

@@ -72,12 +72,16 @@ of messages.
   that they were shown before, or a later edit of that talk. On a tie in time, names decide.
 - A new edit outranks all that its organizer had made or seen, even if their clock is wrong, and
   no replica ever goes back to an edit that's outranked.
+- An edit is dated by the clock, or just after the newest that its organizer had made or seen if
+  that's later. It's never dated further ahead, where it could outrank a newer edit.
 
 **When a replica answers**
 - A replica that's up and isn't behind a request's token answers as soon as the request arrives.
 - One that's behind asks all of its peers, and neither answers nor makes the edit meanwhile. Unless
   it crashes, it answers as soon as it has caught up, or else refuses when its timers next run
-  after the wait is over.
+  after the wait is over. It never refuses sooner.
+- An organizer is only turned away by a refusal of their latest attempt, and not of an earlier one.
+- A request whose edit the replica already has is confirmed without counting that edit again.
 
 **Crashes**
 - A replica that's down sends nothing, and doesn't change.
@@ -101,6 +105,8 @@ of messages.
 
 ## What's only tested
 
+- That a replica which turns an organizer away was still behind 0.8s after they last asked. The
+  proofs cover the replica's side and the organizer's, but not the time between them.
 - That every replica has caught up when `settle` ends, even if nobody asks for the last edit.
 - That timers run ten times a second, and that an organizer sends a request again, hears a refusal
   and gives up on time.

@@ -81,7 +81,7 @@ of messages.
   it crashes, it answers as soon as it has caught up, or else refuses when its timers next run
   after the wait is over. It never refuses sooner.
 - An organizer is only turned away by a refusal of their latest attempt, and not of an earlier one.
-- A request whose edit the replica already has is confirmed without counting that edit again.
+- A replica that's asked for an edit that it already has doesn't count it again.
 
 **Crashes**
 - A replica that's down sends nothing, and doesn't change.

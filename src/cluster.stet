@@ -7,8 +7,8 @@ import ./message { Action, Answer, Message, Reply, Request, sender }
 import ./network { Faults, Network }
 import ./program { Edit, shows }
 import ./replica {
-  Replica, answers_or_asks, answers_pull, catch_up_time, has_heard_of, has_taken_in,
-  is_not_refused_early, pull_interval, runs_timers, serves_all_it_can,
+  Replica, answers_from_all_it_holds, answers_or_asks, answers_pull, catch_up_time, has_heard_of,
+  has_taken_in, is_not_refused_early, pull_interval, runs_timers, serves_all_it_can,
 }
 import ./session { Session, is_dated_fairly, is_waiting_for, patience }
 
@@ -122,6 +122,18 @@ pub type Cluster {
     }
   }
 
+  // A replica answers from all that it holds, and never from an earlier state.
+  claim every method {
+    every at in (old @network).sent.size..@network.sent.size {
+      if @network.sent[at] is :reply(from, _) {
+        from < (old @nodes).size
+          and answers_from_all_it_holds(@nodes[from].replica, (old @nodes)[from].replica, [
+            @network.sent[at],
+          ])
+      }
+    }
+  }
+
   // A replica only refuses a request that it's still behind, once that has waited its full time.
   claim every method {
     every at in (old @network).sent.size..@network.sent.size {
@@ -202,6 +214,16 @@ pub spec fn acts_on(event: Event, cluster: Cluster, before: Cluster) -> Bool {
   if event is :turned_away(visit) {
     return before.sessions[visit.session].unserved is some(request)
       and before.network.sent.has(:reply(visit.replica, Reply { request, outcome: :not_yet }))
+  }
+
+  // An organizer is told just what that replica sent, and takes the token that came with it.
+  if event is :answered(visit, answer) {
+    return any message in before.network.sent {
+      message is :reply(from, reply)
+        and from == visit.replica
+        and reply.request.session == visit.session
+        and reply.outcome == :served(answer, cluster.sessions[visit.session].token)
+    }
   }
 
   :delivered(message) = event else return true

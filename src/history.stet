@@ -19,6 +19,15 @@ pub spec fn reflects(program: Program, token: Token, history: [List<Edit>]) -> B
   }) and every _, winner in program.latest { stands_for(token, winner, history) }
 }
 
+// Whether this is the edit of its talk that wins, among those that the token stands for.
+pub spec fn is_latest(winner: Edit, token: Token, history: [List<Edit>]) -> Bool {
+  stands_for(token, winner, history) and every other: Edit {
+    if other.talk == winner.talk and stands_for(token, other, history) {
+      other == winner or winner.replaces(other)
+    }
+  }
+}
+
 // A served request's token only moves forward, counts only edits that exist, and stands for what
 // the organizer is told.
 pub spec fn is_true_reply(reply: Reply, history: [List<Edit>]) -> Bool {
@@ -27,8 +36,13 @@ pub spec fn is_true_reply(reply: Reply, history: [List<Edit>]) -> Bool {
     and holds(history, token)
     and match answer {
       :shown(program) => reply.request.action is :view and reflects(program, token, history)
-      :confirmed(change) =>
-        reply.request.action == :change(change) and stands_for(token, change, history)
+      :confirmed(change) => reply.request.action == :change(change)
+        and stands_for(token, change, history)
+        and any winner: Edit {
+          is_latest(winner, token, history)
+            and winner.talk == change.talk
+            and winner.slot == change.slot
+        }
     }
 }
 

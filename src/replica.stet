@@ -98,6 +98,19 @@ spec fn logs_no_repeat(replica: Replica, before: Replica) -> Bool {
   }
 }
 
+// An answer's token leaves out nothing that the replica held, so neither does what it says. Edits
+// that were waiting are made one at a time, and each answer needn't count those made after it.
+pub spec fn answers_from_all_it_holds(replica: Replica, before: Replica, sent: [Message]) -> Bool {
+  every message in sent {
+    if message is :reply(_, reply) and reply.outcome is :served(_, token) {
+      holds(replica.journal.logs, token) and every origin, log in replica.journal.logs {
+        token.count(origin)
+          >= if origin == before.id { before.journal.logs[origin].size } else { log.size }
+      }
+    }
+  }
+}
+
 spec fn asks(replica: Replica, peer: Int, sent: [Message]) -> Bool {
   any message in sent {
     message is :pull(from, to, _) and from == replica.id and to == peer
@@ -131,6 +144,7 @@ spec fn has_same_timer(replica: Replica, before: Replica) -> Bool {
 
 pub fn Replica.receive_request(edit self, request: Request, now: Duration) -> List<Message> {
   claim answers_or_asks(self, old self, request, result)
+  claim answers_from_all_it_holds(self, old self, result)
 
   // A request's wait starts when it first arrives, and nothing that arrives later changes it.
   claim if holds((old @journal).logs, request.token)
@@ -171,6 +185,9 @@ pub fn Replica.receive_request(edit self, request: Request, now: Duration) -> Li
 fn Replica.serve(edit self, request: Request) -> Message {
   proved require @can_serve(request)
   claim result is :reply(_, reply) and reply.request == request and reply.outcome is :served(_, _)
+  claim result is :reply(_, reply)
+    and reply.outcome is :served(_, token)
+    and is_token_of(token, @journal.logs)
   claim is_true(result, @journal.logs) and are_from([result], self)
   claim has_only_added_own_edits(self, old self) and logs_no_repeat(self, old self)
   claim @waiting == old @waiting
@@ -235,6 +252,7 @@ pub fn Replica.receive_batch(edit self, batch: Batch) -> List<Message> {
   require batch.logs.size == @journal.logs.size
   claim if holds((old @journal).logs, batch.after) { has_taken_in(self, batch) }
   claim serves_all_it_can(self, old self, result)
+  claim answers_from_all_it_holds(self, old self, result)
   claim every message in result {
     message is :reply(_, reply) and reply.outcome is :served(_, _)
   }
@@ -266,6 +284,7 @@ pub fn Replica.receive_batch(edit self, batch: Batch) -> List<Message> {
 
 fn Replica.serve_waiting(edit self) -> List<Message> {
   claim serves_all_it_can(self, old self, result)
+  claim answers_from_all_it_holds(self, old self, result)
   claim every message in result {
     message is :reply(_, reply) and reply.outcome is :served(_, _)
   }

@@ -1,5 +1,6 @@
 // A real cluster keeps every promise, so no script can show that a run uses its audit. These tests
 // break each promise from outside the cluster, and expect the run to say so.
+import ./chaos { Shape }
 import ./network { Delay }
 import ./program { Edit }
 import ./script { parse }
@@ -96,4 +97,40 @@ test "each crash and each unanswered request is counted once" {
   lines = ["crash hall", "crash hall", "ann at hall reads", "restart hall", "crash hall"]
   totals = midway(lines).totals
   expect totals.crashes == 2 and totals.unanswered == 1
+}
+
+// The edit of this talk that was made last, among those that a token such as "hall:2 cafe:1"
+// counts.
+fn Simulation.last_edit(self, talk: Str, token: Str) -> Edit {
+  var edits = List<Edit>()
+  for part in token.words() {
+    (name, count) = part.cut(':')
+    origin = @replicas.find_where(replica => replica == name) else panic("a token names replicas")
+    log = @cluster.nodes[origin].replica.journal.logs[origin]
+    edits.extend(log[..count?.to_int() else panic("a token has counts")])
+  }
+
+  of_talk = edits.filter(change => change.talk == talk)
+  of_talk.max_by(change => change.time) else panic("the token has no edit of {talk}")
+}
+
+// A token counts all that its replica held, so it says what that replica's program was.
+test "a printed confirmation has the talk as its replica did, whatever the faults" (seed: Int) {
+  generated = chaos.generate(Shape { organizers: 5, talks: 2, steps: 150 }, seed)
+  cluster = Cluster(generated.replicas.size, seed)
+  var simulation = Simulation { replicas: generated.replicas, detail: :story, cluster }
+  _ = simulation.play_script(generated)
+
+  for line in printed() {
+    [_, "confirms", "to", _, "that", talk, ..] = line.words().list() else continue
+    (told, some(token)) = line.cut_text(", token [") else panic("a confirmation has a token")
+    standing = simulation.last_edit(talk, token.trim_suffix("]"))
+    place = standing.slot.map(slot => "at {slot}") else "canceled"
+    if told.contains(" {talk} was ") {
+      expect told.ends_with(", but it's now {place} (by {standing.organizer})")
+      expect not told.contains(" was {place},")
+    } else {
+      expect told.ends_with(" that {talk} is {place}")
+    }
+  }
 }

@@ -10,8 +10,6 @@
 - **Is one disk enough to confirm an edit?** Yes. If that replica crashes before passing the edit on,
   everyone whose token covers it, even from a read, is refused everywhere until it restarts. Waiting
   for a second disk would avoid that, but a replica that's cut off couldn't then confirm anything.
-- **Should a confirmation say that the edit has already been replaced?** It doesn't. A late retry is
-  told "keynote is at 09:00" by a replica that shows someone's later 10:00.
 - **Do two talks in one room at one time compete?** No. Only edits of the same talk do. A slot is
   text that replicas don't interpret, so a double booking is shown and not refused.
 
@@ -27,10 +25,14 @@
 7. The edit that's confirmed to me is the one that I asked for, and I'm never shown one that nobody
    asked for.
 8. A replica that has crashed is silent until it restarts. What it had sent may still arrive.
+9. What a confirmation tells me about my talk is what that replica's program had when it answered.
+10. Once I've been told of a later edit, I'm never shown an older one, and my next edit of that talk
+    replaces it.
 
 ## Other rules that a user would notice
 - An edit waits for a replica to catch up, just as a read does.
 - A confirmation's token covers all that the replica held, and not just the organizer's own edit.
+- A confirmation that's slow to arrive tells of the program as it was when it was sent.
 - An edit that two replicas accept before either hears from the other is counted under both. So a
   replica that has it from only one of them can be behind a token.
 - A request is sent again about every half second, and the organizer gives up after 3 seconds. An

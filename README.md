@@ -57,6 +57,12 @@ Names are single words. A line that begins with `#` is a comment.
   An edit is saved before it's confirmed. The simulated disk never fails or tears a write.
 - **The later of two edits of a talk wins.** The organizer's device dates each edit, so a late or
   repeated copy can't jump ahead of a newer one (src/session.stet, src/program.stet).
+- **A confirmation** says so if the replica's program has the talk otherwise than was asked, and names
+  who made the edit that stands. It still counts as confirmed, and the organizer has then seen that
+  edit, as if they had read it. For a cancellation, the halves are `was canceled` and
+  `it's now canceled (by bob)`.
+
+      annex confirms to ann that keynote was at 09:00, but it's now at 10:00 (by bob), token [annex:2]
 
 src/cluster.stet joins those to the network, and has the proofs about the whole system.
 
@@ -68,8 +74,12 @@ of messages.
 **What organizers are told**
 - The edit that's sent has the talk, the slot and the organizer that were asked for, and it's the
   one that's confirmed. No replica holds or shows an edit that nobody asked for.
+- A confirmation has the talk as the replica's program did when it answered. It names the edit that
+  stood there if that has the talk otherwise than was asked, and only then. It never tells of an
+  edit that's older than one the organizer had seen.
 - A program that an organizer is shown has every edit that was confirmed to them, and every edit
-  that they were shown before, or a later edit of that talk. On a tie in time, names decide.
+  that they were shown or told of before, or a later edit of that talk. On a tie in time, names
+  decide.
 - A new edit outranks all that its organizer had made or seen, even if their clock is wrong, and
   no replica ever goes back to an edit that's outranked.
 - An edit is dated by the clock, or just after the newest that its organizer had made or seen if
@@ -112,7 +122,8 @@ of messages.
   and gives up on time.
 - That a healthy network delivers every message and serves every request, that faults happen as
   often as asked, and that random scripts have every kind.
-- Reading scripts, and printing. One test checks the promises again from a run's printed words.
+- Reading scripts, and printing. One test checks the promises again from a run's printed words, and
+  another checks each printed confirmation against the replicas' logs.
 - The audit, which checks every run as it's played. Tests break each promise on purpose, and expect
   the run to print it and count it (src/simulation.tests).
 

@@ -34,6 +34,22 @@ pub fn Audit.confirmed(edit self, organizer: Str, change: Edit) {
   raise(edit @confirmed_to.get_or_insert(organizer, Map()), change.talk, position)
 }
 
+// Being told of a later edit is like reading that one talk.
+pub fn Audit.told_of(edit self, organizer: Str, later: Edit) -> List<Violation> {
+  talk = later.talk
+  position = @positions.get(later) else return violations(organizer, :nothing_made_up, [talk])
+
+  var found = List<Violation>()
+  if @confirmed_to.get(organizer)?.get(talk) is some(own) and position < own {
+    found += violations(organizer, :own_edits, [talk])
+  }
+
+  edit already_read = @read_by.get_or_insert(organizer, Map())
+  raise(edit already_read, talk, position)
+  if position < already_read[talk] { found += violations(organizer, :never_older, [talk]) }
+  found
+}
+
 pub fn Audit.shown(edit self, organizer: Str, program: Program) -> List<Violation> {
   versions = @versions_in(program)
   made_up = program.latest.keys().filter(talk => not versions.has(talk))

@@ -36,6 +36,22 @@ test "a program that goes back is caught, each time" {
   }
 }
 
+test "a later edit that an organizer is told of counts as read, by them alone" {
+  var audit = audit_of([first, second, third])
+  expect audit.told_of("cy", third) == []
+  expect audit.shown("cy", showing(second)) == broke("cy", :never_older)
+  expect audit.told_of("cy", second) == broke("cy", :never_older)
+  expect audit.shown("cy", showing(third)) == []
+  expect audit.shown("dee", showing(second)) == []
+}
+
+test "an edit that an organizer is told of has to be real, and no older than their own" {
+  var audit = audit_of([first, second])
+  audit.confirmed("ann", second)
+  expect audit.told_of("ann", first) == broke("ann", :own_edits)
+  expect audit.told_of("ann", third) == broke("ann", :nothing_made_up)
+}
+
 test "later means made later, whatever time an edit carries" {
   var audit = audit_of([third, second])
   audit.confirmed("ann", second)

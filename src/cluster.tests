@@ -36,7 +36,7 @@ fn program_of(edits: [Edit]) -> Program {
 test "an organizer sees their edit at a replica that had to catch up" {
   var cluster = three_replicas()
   made = cluster.change(ann_at_hall, "keynote", "09:00")
-  expect cluster.run_for(20ms) == [:answered(ann_at_hall, :confirmed(made))]
+  expect cluster.run_for(20ms) == [:answered(ann_at_hall, :confirmed(made, none))]
   cluster.view(ann_at_annex)
   expect cluster.run_for(40ms) == [:answered(ann_at_annex, :shown(program_of([made])))]
 }
@@ -118,7 +118,7 @@ test "what a replica sent before it crashed still arrives" {
   made = cluster.change(ann_at_hall, "keynote", "09:00")
   _ = cluster.run_for(15ms)
   cluster.crash(0)
-  expect cluster.heard_from(0, 10s) == [:answered(ann_at_hall, :confirmed(made))]
+  expect cluster.heard_from(0, 10s) == [:answered(ann_at_hall, :confirmed(made, none))]
 }
 
 test "a restart forgets who was waiting, but only after a crash" {
@@ -136,7 +136,7 @@ test "a request that's lost is sent again, and served" {
   made = cluster.change(ann_at_annex, "keynote", "09:00")
   cluster.set_faults(Faults {})
   expect cluster.run_for(519ms) == []
-  expect cluster.run_for(1ms) == [:answered(ann_at_annex, :confirmed(made))]
+  expect cluster.run_for(1ms) == [:answered(ann_at_annex, :confirmed(made, none))]
 }
 
 // The proofs cover each link of catching up. The rest of these tests are about its timing.

@@ -29,19 +29,19 @@ pub spec fn is_latest(winner: Edit, token: Token, history: [List<Edit>]) -> Bool
 }
 
 // A served request's token only moves forward, counts only edits that exist, and stands for what
-// the organizer is told.
+// the organizer is told. A confirmation names the talk's latest edit, just if its slot differs.
 pub spec fn is_true_reply(reply: Reply, history: [List<Edit>]) -> Bool {
   :served(answer, token) = reply.outcome else return true
   (every origin in 0..history.size { token.count(origin) >= reply.request.token.count(origin) })
     and holds(history, token)
     and match answer {
       :shown(program) => reply.request.action is :view and reflects(program, token, history)
-      :confirmed(change) => reply.request.action == :change(change)
+      :confirmed(change, later) => reply.request.action == :change(change)
         and stands_for(token, change, history)
         and any winner: Edit {
           is_latest(winner, token, history)
             and winner.talk == change.talk
-            and winner.slot == change.slot
+            and if winner.slot == change.slot { later is none } else { later == winner }
         }
     }
 }

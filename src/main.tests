@@ -397,6 +397,17 @@ fn Reader.confirm(edit self, wish: Wish) {
   }
 }
 
+// `news` reads like "at 10:00 Room A (by bob)". From then on, nothing older may be shown.
+fn Reader.hear(edit self, who: Str, talk: Str, news: Str) {
+  from = @oldest[(copy who, copy talk)] + 1
+  later_by = @edits[from..].find_where(wish => {
+    place = wish.slot.map(slot => "at {slot}") else "canceled"
+    wish.talk == talk and news == "{place} (by {wish.organizer})"
+  }) else panic("{who} was told of an edit of {talk} that isn't later, or that nobody made")
+
+  @oldest[(copy who, copy talk)] = from + later_by
+}
+
 // `rows` has a line such as "09:00 Room A: keynote (by ann)" for each talk that isn't canceled.
 fn Reader.see(edit self, who: Str, rows: [Str]) {
   var talks_listed = 0
@@ -426,9 +437,9 @@ fn Reader.follow(edit self, line: Str, rows: [Str]) {
     [organizer, "at", _, "cancels", talk] => @ask(Wish { organizer, talk, slot: none })
     [organizer, "at", _, "schedules", talk, ..] =>
       @ask(Wish { organizer, talk, slot: words[5..].join(" ") })
-    [_, "confirms", "to", organizer, "that", talk, "is", "canceled"] =>
+    [_, "confirms", "to", organizer, "that", talk, "is" | "was", "canceled"] =>
       @confirm(Wish { organizer, talk, slot: none })
-    [_, "confirms", "to", organizer, "that", talk, "is", "at", ..] =>
+    [_, "confirms", "to", organizer, "that", talk, "is" | "was", "at", ..] =>
       @confirm(Wish { organizer, talk, slot: words[8..].join(" ") })
     [_, "shows", organizer, "the", "program"] => {
       expect @asked[organizer] is none
@@ -437,6 +448,8 @@ fn Reader.follow(edit self, line: Str, rows: [Str]) {
     ["every", "replica", "agrees", ..] => @see(everyone, rows)
     else => expect rows.is_empty()
   }
+
+  if line.cut_text(", but it's now ").1 is some(rest) { @hear(words[3], words[5], rest.cut(',').0) }
 }
 
 test "the printed story keeps the promises too" (seed: u16) with scenarios {

@@ -19,7 +19,9 @@ pub fn Request.is_same_as(self, other: Request) -> Bool {
     and @action == other.action
 }
 
-pub type Answer = shown(Program) | confirmed(Edit)
+// `later` is the edit that stands, if the replica's program doesn't have the talk as it was asked.
+pub type Answer = shown(Program) | confirmed(Edit, later: Edit?)
+
 pub type Outcome = served(Answer, Token) | not_yet
 
 // A reply repeats its request, so that it can't be taken for the reply to another.

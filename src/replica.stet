@@ -80,7 +80,9 @@ pub spec fn has_heard_of(replica: Replica, change: Edit) -> Bool {
 
 spec fn confirms(sent: [Message], change: Edit) -> Bool {
   any message in sent {
-    message is :reply(_, reply) and reply.outcome is :served(:confirmed(made), _) and made == change
+    message is :reply(_, reply)
+      and reply.outcome is :served(:confirmed(made, _), _)
+      and made == change
   }
 }
 
@@ -201,7 +203,8 @@ fn Replica.serve(edit self, request: Request) -> Message {
     :view => :shown(@journal.program)
     :change(change) => {
       if not @journal.edits.has(change) { @journal.append(@id, [change]) }
-      :confirmed(change)
+      standing = @journal.program.latest[change.talk]
+      :confirmed(change, if standing.slot == change.slot { none } else { standing })
     }
   }
 
@@ -369,6 +372,10 @@ pub fn Replica.tick(edit self, now: Duration) -> List<Message> {
   claim runs_timers(self, old self, now, result)
   claim every message in result { is_not_refused_early(message, old self, now) }
   claim every message in result { message is not :batch(_, _, _) }
+  claim every message in result {
+    if message is :reply(_, reply) { reply.outcome is :not_yet }
+  }
+
   claim @journal.logs == old @journal.logs
   claim are_true(result, @journal.logs) and are_from(result, self)
 

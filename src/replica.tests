@@ -25,7 +25,7 @@ test "an edit is on disk when it's confirmed, and is logged once if it comes twi
   request = asking(:change(keynote), [])
   for _ in 0..2 {
     expect replica.receive_request(request, 0s)
-      == [reply(1, request, :served(:confirmed(keynote), Token { counts: [0, 1, 0] }))]
+      == [reply(1, request, :served(:confirmed(keynote, none), Token { counts: [0, 1, 0] }))]
     expect replica.journal.logs == [[], [keynote], []]
   }
 }
@@ -34,6 +34,15 @@ test "a late copy of an old edit doesn't undo a newer one" {
   var replica = replica_with(1, [[keynote, moved], [], []])
   _ = replica.receive_request(asking(:change(keynote), []), 0s)
   expect replica.journal.program.latest.values() == [moved]
+}
+
+test "a confirmation names an edit that came in while its request was waiting" {
+  var replica = empty_replica(1)
+  request = asking(:change(keynote), [1, 0, 0])
+  bobs = Edit { ..moved, organizer: "bob" }
+  _ = replica.receive_request(request, 0s)
+  expect replica.receive_batch(Batch { after: Token {}, logs: [[bobs], [], []] })
+    == [reply(1, request, :served(:confirmed(keynote, bobs), Token { counts: [1, 1, 0] }))]
 }
 
 test "a replica that's behind asks its peers, and answers once it has all that the token names" {

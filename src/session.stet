@@ -25,12 +25,15 @@ pub type Session {
   // The time of the newest edit that the organizer has made or seen.
   pub readonly newest_time: Int = 0,
 
-  // Every edit that was confirmed to the organizer, or was in a program that they were shown.
+  // Every edit that was confirmed to the organizer, was named in a confirmation, or was in a
+  // program that they were shown.
   pub readonly known: ProofOnly<List<Edit>> = proof_only([]),
 }
   claim if @unserved is some(request) { request.session == @id and request.token == @token }
   claim if @unserved is some(request) and request.action is :change(made) {
-    made.organizer == @organizer and made.time <= @newest_time
+    made.organizer == @organizer
+      and made.time <= @newest_time
+      and every earlier in @known { made.replaces(earlier) }
   }
   claim every change in @known { change.time <= @newest_time }
   claim @newest_time >= 0
@@ -87,7 +90,9 @@ pub fn Session.change(edit self, talk: Str, slot: Text?, replica: Size, now: Dur
 
 fn Session.start(edit self, take action: Action, replica: Size, now: Duration) -> Request {
   proved require if action is :change(made) {
-    made.organizer == @organizer and made.time <= @newest_time
+    made.organizer == @organizer
+      and made.time <= @newest_time
+      and every earlier in @known { made.replaces(earlier) }
   }
 
   @requests_made += 1
@@ -129,7 +134,7 @@ pub spec fn is_waiting_for(session: Session, reply: Reply) -> Bool {
 
 // Returns whether the reply ends the attempt, and so is passed on to the organizer.
 pub fn Session.receive(edit self, reply: Reply) -> Bool {
-  proved require if reply.outcome is :served(:confirmed(made), _) {
+  proved require if reply.outcome is :served(:confirmed(made, _), _) {
     reply.request.action == :change(made)
   }
 
@@ -141,7 +146,8 @@ pub fn Session.receive(edit self, reply: Reply) -> Bool {
       and @known
         == old @known + match answer {
           :shown(program) => program.latest.values()
-          :confirmed(made) => [made]
+          :confirmed(made, none) => [made]
+          :confirmed(made, some(later)) => [made, later]
         }
   } else {
     @token == old @token and @known == old @known and @unserved == old @unserved
@@ -156,7 +162,11 @@ pub fn Session.receive(edit self, reply: Reply) -> Bool {
       @unserved = none
       @token = token
       match answer {
-        :confirmed(made) => @known = proof_only(@known + [made])
+        :confirmed(made, none) => @known = proof_only(@known + [made])
+        :confirmed(made, some(later)) => {
+          @newest_time = max(@newest_time, later.time)
+          @known = proof_only(@known + [made, later])
+        }
         :shown(program) => {
           @newest_time = max(@newest_time, program.newest_time())
           @known = proof_only(@known + program.latest.values())

@@ -1,3 +1,4 @@
+import ./message { Outcome }
 import ./program { Program }
 
 const later_token = Token { counts: [1, 2] }
@@ -37,6 +38,16 @@ test "an edit is dated by the clock, but after all that its organizer has made o
   from_fast_clock = Edit { time: 900_000, organizer: "bob", talk: "keynote", slot: none }
   request = session.view(0, 6s)
   expect session.receive(showing(request, [from_fast_clock]))
+  expect time_of(session.change("keynote", "11:00", 0, 7s)) == 900_001
+}
+
+test "an edit is dated after one that a confirmation named, whatever the clock says" {
+  var session = Session(0, "ann")
+  request = session.change("keynote", "09:00", 0, 5s)
+  :change(made) = request.action else panic("a change carries its edit")
+  from_fast_clock = Edit { time: 900_000, organizer: "bob", talk: "keynote", slot: none }
+  outcome = Outcome.served(:confirmed(made, from_fast_clock), later_token)
+  expect session.receive(Reply { request, outcome })
   expect time_of(session.change("keynote", "11:00", 0, 7s)) == 900_001
 }
 

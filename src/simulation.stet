@@ -5,7 +5,7 @@ import ./message { Answer, Message }
 import ./network { Faults }
 import ./program { Program }
 import ./script { Ask, Script, Step }
-import ./wording { edit_text, message_text, program_lines, time_column, token_text }
+import ./wording { confirmation_text, message_text, program_lines, time_column, token_text }
 
 // How much is printed. A broken promise always is.
 pub type Detail = quiet | story | messages
@@ -120,10 +120,12 @@ fn Simulation.observe_answer(edit self, visit: Visit, answer: Answer) {
   organizer = @organizer(visit)
   token = token_text(@cluster.sessions[visit.session].token, @replicas)
   match answer {
-    :confirmed(change) => {
+    :confirmed(change, later) => {
       @totals.edits_confirmed += 1
-      @say("  {replica} confirms to {organizer} that {edit_text(change)}, token {token}")
+      told = confirmation_text(change, later)
+      @say("  {replica} confirms to {organizer} that {told}, token {token}")
       @audit.confirmed(organizer, change)
+      if later is some(standing) { @report(@audit.told_of(organizer, standing)) }
     }
     :shown(program) => {
       @totals.programs_shown += 1

@@ -63,6 +63,14 @@ test "a run reports an edit that nobody made" {
   expect simulation.totals.violations == 1
 }
 
+test "a run reports a confirmation that names an edit that nobody made" {
+  var simulation = midway(["ann at hall cancels keynote"])
+  made = simulation.cluster.nodes[0].replica.journal.logs[0][0]
+  forged = Edit { time: 9, organizer: "bob", talk: "keynote", slot: "09:00" }
+  simulation.observe(:answered(Visit { session: 0, replica: 0 }, :confirmed(made, forged)))
+  expect broken() == ["ann was shown an edit that nobody made (keynote)"]
+}
+
 // The edit has arrived but isn't confirmed yet, so nothing is wrong except that replicas differ.
 test "a run reports replicas that disagree, whichever is the odd one" {
   odd_one = each("hall", "annex", "cafe")

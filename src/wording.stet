@@ -17,9 +17,12 @@ pub fn token_text(token: Token, replicas: [Text]) -> Text {
   "[{parts.join(" ")}]"
 }
 
-pub fn edit_text(change: Edit) -> Text {
-  slot = change.slot else return "{change.talk} is canceled"
-  "{change.talk} is at {slot}"
+fn place_text(change: Edit) -> Text { change.slot.map(slot => "at {slot}") else "canceled" }
+
+pub fn confirmation_text(change: Edit, later: Edit?) -> Text {
+  standing = later else return "{change.talk} is {place_text(change)}"
+  news = "it's now {place_text(standing)} (by {standing.organizer})"
+  "{change.talk} was {place_text(change)}, but {news}"
 }
 
 // A line for each talk that isn't canceled, sorted by slot.

@@ -350,6 +350,50 @@ test "a count that's out of range is refused" with scenarios {
   })
 }
 
+test "a comment at the end of a line is neither played nor printed" with scenarios {
+  input = """
+    replicas hall annex # two venues
+    ann at hall schedules keynote 09:00 Auditorium & # early
+    bob at annex schedules panel 10:00 Room #3 # not in the background &
+    #wait 5s
+    wait 2s #
+    ann at annex reads # both talks
+    """
+  output = """
+       0.001s  ann at hall schedules keynote 09:00 Auditorium &
+       0.002s  bob at annex schedules panel 10:00 Room #3
+       0.021s    hall confirms to ann that keynote is at 09:00 Auditorium, token [hall:1]
+       0.022s    annex confirms to bob that panel is at 10:00 Room #3, token [annex:1]
+       0.022s  wait 2s
+       2.023s  ann at annex reads
+       2.043s    annex shows ann the program, token [hall:1 annex:1]
+                   09:00 Auditorium: keynote (by ann)
+                   10:00 Room #3: panel (by bob)
+       2.043s  settle
+       7.843s    every replica agrees on the program
+                   09:00 Auditorium: keynote (by ann)
+                   10:00 Room #3: panel (by bob)
+    Requests: 2 confirmed, 1 read, 0 turned away, 0 unanswered.
+    Messages: 22 delivered, 0 lost. Crashes: 0.
+    Every promise was kept.
+    """
+  expect_run(input, output)
+}
+
+fn expect_refusal(input: Str, message: Str) {
+  with_tool(() => {
+    expect run_command("run -", input: input)
+      == CommandResult { exit_code: 2, stderr: "gateway: {message}\n" }
+  })
+}
+
+test "a replica's name can't begin with #" with scenarios {
+  expect_refusal(
+    "replicas hall annex #two venues\nann at hall reads\n",
+    "line 1: a replica's name can't begin with `#`, but got `#two`",
+  )
+}
+
 test "a wrong script is refused before any of it is played" with scenarios {
   with_tool(() => {
     expect run_command("run -", input: "replicas hall\nann at hall reads\ncrash annex")

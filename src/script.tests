@@ -51,3 +51,54 @@ test "a damaged script is refused, or is read as one that reads back" (position:
   script = parse(bytes.utf8_lossy()) catch _ { return }
   expect parse(script.lines().join("\n")) == script
 }
+
+// Pieces of right and wrong lines, with words and spaces that could be mistaken for something else.
+const pieces: List<Text> = [
+  "replicas a b",
+  "ann at a schedules keynote",
+  "ann at b reads",
+  "wait 1s",
+  "settle",
+  "a",
+  "Room",
+  "&",
+  "#",
+  "#3",
+  "C#",
+  "##",
+  "",
+  "\t",
+  "\r",
+  "\u{a0}",
+  "\u{b}",
+]
+
+fn line_of(drawn: [u8]) -> Text {
+  drawn.map(at => copy pieces[Int(at) % pieces.size]).join(" ")
+}
+
+type Reading = understood(Script) | refused(Mistake)
+
+fn reading_of(lines: [Text]) -> Reading {
+  :understood(parse(lines.join("\n")) catch mistake { return :refused(mistake) })
+}
+
+test "a comment on any line changes neither a script nor its mistake" (drawn: [u8], remark: [u8]) {
+  var lines = every_line.replace("hall", "a").replace("annex", "b").lines().map(line => copy line)
+  at = each(0..lines.size)
+
+  // The line is as it was, or has more on it, or is another altogether.
+  extra = line_of(drawn.first_items(3))
+  lines[at] = each(copy lines[at], "{lines[at]} {extra}", extra)
+
+  plain = reading_of(lines)
+  lines[at] += "{each(" ", "\t")}# {line_of(remark)}".trim_end()
+  expect reading_of(lines) == plain
+}
+
+test "a longer word with a # in it is ordinary, unless it would name a replica" {
+  word = each("#3", "##", "#&", "C#")
+  lines = ["replicas hall", "ann at hall schedules {word} Room {word} &"]
+  expect parse(lines.join("\n")).lines() == lines
+  expect (mistake_in("replicas {word}") == "none") == (word == "C#")
+}

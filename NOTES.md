@@ -28,6 +28,7 @@
 9. What a confirmation tells me about my talk is what that replica's program had when it answered.
 10. Once I've been told of a later edit, I'm never shown an older one, and my next edit of that talk
     replaces it.
+11. Adding a comment to the end of a line never changes a run.
 
 ## Other rules that a user would notice
 - An edit waits for a replica to catch up, just as a read does.
@@ -42,7 +43,7 @@
   printed about that one or counted, though its edit may still take effect.
 - Organizers don't crash or lose their tokens. Cut links are only between replicas.
 - A cut link or a crashed replica loses what arrives meanwhile, whenever it was sent.
-- A `#` after the start of a line is an ordinary word. It becomes part of a slot, or a replica's name.
+- A script has to be UTF-8 throughout, even in its comments.
 - Each request line takes 1ms before it's sent, so two edits in a script never tie.
 - Canceling a talk that doesn't exist is an edit like any other. Crashing a replica that's down, or
   restarting one that's up, does nothing.

@@ -29,7 +29,9 @@ option or script. Time is simulated, and the same script and seed always give th
 
 ## Scripts
 
-Names are single words. A line that begins with `#` is a comment.
+Names are single words. A line that begins with `#` is a comment. So is the rest of a line, from a `#`
+that stands alone as a word. A longer word is ordinary, so `Room #3` is a slot, but a replica's name
+can't begin with `#`.
 
 | Line | What it does |
 |-|-|

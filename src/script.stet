@@ -32,14 +32,23 @@ const no_replicas = "a script begins with `replicas` and their names"
 pub fn parse(text: Str) -> Script {
   var script = Script { replicas: [], steps: [] }
   for index, line in text.lines() {
-    if line.is_blank() or line.trim().starts_with("#") { continue }
-    script.add_line(line.words().list()) catch problem {
+    words = words_before_comment(line)
+    if words.all(word => word.is_blank()) { continue }
+    script.add_line(words) catch problem {
       fail Mistake { line_number: index + 1, message: problem.message }
     }
   }
 
   if script.replicas.is_empty() { fail Mistake { line_number: 1, message: no_replicas } }
   script
+}
+
+// A comment begins at a `#` that starts the line, or that's a word by itself.
+fn words_before_comment(line: Str) -> List<Str> {
+  if line.trim().starts_with("#") { return [] }
+  var words = line.words().list()
+  if words.find("#") is some(at) { words.truncate(at) }
+  words
 }
 
 fn Script.add_line(edit self, words: [Str]) {
@@ -50,6 +59,10 @@ fn Script.add_line(edit self, words: [Str]) {
 
   ["replicas", _, ..] = words else fail Problem { message: no_replicas }
   for name in words[1..] {
+    if name.starts_with("#") {
+      fail Problem { message: "a replica's name can't begin with `#`, but got `{name}`" }
+    }
+
     if @replicas.has(name) { fail Problem { message: "two replicas are named `{name}`" } }
     @replicas.push(name)
   }

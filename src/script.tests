@@ -96,6 +96,10 @@ test "a comment on any line changes neither a script nor its mistake" (drawn: [u
   expect reading_of(lines) == plain
 }
 
+test "a line that only looks empty is still blank with a comment on it" {
+  expect parse("replicas a\n{each("\u{a0}", "\u{b}")} # note").steps == []
+}
+
 test "a longer word with a # in it is ordinary, unless it would name a replica" {
   word = each("#3", "##", "#&", "C#")
   lines = ["replicas hall", "ann at hall schedules {word} Room {word} &"]

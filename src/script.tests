@@ -44,6 +44,15 @@ expect mistake_in("replicas a\ndelay 2s to 1s") == "2: the shortest delay comes 
 expect mistake_in("replicas a\nann at a {each("&", "schedules keynote", "schedules keynote &")}")
   == "2: expected `reads`, `schedules TALK SLOT`, `cancels TALK` or `retries`"
 
+fn replicas_line(count: Size) -> Text {
+  "replicas {List.filled_by(count, id => "r{id}").join(" ")}"
+}
+
+test "a script can name 1,000 replicas, and no more" {
+  expect parse(replicas_line(1000)).replicas.size == 1000
+  expect mistake_in(replicas_line(1001)) == "1: there can be at most 1,000 replicas, but got 1,001"
+}
+
 test "a damaged script is refused, or is read as one that reads back" (position: u16, byte: u8?) {
   var bytes = copy every_line.bytes
   at = Int(position) % bytes.size

@@ -2,7 +2,7 @@
 import cli
 import random
 import ./network { Delay }
-import ./script { Ask, Deed, Script, Step }
+import ./script { Ask, Deed, Script, Step, is_within_limits }
 
 pub type Count = Int where 1 <= it <= 1 << 56  // Any Size but 0.
 
@@ -39,6 +39,8 @@ table Kind | weight: F64 {
 type Generator { shape: Shape, rng: random.Rng }
 
 pub fn generate(shape: Shape, seed: Int) -> Script {
+  claim is_within_limits(result)
+
   // The network draws from this seed too, so the script has a stream of its own.
   var generator = Generator { shape, rng: random.stream(seed, 1) }
   var steps = rough_network()

@@ -32,6 +32,8 @@ fn play_file(file: cli.FileOrDash, options: Options) -> u8 {
 }
 
 fn play(chosen: script.Script, options: Options) -> u8 {
+  proved require script.is_within_limits(chosen)
+
   conclude(simulation.run(chosen, options.seed, options.show))
 }
 

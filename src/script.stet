@@ -22,6 +22,19 @@ pub type Step =
   | wait(Duration)
   | settle
 
+// The limits that README.md gives. They're written out, so as not to rest on the code's constants.
+pub spec fn is_within_limits(script: Script) -> Bool {
+  script.replicas.size <= 1000 and every step in script.steps { is_short_enough(step) }
+}
+
+pub spec fn is_short_enough(step: Step) -> Bool {
+  match step {
+    :wait(length) => length <= 168h
+    :delay(delay) => delay.shortest <= 168h and delay.longest <= 168h
+    else => true
+  }
+}
+
 type Problem { message: Text }
 
 pub data Mistake { line_number: Int, message: Text }
@@ -30,6 +43,8 @@ const no_replicas = "a script begins with `replicas` and their names"
 
 // Fails with the first Mistake.
 pub fn parse(text: Str) -> Script {
+  claim if succeeds { is_within_limits(result) }
+
   var script = Script { replicas: [], steps: [] }
   for index, line in text.lines() {
     words = words_before_comment(line)

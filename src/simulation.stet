@@ -4,7 +4,7 @@ import ./cluster { Cluster, Event, Visit }
 import ./message { Answer, Message }
 import ./network { Faults }
 import ./program { Program }
-import ./script { Ask, Script, Step }
+import ./script { Ask, Script, Step, is_within_limits }
 import ./wording { confirmation_text, message_text, program_lines, time_column, token_text }
 
 // How much is printed. A broken promise always is.
@@ -31,6 +31,8 @@ type Simulation {
 }
 
 pub fn run(script: Script, seed: Int, detail: Detail) -> Totals {
+  proved require is_within_limits(script)
+
   cluster = Cluster(script.replicas.size, seed)
   var simulation = Simulation { replicas: script.replicas, detail, cluster }
   simulation.play_script(script)

@@ -48,6 +48,7 @@
 - Canceling a talk that doesn't exist is an edit like any other. Crashing a replica that's down, or
   restarting one that's up, does nothing.
 - `settle` waits for every delayed message, and then 3.8 seconds and one more for each replica.
-- A run's real time grows with its simulated time, so a `wait` or a `delay` of years is slow.
+- The limit of 7 days is on each time in a script, and not on their sum. A run's real time grows
+  with its simulated time.
 - `--steps` doesn't count the three lines that make a random script's network rough, at its start
   and after each `settle`.

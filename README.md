@@ -48,6 +48,16 @@ can't begin with `#`.
 | `wait 2s` | Lets time pass. |
 | `settle` | Ends every fault, restarts every replica, waits, and checks that they agree. |
 
+## Limits
+
+- A `wait` or a `delay` can be at most 7 days.
+- There can be at most 1,000 replicas, in a script or by `--replicas`.
+- `--steps` can be at most 1,000,000.
+
+The options have these limits for both `random` and `generate`. Anything more is refused with exit
+code 2 before anything is played, and the message names the line or the option. A run that's near
+several limits at once can still be very slow.
+
 ## How it works
 
 - **The token** has one count for each replica. `[hall:2 annex:1]` stands for the first two edits
@@ -107,11 +117,15 @@ of messages.
 - Settling restarts every replica. Those that have caught up with all the others show the same
   program, which has every confirmed edit or a later one, and are behind nobody's token.
 
+**Limits**
+- No script is played that has more than 1,000 replicas, or a `wait` or a `delay` of over 7 days.
+
 ## Where the proofs stop
 
 - They cover each step of catching up, but not that the steps are all done by the time that `settle`
   ends. So "once the network settles, all replicas agree" is only tested as a whole.
-- They're about the cluster's calls and events, and not about the script or the printed words.
+- Apart from those limits, they're about the cluster's calls and events, and not about the script or
+  the printed words.
 - They say nothing of a call that panics. Indexes, arithmetic and a few assumptions, such as that a
   replica's number exists, are checked at run time.
 
@@ -124,6 +138,7 @@ of messages.
   and gives up on time.
 - That a healthy network delivers every message and serves every request, that faults happen as
   often as asked, and that random scripts have every kind.
+- That comments change nothing, that `--steps` is limited, and that each limit can be reached.
 - Reading scripts, and printing. One test checks the promises again from a run's printed words, and
   another checks each printed confirmation against the replicas' logs.
 - The audit, which checks every run as it's played. Tests break each promise on purpose, and expect

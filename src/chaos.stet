@@ -2,15 +2,17 @@
 import cli
 import random
 import ./network { Delay }
-import ./script { Ask, Deed, Script, Step, is_within_limits }
+import ./script { Ask, Deed, Script, Step, is_within_limits, max_replicas }
 
 pub type Count = Int where 1 <= it <= 1 << 56  // Any Size but 0.
+pub type ReplicaCount = Int where 1 <= it <= max_replicas
+pub type StepCount = Int where 0 <= it <= 1_000_000
 
 pub data Shape {
-  replicas: Count = 3,    // how many replicas
-  organizers: Count = 3,  // how many organizers
-  talks: Count = 4,       // how many talks they edit
-  steps: Size = 100,      // how many requests, faults and waits
+  replicas: ReplicaCount = 3,  // how many replicas
+  organizers: Count = 3,       // how many organizers
+  talks: Count = 4,            // how many talks they edit
+  steps: StepCount = 100,      // how many requests, faults and waits
 }
 
 pub Shape is cli.Cli

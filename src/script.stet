@@ -22,12 +22,15 @@ pub type Step =
   | wait(Duration)
   | settle
 
-// The limits that README.md gives. They're written out, so as not to rest on the code's constants.
+pub const max_replicas = 1000
+const max_days = 7  // For a wait or a delay.
+
+// The limits are written out again here, so that a slip in those constants is caught.
 pub spec fn is_within_limits(script: Script) -> Bool {
   script.replicas.size <= 1000 and every step in script.steps { is_short_enough(step) }
 }
 
-pub spec fn is_short_enough(step: Step) -> Bool {
+spec fn is_short_enough(step: Step) -> Bool {
   match step {
     :wait(length) => length <= 168h
     :delay(delay) => delay.shortest <= 168h and delay.longest <= 168h
@@ -73,7 +76,15 @@ fn Script.add_line(edit self, words: [Str]) {
   }
 
   ["replicas", _, ..] = words else fail Problem { message: no_replicas }
-  for name in words[1..] {
+  names = words[1..]
+  if names.size > max_replicas {
+    limit = max_replicas.with_commas()
+    fail Problem {
+      message: "there can be at most {limit} replicas, but got {names.size.with_commas()}",
+    }
+  }
+
+  for name in names {
     if name.starts_with("#") {
       fail Problem { message: "a replica's name can't begin with `#`, but got `{name}`" }
     }
@@ -133,7 +144,11 @@ fn parse_percent(word: Str) -> Percent {
 }
 
 fn parse_duration(word: Str) -> Duration {
-  if time.parse_duration(word) is some(length) and length >= 0s { return length }
+  if time.parse_duration(word) is some(length) and length >= 0s {
+    if length <= 24h * max_days { return length }
+    fail Problem { message: "a time can be at most {max_days} days, but got `{word}`" }
+  }
+
   fail Problem { message: "expected a time such as 250ms or 2s, but got `{word}`" }
 }
 

@@ -53,6 +53,14 @@ test "a script can name 1,000 replicas, and no more" {
   expect mistake_in(replicas_line(1001)) == "1: there can be at most 1,000 replicas, but got 1,001"
 }
 
+test "a wait or a delay can be 7 days, and no longer" {
+  start = each("wait", "delay", "delay 0s to")
+  expect mistake_in("replicas a\n{start} {each("7d", "168h", "1w")}") == "none"
+  too_long = each("7d1us", "8d", "2562047h")
+  expect mistake_in("replicas a\n{start} {too_long}")
+    == "2: a time can be at most 7 days, but got `{too_long}`"
+}
+
 test "a damaged script is refused, or is read as one that reads back" (position: u16, byte: u8?) {
   var bytes = copy every_line.bytes
   at = Int(position) % bytes.size

@@ -1,17 +1,7 @@
 # Notes
 
 ## Open questions about the spec
-- **Which of two competing edits is the "later" one?** The one that its organizer made last, by their
-  device's clock, even if it reaches a replica first. An edit always counts as later than whatever
-  its organizer had written or seen, however wrong that clock is. The simulated clocks are exact.
-- **May an edit that was never confirmed still take effect?** Yes. If only the confirmation was
-  lost, the organizer can't tell, and a copy that was sent again may be served after a refusal. So
-  "no answer" and "can't serve yet" both mean "unknown".
-- **Is one disk enough to confirm an edit?** Yes. If that replica crashes before passing the edit on,
-  everyone whose token covers it, even from a read, is refused everywhere until it restarts. Waiting
-  for a second disk would avoid that, but a replica that's cut off couldn't then confirm anything.
-- **Do two talks in one room at one time compete?** No. Only edits of the same talk do. A slot is
-  text that replicas don't interpret, so a double booking is shown and not refused.
+None.
 
 ## Rules that must always hold
 1. I always see my confirmed edits, or later edits that replaced them.
@@ -31,11 +21,22 @@
 11. Adding a comment to the end of a line never changes a run.
 
 ## Other rules that a user would notice
+- The later of two edits is the one that was made later, by its device's clock, whichever reaches a
+  replica first. An edit always counts as later than whatever its organizer had written or seen,
+  however wrong that clock is. The simulated clocks are exact.
+- An edit that was refused or unanswered may still take effect. Only its confirmation may have been
+  lost, or a copy that was sent again may be served after the refusal.
+- One disk is enough to confirm an edit. If that replica crashes before passing it on, everyone
+  whose token covers it, even from a read, is refused everywhere until it restarts.
+- Two talks in one slot aren't refused. A slot is text that replicas don't interpret, and only edits
+  of the same talk compete.
 - An edit waits for a replica to catch up, just as a read does.
 - A confirmation's token covers all that the replica held, and not just the organizer's own edit.
 - A confirmation that's slow to arrive tells of the program as it was when it was sent.
-- An edit that two replicas accept before either hears from the other is counted under both. So a
-  replica that has it from only one of them can be behind a token.
+- An edit that two replicas accept separately may be counted under both. So a replica that has it
+  from only one of them can be behind a token.
+- A restart may begin a replica's turns of pulls again. So one that keeps restarting may only ever
+  ask its first peer, until a token or `settle` makes it catch up.
 - A request is sent again about every half second, and the organizer gives up after 3 seconds. An
   answer that comes after that is ignored, unless they're retrying the request.
 - A retry gives the replica its full time to catch up.

@@ -29,9 +29,9 @@ option or script. Time is simulated, and the same script and seed always give th
 
 ## Scripts
 
-Names are single words. A line that begins with `#` is a comment. So is the rest of a line, from a `#`
-that stands alone as a word. A longer word is ordinary, so `Room #3` is a slot, but a replica's name
-can't begin with `#`.
+Names are single words. A line that begins with `#` is a comment. So is the rest of a line, from a
+`#` that stands alone as a word. A longer word is ordinary, so `Room #3` is a slot, but a replica's
+name can't begin with `#`.
 
 | Line | What it does |
 |-|-|
@@ -56,7 +56,8 @@ can't begin with `#`.
 
 The options have these limits for both `random` and `generate`. Anything more is refused with exit
 code 2 before anything is played, and the message names the line or the option. A run that's near
-several limits at once can still be very slow.
+several limits at once can still be very slow. A long `delay` also takes memory, since every message
+on its way is kept: `delay 7d` and then `wait 7d` take about 700 MB on three replicas.
 
 ## How it works
 
@@ -69,9 +70,9 @@ several limits at once can still be very slow.
   An edit is saved before it's confirmed. The simulated disk never fails or tears a write.
 - **The later of two edits of a talk wins.** The organizer's device dates each edit, so a late or
   repeated copy can't jump ahead of a newer one (src/session.stet, src/program.stet).
-- **A confirmation** says so if the replica's program has the talk otherwise than was asked, and names
-  who made the edit that stands. It still counts as confirmed, and the organizer has then seen that
-  edit, as if they had read it. For a cancellation, the halves are `was canceled` and
+- **A confirmation** says so if the replica's program has the talk otherwise than was asked, and
+  names who made the edit that stands. It still counts as confirmed, and the organizer has then seen
+  that edit, as if they had read it. For a cancellation, the halves are `was canceled` and
   `it's now canceled (by bob)`.
 
       annex confirms to ann that keynote was at 09:00, but it's now at 10:00 (by bob), token [annex:2]

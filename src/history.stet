@@ -20,7 +20,7 @@ pub spec fn reflects(program: Program, token: Token, history: [List<Edit>]) -> B
 }
 
 // Whether this is the edit of its talk that wins, among those that the token stands for.
-pub spec fn is_latest(winner: Edit, token: Token, history: [List<Edit>]) -> Bool {
+spec fn is_latest(winner: Edit, token: Token, history: [List<Edit>]) -> Bool {
   stands_for(token, winner, history) and every other: Edit {
     if other.talk == winner.talk and stands_for(token, other, history) {
       other == winner or winner.replaces(other)

@@ -19,6 +19,12 @@ None.
 10. Once I've been told of a later edit, I'm never shown an older one, and my next edit of that talk
     replaces it.
 11. Adding a comment to the end of a line never changes a run.
+12. No edit is overruled in silence. Whatever was lost, repeated or crashed, each edit that a
+    replica holds either stands there, has been cleared, or is warned of, and only one of these.
+13. An answer's warnings are just those that its replica had when it answered. Once the network
+    settles, every replica has the same ones.
+14. Once a warning has named an edit to me, I'm never shown a program that's older than that edit,
+    and my next edit of that talk replaces and clears it.
 
 ## Other rules that a user would notice
 - The later of two edits is the one that was made later, by its device's clock, whichever reaches a
@@ -28,8 +34,12 @@ None.
   lost, or a copy that was sent again may be served after the refusal.
 - One disk is enough to confirm an edit. If that replica crashes before passing it on, everyone
   whose token covers it, even from a read, is refused everywhere until it restarts.
-- Two talks in one slot aren't refused. A slot is text that replicas don't interpret, and only edits
-  of the same talk compete.
+- Two talks in one slot are warned of, but aren't refused. A slot is text that replicas only
+  compare, and only edits of the same talk compete.
+- An edit that has been cleared stays cleared, even if the edit that cleared it is overruled in turn.
+- An organizer who has seen an edit clears it with any later edit of that talk, even if their first
+  one was lost.
+- `--show quiet` doesn't change what organizers have seen.
 - An edit waits for a replica to catch up, just as a read does.
 - A confirmation's token covers all that the replica held, and not just the organizer's own edit.
 - A confirmation that's slow to arrive tells of the program as it was when it was sent.

@@ -139,11 +139,18 @@ test "a request that's lost is sent again, and served" {
   expect cluster.run_for(1ms) == [:answered(ann_at_annex, :confirmed(made, none))]
 }
 
+// All of a journal, except which copy came first of an edit that two replicas accepted.
+fn contents(node: Node) -> (Logs, Program, Set<Edit>, Set<Edit>) {
+  journal = node.replica.journal
+  double_booked = journal.warnings().double_booked.values().flat_map(booking => booking.edits())
+  (journal.logs, journal.program, Set.of(journal.edits.keys()), Set.of(double_booked))
+}
+
 // The proofs cover each link of catching up. The rest of these tests are about its timing.
 fn Cluster.expect_to_settle(edit self) {
   until = @calm()
   _ = @run_for(until - @now)
-  expect @nodes.all(node => node.is_up and node.replica.journal == @nodes[0].replica.journal)
+  expect @nodes.all(node => node.is_up and contents(node) == contents(@nodes[0]))
   expect @sessions.all(session => session.attempt is none)
 
   // Everyone is served everywhere, in one round trip.

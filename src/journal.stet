@@ -1,6 +1,8 @@
-// The edits that a replica holds, and the program that they add up to.
+// The edits that a replica holds, and the program and the warnings that they add up to.
+import ./booking { Booking, Place }
 import ./program { Edit, Program, shows }
 import ./token { Token }
+import ./warnings { Warnings }
 
 // `logs[origin]` has the edits that replica `origin` accepted from organizers, in its order.
 pub type Logs = List<List<Edit>>
@@ -10,8 +12,12 @@ pub type Journal {
   pub readonly logs: Logs,
   pub readonly program: Program,
 
-  // Every edit in the logs, so that a repeat is recognized without a search.
-  pub readonly edits: Set<Edit> = Set(),
+  // Every edit in the logs and where it first came, so that a repeat is recognized without a
+  // search.
+  pub readonly edits: Map<Edit, Place> = Map(),
+
+  // The program's edits again, by slot.
+  slots: Map<Text, Booking> = Map(),
 }
   claim every change: Edit { @edits.has(change) == has_edit(@logs, change) }
 
@@ -78,9 +84,42 @@ pub fn Journal.append(edit self, origin: Size, edits: [Edit]) {
   require origin < @logs.size
   claim @logs == (old @logs).with_item_at(origin, (old @logs)[origin] + edits)
 
-  @logs[origin].extend(edits)
-  @program.apply_all(edits)
-  @edits.extend(edits)
+  for change in edits { @push(origin, change) }
+}
+
+fn Journal.push(edit self, origin: Size, change: Edit) {
+  place = Place { origin, at: @logs[origin].size }
+  @logs[origin].push(change)
+  if @edits.has(change) { return }
+  @edits[change] = place
+
+  if @program.latest.get(change.talk) is some(standing) {
+    if not change.replaces(standing) { return }
+    if standing.slot is some(slot) { @slots[slot].remove(@edits[standing]) }
+  }
+
+  @program.apply(change)
+  if change.slot is some(slot) { @slots.get_or_insert(slot, Booking()).add(place, change) }
+}
+
+pub fn Journal.warnings(self) -> Warnings {
+  var found = Warnings {}
+  for _, standing in @program.latest { @add_warnings(standing, edit found) }
+  found
+}
+
+pub fn Journal.warnings_about(self, talk: Str) -> Warnings {
+  var found = Warnings {}
+  @add_warnings(@program.latest[talk], edit found)
+  found
+}
+
+// Adds the warnings about the talk for which this edit stands.
+fn Journal.add_warnings(self, standing: Edit, edit found: Warnings) {
+  slot = standing.slot else return
+  if not found.double_booked.has(slot) and @slots[slot].has_other_than(standing.talk) {
+    found.double_booked[slot] = @slots[slot]
+  }
 }
 
 // The edits here that a replica with this token lacks.

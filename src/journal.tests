@@ -35,3 +35,26 @@ test "a batch that would leave a gap is ignored" {
   journal.merge(journal_of([[a, b], [c]]).batch_after(Token { counts: [1, 0] }))
   expect journal.logs == [[], []]
 }
+
+fn double_bookings(warnings: Warnings) -> List<(Text, Set<Edit>)> {
+  warnings.double_booked.map((slot, booking) => (copy slot, Set.of(booking.edits())))
+}
+
+test "a slot is double-booked while two talks stand in it, whichever logs have them" {
+  var journal = journal_of([[a, b], [b]])
+  expect double_bookings(journal.warnings()) == [("09:00", Set.of([a, b]))]
+  expect journal.warnings_about(each("a", "b")) == journal.warnings()
+
+  journal.append(1, [Edit { ..b, time: 5, slot: each(none, some("10:00")) }])
+  expect double_bookings(journal.warnings()) == []
+}
+
+test "an edit that comes too late to stand books nothing, and canceled talks share no slot" {
+  canceled = [Edit { ..b, time: 5, slot: none }, Edit { ..c, slot: none }]
+  expect double_bookings(journal_of([[a], canceled, [b]]).warnings()) == []
+}
+
+test "a talk's warnings leave out the other slots" {
+  journal = journal_of([[a, b, Edit { ..c, slot: "10:00" }]])
+  expect journal.warnings_about("c") == Warnings {}
+}

@@ -161,14 +161,14 @@ spec fn was_asked_for(request: Request, asked_for: [Edit]) -> Bool {
 pub spec fn keeps_promises(event: Event, before: [Session], after: [Session]) -> Bool {
   :answered(visit, answer) = event else return true
   visit.session < before.size == after.size and match answer {
-    :confirmed(change, later) => after[visit.session].known.has(change)
+    :confirmed(change, later, _) => after[visit.session].known.has(change)
       and (every earlier in before[visit.session].known { change.replaces(earlier) })
       and if later is some(standing) {
         standing.replaces(change) and after[visit.session].known.has(standing)
       } else {
         true
       }
-    :shown(program) => (every change in before[visit.session].known { shows(program, change) })
+    :shown(program, _) => (every change in before[visit.session].known { shows(program, change) })
       and every _, winner in program.latest { after[visit.session].known.has(winner) }
   }
 }
@@ -178,8 +178,8 @@ pub spec fn answers_what_was_asked(event: Event, before: [Session], after: [Sess
   before.size == after.size and every id, session in before {
     if event is :answered(visit, answer) and visit.session == id {
       after[id].unserved is none and session.unserved is some(request) and match answer {
-        :confirmed(change, _) => request.action == :change(change)
-        :shown(_) => request.action is :view
+        :confirmed(change, _, _) => request.action == :change(change)
+        :shown(_, _) => request.action is :view
       }
     } else {
       after[id].unserved == session.unserved

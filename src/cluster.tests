@@ -1,5 +1,6 @@
 import ./network { Delay, Percent }
 import ./program { Program }
+import ./warnings { Warnings }
 
 const ann_at_hall = Visit { session: 0, replica: 0 }
 const ann_at_annex = Visit { session: 0, replica: 1 }
@@ -36,9 +37,9 @@ fn program_of(edits: [Edit]) -> Program {
 test "an organizer sees their edit at a replica that had to catch up" {
   var cluster = three_replicas()
   made = cluster.change(ann_at_hall, "keynote", "09:00")
-  expect cluster.run_for(20ms) == [:answered(ann_at_hall, :confirmed(made, none))]
+  expect cluster.run_for(20ms) == [:answered(ann_at_hall, :confirmed(made, none, Warnings {}))]
   cluster.view(ann_at_annex)
-  expect cluster.run_for(40ms) == [:answered(ann_at_annex, :shown(program_of([made])))]
+  expect cluster.run_for(40ms) == [:answered(ann_at_annex, :shown(program_of([made]), Warnings {}))]
 }
 
 test "a confirmed edit survives a crash, and nobody answers without it meanwhile" {
@@ -118,7 +119,7 @@ test "what a replica sent before it crashed still arrives" {
   made = cluster.change(ann_at_hall, "keynote", "09:00")
   _ = cluster.run_for(15ms)
   cluster.crash(0)
-  expect cluster.heard_from(0, 10s) == [:answered(ann_at_hall, :confirmed(made, none))]
+  expect cluster.heard_from(0, 10s) == [:answered(ann_at_hall, :confirmed(made, none, Warnings {}))]
 }
 
 test "a restart forgets who was waiting, but only after a crash" {
@@ -136,7 +137,7 @@ test "a request that's lost is sent again, and served" {
   made = cluster.change(ann_at_annex, "keynote", "09:00")
   cluster.set_faults(Faults {})
   expect cluster.run_for(519ms) == []
-  expect cluster.run_for(1ms) == [:answered(ann_at_annex, :confirmed(made, none))]
+  expect cluster.run_for(1ms) == [:answered(ann_at_annex, :confirmed(made, none, Warnings {}))]
 }
 
 // All of a journal, except which copy came first of an edit that two replicas accepted.
@@ -158,7 +159,8 @@ fn Cluster.expect_to_settle(edit self) {
     visits = List.filled_by(@sessions.size, session => Visit { session, replica })
     for visit in visits { @view(visit) }
     program = copy @nodes[0].replica.journal.program
-    expect @run_for(20ms) == visits.map(visit => Event.answered(visit, :shown(program)))
+    answer = Answer.shown(program, @nodes[replica].replica.journal.warnings())
+    expect @run_for(20ms) == visits.map(visit => Event.answered(visit, answer))
   }
 }
 

@@ -35,8 +35,8 @@ pub spec fn is_true_reply(reply: Reply, history: [List<Edit>]) -> Bool {
   (every origin in 0..history.size { token.count(origin) >= reply.request.token.count(origin) })
     and holds(history, token)
     and match answer {
-      :shown(program) => reply.request.action is :view and reflects(program, token, history)
-      :confirmed(change, later) => reply.request.action == :change(change)
+      :shown(program, _) => reply.request.action is :view and reflects(program, token, history)
+      :confirmed(change, later, _) => reply.request.action == :change(change)
         and stands_for(token, change, history)
         and any winner: Edit {
           is_latest(winner, token, history)

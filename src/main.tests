@@ -193,6 +193,52 @@ test "a confirmation doesn't tell of an edit that its replica hasn't heard of" w
   expect_run(input, output)
 }
 
+test "a slot's talks are sorted by name, and slots by their lines" with scenarios {
+  with_tool(() => {
+    ten = "! double-booked: 10:00 has a (by bob), a! (by ann)"
+    nine = "! double-booked: 9:00 has b (by ann), c (by ann)"
+    expect responses([
+      "ann at hall schedules c 9:00",
+      "ann at hall schedules b 9:00",
+      "ann at hall schedules a! 10:00",
+      "bob at hall schedules a 10:00",
+    ])
+      == [
+        "hall confirms to ann that c is at 9:00, token [hall:1]",
+        "hall confirms to ann that b is at 9:00, token [hall:2]",
+        nine,
+        "hall confirms to ann that a! is at 10:00, token [hall:3]",
+        "hall confirms to bob that a is at 10:00, token [hall:4]",
+        ten,
+        "every replica agrees on the program",
+        "10:00: a (by bob)",
+        "10:00: a! (by ann)",
+        "9:00: b (by ann)",
+        "9:00: c (by ann)",
+        ten,
+        nine,
+      ]
+  })
+}
+
+test "a confirmation warns of the slot where its talk now stands" with scenarios {
+  with_tool(() => {
+    printed = responses([
+      "cy at hall schedules lunch 09:00",
+      "cy at hall schedules demos 09:00",
+      "cy at hall schedules panel 10:00",
+      "lose 100%",
+      "ann at hall schedules keynote 09:00",
+      "lose 0%",
+      "bob at hall schedules keynote 10:00",
+      "ann at hall retries",
+    ])
+
+    at = printed.find_where(line => line.contains("keynote was at 09:00")) else panic("no retry")
+    expect printed[at + 1] == "! double-booked: 10:00 has keynote (by bob), panel (by cy)"
+  })
+}
+
 test "organizers act at once, and every message comes twice" with scenarios {
   with_tool(() => {
     expect responses([
@@ -502,7 +548,8 @@ fn Reader.see(edit self, who: Str, rows: [Str]) {
   @programs_checked += 1
 }
 
-fn Reader.follow(edit self, line: Str, rows: [Str]) {
+fn Reader.follow(edit self, line: Str, indented: [Str]) {
+  rows = indented[..indented.find_where(row => row.starts_with("! ")) else indented.size]
   story = line.cut(',').0.trim_suffix(" &")
   words = story.words().list()[1..]
   match words {

@@ -2,6 +2,7 @@
 import ./journal { Batch }
 import ./program { Edit, Program }
 import ./token { Token }
+import ./warnings { Warnings }
 
 pub type Action = view | change(Edit)
 
@@ -20,7 +21,8 @@ pub fn Request.is_same_as(self, other: Request) -> Bool {
 }
 
 // `later` is the edit that stands, if the replica's program doesn't have the talk as it was asked.
-pub type Answer = shown(Program) | confirmed(Edit, later: Edit?)
+// A confirmation only has the warnings about its own talk.
+pub type Answer = shown(Program, Warnings) | confirmed(Edit, later: Edit?, Warnings)
 
 pub type Outcome = served(Answer, Token) | not_yet
 

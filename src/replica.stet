@@ -81,7 +81,7 @@ pub spec fn has_heard_of(replica: Replica, change: Edit) -> Bool {
 spec fn confirms(sent: [Message], change: Edit) -> Bool {
   any message in sent {
     message is :reply(_, reply)
-      and reply.outcome is :served(:confirmed(made, _), _)
+      and reply.outcome is :served(:confirmed(made, _, _), _)
       and made == change
   }
 }
@@ -200,11 +200,12 @@ fn Replica.serve(edit self, request: Request) -> Message {
   }
 
   answer: Answer = match request.action {
-    :view => :shown(@journal.program)
+    :view => :shown(@journal.program, @journal.warnings())
     :change(change) => {
       if not @journal.edits.has(change) { @journal.append(@id, [change]) }
       standing = @journal.program.latest[change.talk]
-      :confirmed(change, if standing.slot == change.slot { none } else { standing })
+      later: Edit? = if standing.slot == change.slot { none } else { standing }
+      :confirmed(change, later, @journal.warnings_about(change.talk))
     }
   }
 

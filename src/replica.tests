@@ -1,5 +1,6 @@
 import ./message { Action, Outcome }
 import ./program { Edit }
+import ./warnings { Warnings }
 
 const keynote = Edit { time: 1, organizer: "ann", talk: "keynote", slot: "09:00" }
 const moved = Edit { ..keynote, time: 2, slot: "10:00" }
@@ -24,8 +25,11 @@ test "an edit is on disk when it's confirmed, and is logged once if it comes twi
   var replica = empty_replica(1)
   request = asking(:change(keynote), [])
   for _ in 0..2 {
-    expect replica.receive_request(request, 0s)
-      == [reply(1, request, :served(:confirmed(keynote, none), Token { counts: [0, 1, 0] }))]
+    expect replica.receive_request(request, 0s) == [
+      reply(1, request, :served(:confirmed(keynote, none, Warnings {}), Token {
+        counts: [0, 1, 0],
+      })),
+    ]
     expect replica.journal.logs == [[], [keynote], []]
   }
 }
@@ -41,8 +45,9 @@ test "a confirmation names an edit that came in while its request was waiting" {
   request = asking(:change(keynote), [1, 0, 0])
   bobs = Edit { ..moved, organizer: "bob" }
   _ = replica.receive_request(request, 0s)
-  expect replica.receive_batch(Batch { after: Token {}, logs: [[bobs], [], []] })
-    == [reply(1, request, :served(:confirmed(keynote, bobs), Token { counts: [1, 1, 0] }))]
+  expect replica.receive_batch(Batch { after: Token {}, logs: [[bobs], [], []] }) == [
+    reply(1, request, :served(:confirmed(keynote, bobs, Warnings {}), Token { counts: [1, 1, 0] })),
+  ]
 }
 
 test "a replica that's behind asks its peers, and answers once it has all that the token names" {
@@ -55,7 +60,7 @@ test "a replica that's behind asks its peers, and answers once it has all that t
 
   [:batch(2, 1, batch)] = peer.receive_pull(1, nothing) else panic("the peer sent no batch")
   expect replica.receive_batch(batch)
-    == [reply(1, request, :served(:shown(peer.journal.program), request.token))]
+    == [reply(1, request, :served(:shown(peer.journal.program, Warnings {}), request.token))]
   expect replica.waiting == []
 }
 

@@ -134,7 +134,7 @@ pub spec fn is_waiting_for(session: Session, reply: Reply) -> Bool {
 
 // Returns whether the reply ends the attempt, and so is passed on to the organizer.
 pub fn Session.receive(edit self, reply: Reply) -> Bool {
-  proved require if reply.outcome is :served(:confirmed(made, _), _) {
+  proved require if reply.outcome is :served(:confirmed(made, _, _), _) {
     reply.request.action == :change(made)
   }
 
@@ -145,9 +145,9 @@ pub fn Session.receive(edit self, reply: Reply) -> Bool {
       and @token == token
       and @known
         == old @known + match answer {
-          :shown(program) => program.latest.values()
-          :confirmed(made, none) => [made]
-          :confirmed(made, some(later)) => [made, later]
+          :shown(program, _) => program.latest.values()
+          :confirmed(made, none, _) => [made]
+          :confirmed(made, some(later), _) => [made, later]
         }
   } else {
     @token == old @token and @known == old @known and @unserved == old @unserved
@@ -162,12 +162,12 @@ pub fn Session.receive(edit self, reply: Reply) -> Bool {
       @unserved = none
       @token = token
       match answer {
-        :confirmed(made, none) => @known = proof_only(@known + [made])
-        :confirmed(made, some(later)) => {
+        :confirmed(made, none, _) => @known = proof_only(@known + [made])
+        :confirmed(made, some(later), _) => {
           @newest_time = max(@newest_time, later.time)
           @known = proof_only(@known + [made, later])
         }
-        :shown(program) => {
+        :shown(program, _) => {
           @newest_time = max(@newest_time, program.newest_time())
           @known = proof_only(@known + program.latest.values())
         }

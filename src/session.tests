@@ -1,12 +1,13 @@
 import ./message { Outcome }
 import ./program { Program }
+import ./warnings { Warnings }
 
 const later_token = Token { counts: [1, 2] }
 
 fn showing(request: Request, edits: [Edit]) -> Reply {
   var program = Program()
   program.apply_all(edits)
-  Reply { request, outcome: :served(:shown(program), later_token) }
+  Reply { request, outcome: :served(:shown(program, Warnings {}), later_token) }
 }
 
 fn time_of(request: Request) -> Int? {
@@ -46,7 +47,7 @@ test "an edit is dated after one that a confirmation named, whatever the clock s
   request = session.change("keynote", "09:00", 0, 5s)
   :change(made) = request.action else panic("a change carries its edit")
   from_fast_clock = Edit { time: 900_000, organizer: "bob", talk: "keynote", slot: none }
-  outcome = Outcome.served(:confirmed(made, from_fast_clock), later_token)
+  outcome = Outcome.served(:confirmed(made, from_fast_clock, Warnings {}), later_token)
   expect session.receive(Reply { request, outcome })
   expect time_of(session.change("keynote", "11:00", 0, 7s)) == 900_001
 }

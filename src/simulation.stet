@@ -5,7 +5,10 @@ import ./message { Answer, Message }
 import ./network { Faults }
 import ./program { Program }
 import ./script { Ask, Script, Step, is_within_limits }
-import ./wording { confirmation_text, message_text, program_lines, time_column, token_text }
+import ./warnings { Warnings }
+import ./wording {
+  confirmation_text, message_text, program_lines, time_column, token_text, warning_lines,
+}
 
 // How much is printed. A broken promise always is.
 pub type Detail = quiet | story | messages
@@ -122,17 +125,19 @@ fn Simulation.observe_answer(edit self, visit: Visit, answer: Answer) {
   organizer = @organizer(visit)
   token = token_text(@cluster.sessions[visit.session].token, @replicas)
   match answer {
-    :confirmed(change, later) => {
+    :confirmed(change, later, warnings) => {
       @totals.edits_confirmed += 1
       told = confirmation_text(change, later)
       @say("  {replica} confirms to {organizer} that {told}, token {token}")
+      @warn(warnings)
       @audit.confirmed(organizer, change)
       if later is some(standing) { @report(@audit.told_of(organizer, standing)) }
     }
-    :shown(program) => {
+    :shown(program, warnings) => {
       @totals.programs_shown += 1
       @say("  {replica} shows {organizer} the program, token {token}")
       @show(program)
+      @warn(warnings)
       @report(@audit.shown(organizer, program))
     }
   }
@@ -154,6 +159,7 @@ fn Simulation.audit_replicas(edit self) {
   if violations.is_empty() {
     @say("  every replica agrees on the program")
     @show(programs[0])
+    @warn(@cluster.nodes[0].replica.journal.warnings())
   }
 }
 
@@ -179,8 +185,15 @@ fn Simulation.trace_message(self, message: Message, fate: Str) {
 }
 
 fn Simulation.show(self, program: Program) {
-  if @detail is :quiet { return }
-  for line in program_lines(program) { Console.print("               {line}") }
+  if @detail is not :quiet { print_indented(program_lines(program)) }
+}
+
+fn Simulation.warn(self, warnings: Warnings) {
+  if @detail is not :quiet { print_indented(warning_lines(warnings)) }
+}
+
+fn print_indented(lines: [Text]) {
+  for line in lines { Console.print("               {line}") }
 }
 
 pub fn Totals.summary(self) -> Text {

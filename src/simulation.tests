@@ -58,7 +58,7 @@ test "a run reports a program that goes back, for each talk" {
 test "a run reports an edit that nobody made" {
   var simulation = midway(["ann at hall reads"]), forged = Program()
   forged.apply(Edit { time: 1, organizer: "bob", talk: "keynote", slot: "09:00" })
-  simulation.observe(:answered(Visit { session: 0, replica: 0 }, :shown(forged)))
+  simulation.observe(:answered(Visit { session: 0, replica: 0 }, :shown(forged, Warnings {})))
   expect broken() == ["ann was shown an edit that nobody made (keynote)"]
   expect simulation.totals.violations == 1
 }
@@ -67,7 +67,9 @@ test "a run reports a confirmation that names an edit that nobody made" {
   var simulation = midway(["ann at hall cancels keynote"])
   made = simulation.cluster.nodes[0].replica.journal.logs[0][0]
   forged = Edit { time: 9, organizer: "bob", talk: "keynote", slot: "09:00" }
-  simulation.observe(:answered(Visit { session: 0, replica: 0 }, :confirmed(made, forged)))
+  simulation.observe(
+    :answered(Visit { session: 0, replica: 0 }, :confirmed(made, forged, Warnings {}))
+  )
   expect broken() == ["ann was shown an edit that nobody made (keynote)"]
 }
 

@@ -2,6 +2,7 @@
 import ./message { Message, Request }
 import ./program { Edit, Program }
 import ./token { Token }
+import ./warnings { Warnings }
 
 // The time at the start of a line, as in "   1.250s".
 pub fn time_column(now: Duration) -> Text {
@@ -32,6 +33,16 @@ pub fn program_lines(program: Program) -> List<Text> {
   })
 
   if lines.is_empty() { ["no talks"] } else { lines.sorted() }
+}
+
+pub fn warning_lines(warnings: Warnings) -> List<Text> {
+  double_booked = warnings.double_booked.map((slot, booking) => {
+    by_name = booking.edits().sorted_by(change => change.talk[..])
+    talks = by_name.map(change => "{change.talk} (by {change.organizer})")
+    "! double-booked: {slot} has {talks.join(", ")}"
+  })
+
+  double_booked.sorted()
 }
 
 fn request_text(request: Request) -> Text {

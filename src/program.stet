@@ -4,7 +4,15 @@
 //
 // The organizer's device sets `time`, in milliseconds, and replicas never change it. So every copy
 // of an edit ranks the same, however late it arrives and however many replicas accept it.
-pub data Edit { time: Int, organizer: Text, talk: Text, slot: Text? }
+//
+// `seen` has the edits of this talk that its organizer had seen when they first asked for it. It
+// can leave out any that were cleared already.
+pub data Edit { time: Int, organizer: Text, talk: Text, slot: Text?, seen: List<Stamp> = [] }
+
+// An edit's time and organizer. That names it, since a device never gives two edits the same time.
+pub type Stamp = (Int, Text)
+
+pub fn Edit.stamp(self) -> Stamp { (@time, @organizer) }
 
 // The later edit of a talk wins. The other fields break ties, the same way on every replica.
 pub fn Edit.replaces(self, other: Edit) -> Bool {
@@ -15,6 +23,7 @@ pub fn Edit.replaces(self, other: Edit) -> Bool {
 
   if @time != other.time { return @time > other.time }
   if @organizer != other.organizer { return @organizer > other.organizer }
+  if @slot == other.slot { return @seen > other.seen }
   slot = @slot else return false
   other_slot = other.slot else return true
   slot > other_slot
@@ -55,14 +64,4 @@ pub fn Program.apply_all(edit self, edits: [Edit]) {
   claim every talk, winner in @latest { edits.has(winner) or (old @latest).get(talk) == winner }
 
   for change in edits { @apply(change) }
-}
-
-// The time of the newest edit, or 0 if there's none.
-pub fn Program.newest_time(self) -> Int {
-  claim every _, winner in @latest { winner.time <= result }
-  claim result == 0 or any _, winner in @latest { winner.time == result }
-
-  var newest = 0
-  for _, winner in @latest { newest = max(newest, winner.time) }
-  newest
 }

@@ -1,8 +1,9 @@
 // The rules that an organizer's device follows. It carries the token, dates the edits, and has one
 // request out at a time.
 import ./message { Action, Reply, Request }
-import ./program { Edit }
+import ./program { Edit, Stamp }
 import ./token { Token }
+import ./warnings { Told, Warnings }
 
 // How long a session waits before it sends a request again.
 const resend_interval = 500ms
@@ -25,8 +26,12 @@ pub type Session {
   // The time of the newest edit that the organizer has made or seen.
   pub readonly newest_time: Int = 0,
 
-  // Every edit that was confirmed to the organizer, was named in a confirmation, or was in a
-  // program that they were shown.
+  // For each talk, the edits that the organizer has seen, and that may not have been cleared yet.
+  pub readonly seen: Map<Text, List<Stamp>> = Map(),
+  pub readonly told: Told = Map(),
+
+  // Every edit that was confirmed to the organizer, was named in a confirmation or a warning, or
+  // was in a program that they were shown.
   pub readonly known: ProofOnly<List<Edit>> = proof_only([]),
 }
   claim if @unserved is some(request) { request.session == @id and request.token == @token }
@@ -85,7 +90,12 @@ pub fn Session.change(edit self, talk: Str, slot: Text?, replica: Size, now: Dur
     and every earlier in @known { made.replaces(earlier) }
 
   @newest_time = max(now.ms(), @newest_time + 1)
-  @start(:change(Edit { time: @newest_time, organizer: @organizer, talk, slot }), replica, now)
+  seen: List<Stamp> = if @seen.get(talk) is some(stamps) { stamps } else { [] }
+  @start(
+    :change(Edit { time: @newest_time, organizer: @organizer, talk, slot, seen }),
+    replica,
+    now,
+  )
 }
 
 fn Session.start(edit self, take action: Action, replica: Size, now: Duration) -> Request {
@@ -162,14 +172,18 @@ pub fn Session.receive(edit self, reply: Reply) -> Bool {
       @unserved = none
       @token = token
       match answer {
-        :confirmed(made, none, _) => @known = proof_only(@known + [made])
-        :confirmed(made, some(later), _) => {
-          @newest_time = max(@newest_time, later.time)
-          @known = proof_only(@known + [made, later])
+        :confirmed(made, later, warnings) => {
+          // This edit has cleared those, on every replica that will ever hold the next one.
+          @seen.swap_remove(made.talk)
+          @known = proof_only(@known + [made])
+          if later is some(standing) { @see(standing) }
+          @heed(warnings)
         }
-        :shown(program, _) => {
-          @newest_time = max(@newest_time, program.newest_time())
-          @known = proof_only(@known + program.latest.values())
+        :shown(program, warnings) => {
+          // A read names every edit that hasn't been cleared.
+          @seen.clear()
+          for _, standing in program.latest { @see(standing) }
+          @heed(warnings)
         }
       }
     }
@@ -177,6 +191,17 @@ pub fn Session.receive(edit self, reply: Reply) -> Bool {
 
   @attempt = none
   true
+}
+
+fn Session.heed(edit self, warnings: Warnings) {
+  for change in warnings.news(@told) { @see(change) }
+  for slot, _ in warnings.double_booked { @told[slot] = @token }
+}
+
+fn Session.see(edit self, change: Edit) {
+  @newest_time = max(@newest_time, change.time)
+  @seen.get_or_insert(change.talk, []).push(change.stamp())
+  @known = proof_only(@known + [change])
 }
 
 pub type Timeout = resend(replica: Size, Request) | give_up(replica: Size)

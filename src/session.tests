@@ -1,6 +1,6 @@
+import ./booking { Booking, Place }
 import ./message { Outcome }
 import ./program { Program }
-import ./warnings { Warnings }
 
 const later_token = Token { counts: [1, 2] }
 
@@ -91,4 +91,53 @@ test "a request that was served can't be retried" {
   request = session.view(0, 0s)
   expect session.receive(showing(request, []))
   expect session.retry(1, 1s) is none
+}
+
+const bobs = Edit { time: 900_000, organizer: "bob", talk: "keynote", slot: "10:00" }
+
+fn edit_in(request: Request) -> Edit {
+  :change(made) = request.action else panic("a change carries its edit")
+  made
+}
+
+fn Session.next_edit(edit self, talk: Str) -> Edit { edit_in(@change(talk, "11:00", 0, 0s)) }
+
+// Has an edit of this talk confirmed.
+fn Session.confirm(edit self, talk: Str, later: Edit?, warnings: Warnings = Warnings {}) {
+  request = @change(talk, "10:00", 0, 0s)
+  outcome = Outcome.served(:confirmed(edit_in(request), later, warnings), later_token)
+  expect @receive(Reply { request, outcome })
+}
+
+test "edits say what their organizer had read of that talk, until one is confirmed" {
+  var session = Session(0, "ann")
+  request = session.view(0, 0s)
+  expect session.receive(showing(request, [Edit { ..bobs, slot: each(none, some("10:00")) }]))
+  expect session.next_edit("panel").seen == []
+  for _ in 0..2 { expect session.next_edit("keynote").seen == [bobs.stamp()] }
+  session.confirm("keynote", none)
+  expect session.next_edit("keynote").seen == []
+}
+
+test "an answer that's ignored shows the organizer nothing" {
+  var session = Session(0, "ann")
+  abandoned = session.view(0, 0s)
+  _ = session.view(0, 0s)
+  expect not session.receive(showing(abandoned, [bobs]))
+  expect session.next_edit("keynote").seen == []
+}
+
+test "the later edit in a confirmation has been seen" {
+  var session = Session(0, "ann")
+  session.confirm("keynote", bobs)
+  expect session.next_edit("keynote").seen == [bobs.stamp()]
+}
+
+test "an edit in a double booking has been seen, and is replaced whatever the clock says" {
+  var session = Session(0, "ann"), booking = Booking()
+  booking.add(Place { origin: 0, at: 0 }, bobs)
+  warnings = Warnings { double_booked: Map.of_pairs([("10:00", booking)]) }
+  for talk in ["panel", "demos"] { session.confirm(talk, none, warnings) }
+  made = session.next_edit("keynote")
+  expect made.seen == [bobs.stamp()] and made.replaces(bobs)
 }

@@ -1,6 +1,7 @@
 import ./network { Delay, Percent }
 import ./program { Program }
 import ./warnings { Warnings }
+import ./wording { warning_lines }
 
 const ann_at_hall = Visit { session: 0, replica: 0 }
 const ann_at_annex = Visit { session: 0, replica: 1 }
@@ -141,10 +142,9 @@ test "a request that's lost is sent again, and served" {
 }
 
 // All of a journal, except which copy came first of an edit that two replicas accepted.
-fn contents(node: Node) -> (Logs, Program, Set<Edit>, Set<Edit>) {
+fn contents(node: Node) -> (Logs, Program, Set<Edit>, List<Text>) {
   journal = node.replica.journal
-  double_booked = journal.warnings().double_booked.values().flat_map(booking => booking.edits())
-  (journal.logs, journal.program, Set.of(journal.edits.keys()), Set.of(double_booked))
+  (journal.logs, journal.program, Set.of(journal.edits.keys()), warning_lines(journal.warnings()))
 }
 
 // The proofs cover each link of catching up. The rest of these tests are about its timing.

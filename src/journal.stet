@@ -1,5 +1,6 @@
 // The edits that a replica holds, and the program and the warnings that they add up to.
 import ./booking { Booking, Place }
+import ./dispute { Dispute }
 import ./program { Edit, Program, shows }
 import ./token { Token }
 import ./warnings { Warnings }
@@ -18,6 +19,9 @@ pub type Journal {
 
   // The program's edits again, by slot.
   slots: Map<Text, Booking> = Map(),
+
+  // For each talk, which of its edits haven't been cleared.
+  disputes: Map<Text, Dispute> = Map(),
 }
   claim every change: Edit { @edits.has(change) == has_edit(@logs, change) }
 
@@ -92,6 +96,7 @@ fn Journal.push(edit self, origin: Size, change: Edit) {
   @logs[origin].push(change)
   if @edits.has(change) { return }
   @edits[change] = place
+  @disputes.get_or_insert(change.talk, Dispute()).add(change)
 
   if @program.latest.get(change.talk) is some(standing) {
     if not change.replaces(standing) { return }
@@ -116,6 +121,10 @@ pub fn Journal.warnings_about(self, talk: Str) -> Warnings {
 
 // Adds the warnings about the talk for which this edit stands.
 fn Journal.add_warnings(self, standing: Edit, edit found: Warnings) {
+  for change in @disputes[standing.talk].uncleared {
+    if change != standing { found.overruled.push(change) }
+  }
+
   slot = standing.slot else return
   if not found.double_booked.has(slot) and @slots[slot].has_other_than(standing.talk) {
     found.double_booked[slot] = @slots[slot]

@@ -58,3 +58,10 @@ test "a talk's warnings leave out the other slots" {
   journal = journal_of([[a, b, Edit { ..c, slot: "10:00" }]])
   expect journal.warnings_about("c") == Warnings {}
 }
+
+test "an overruled edit that two replicas accepted is listed once, and only for its own talk" {
+  bobs = Edit { ..a, time: 5, organizer: "bob", slot: none }
+  journal = journal_of([[a, b], [bobs, a]])
+  expect journal.warnings() == Warnings { overruled: [a] } == journal.warnings_about("a")
+  expect journal.warnings_about("b") == Warnings {}
+}

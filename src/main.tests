@@ -83,11 +83,14 @@ test "a retried edit keeps its place behind one that was made after it" with sce
         "ann got no answer from hall",
         "annex confirms to bob that keynote is at 10:00, token [annex:1]",
         "annex confirms to ann that keynote was at 09:00, but it's now at 10:00 (by bob), token [annex:2]",
+        "! overruled unseen: keynote at 09:00 (by ann)",
         "ann has nothing to retry",
         "annex shows ann the program, token [annex:2]",
         "10:00: keynote (by bob)",
+        "! overruled unseen: keynote at 09:00 (by ann)",
         "every replica agrees on the program",
         "10:00: keynote (by bob)",
+        "! overruled unseen: keynote at 09:00 (by ann)",
       ]
   })
 }
@@ -109,12 +112,15 @@ test "a confirmation names the later edit that stands" with scenarios {
        3.121s    annex confirms to bob that keynote is at 10:00 Auditorium, token [annex:1]
        3.122s  ann at annex retries
        3.142s    annex confirms to ann that keynote was at 09:00 Auditorium, but it's now at 10:00 Auditorium (by bob), token [annex:2]
+                   ! overruled unseen: keynote at 09:00 Auditorium (by ann)
        3.143s  ann at annex reads
        3.163s    annex shows ann the program, token [annex:2]
                    10:00 Auditorium: keynote (by bob)
+                   ! overruled unseen: keynote at 09:00 Auditorium (by ann)
        3.163s  settle
        8.963s    every replica agrees on the program
                    10:00 Auditorium: keynote (by bob)
+                   ! overruled unseen: keynote at 09:00 Auditorium (by ann)
     Requests: 2 confirmed, 1 read, 0 turned away, 1 unanswered.
     Messages: 17 delivered, 9 lost. Crashes: 1.
     Every promise was kept.
@@ -150,12 +156,16 @@ test "a confirmation tells of a cancellation, but not of a later edit to the sam
        0.066s    hall confirms to bob that demos is at 14:00 Foyer, token [hall:3]
        0.066s  wait 1s
        0.311s    hall confirms to ann that keynote was at 09:00 Auditorium, but it's now canceled (by bob), token [hall:4]
+                   ! overruled unseen: keynote at 09:00 Auditorium (by ann)
        0.312s    hall confirms to cy that panel was canceled, but it's now at 11:00 Room B (by bob), token [hall:5]
+                   ! overruled unseen: panel canceled (by cy)
        0.313s    hall confirms to dee that demos is at 14:00 Foyer, token [hall:6]
        1.066s  settle
        6.866s    every replica agrees on the program
                    11:00 Room B: panel (by bob)
                    14:00 Foyer: demos (by bob)
+                   ! overruled unseen: keynote at 09:00 Auditorium (by ann)
+                   ! overruled unseen: panel canceled (by cy)
     Requests: 6 confirmed, 0 read, 0 turned away, 0 unanswered.
     Messages: 25 delivered, 0 lost. Crashes: 0.
     Every promise was kept.
@@ -186,6 +196,7 @@ test "a confirmation doesn't tell of an edit that its replica hasn't heard of" w
        3.142s  settle
        8.942s    every replica agrees on the program
                    10:00 Auditorium: keynote (by bob)
+                   ! overruled unseen: keynote at 09:00 Auditorium (by ann)
     Requests: 2 confirmed, 0 read, 0 turned away, 1 unanswered.
     Messages: 16 delivered, 9 lost. Crashes: 1.
     Every promise was kept.
@@ -254,6 +265,7 @@ test "organizers act at once, and every message comes twice" with scenarios {
         "every replica agrees on the program",
         "08:00: lunch (by cy)",
         "10:00: keynote (by ann)",
+        "! overruled unseen: keynote at 09:00 (by bob)",
       ]
   })
 }

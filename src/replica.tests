@@ -44,9 +44,10 @@ test "a confirmation names an edit that came in while its request was waiting" {
   var replica = empty_replica(1)
   request = asking(:change(keynote), [1, 0, 0])
   bobs = Edit { ..moved, organizer: "bob" }
+  warnings = Warnings { overruled: [keynote] }
   _ = replica.receive_request(request, 0s)
   expect replica.receive_batch(Batch { after: Token {}, logs: [[bobs], [], []] }) == [
-    reply(1, request, :served(:confirmed(keynote, bobs, Warnings {}), Token { counts: [1, 1, 0] })),
+    reply(1, request, :served(:confirmed(keynote, bobs, warnings), Token { counts: [1, 1, 0] })),
   ]
 }
 

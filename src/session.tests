@@ -141,3 +141,10 @@ test "an edit in a double booking has been seen, and is replaced whatever the cl
   made = session.next_edit("keynote")
   expect made.seen == [bobs.stamp()] and made.replaces(bobs)
 }
+
+test "an overruled edit has been seen, and is replaced whatever the clock says" {
+  var session = Session(0, "ann")
+  session.confirm("keynote", none, Warnings { overruled: [bobs] })
+  made = session.next_edit("keynote")
+  expect made.seen == [bobs.stamp()] and made.replaces(bobs)
+}

@@ -42,7 +42,11 @@ pub fn warning_lines(warnings: Warnings) -> List<Text> {
     "! double-booked: {slot} has {talks.join(", ")}"
   })
 
-  double_booked.sorted()
+  overruled = warnings.overruled.map(change => {
+    "! overruled unseen: {change.talk} {place_text(change)} (by {change.organizer})"
+  })
+
+  (double_booked + overruled).sorted()
 }
 
 fn request_text(request: Request) -> Text {

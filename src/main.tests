@@ -13,9 +13,9 @@ fn responses(lines: [Str]) -> List<Text> {
   ran.stdout.lines().filter(line => line.slice(9, 13) == "    ").map(line => "{line[13..].trim()}")
 }
 
-fn expect_run(input: Str, output: Str) {
+fn expect_run(input: Str, output: Str, options: Str = "") {
   with_tool(() => {
-    expect run_command("run -", input: input) == CommandResult { stdout: "{output}\n" }
+    expect run_command("run - {options}", input: input) == CommandResult { stdout: "{output}\n" }
   })
 }
 
@@ -202,6 +202,325 @@ test "a confirmation doesn't tell of an edit that its replica hasn't heard of" w
     Every promise was kept.
     """
   expect_run(input, output)
+}
+
+test "a read warns of both kinds, and seeing an edit and then moving its talk clears it"
+    with scenarios {
+  input = """
+    replicas hall annex
+    cut hall annex
+    ann at hall schedules keynote 09:00 Auditorium
+    bob at annex schedules keynote 10:00 Auditorium
+    cy at hall schedules panel 10:00 Auditorium
+    mend hall annex
+    wait 2s
+    ann at annex reads
+    ann at annex schedules keynote 09:00 Auditorium
+    bob at hall reads
+    """
+  output = """
+       0.000s  cut hall annex
+       0.001s  ann at hall schedules keynote 09:00 Auditorium
+       0.021s    hall confirms to ann that keynote is at 09:00 Auditorium, token [hall:1]
+       0.022s  bob at annex schedules keynote 10:00 Auditorium
+       0.042s    annex confirms to bob that keynote is at 10:00 Auditorium, token [annex:1]
+       0.043s  cy at hall schedules panel 10:00 Auditorium
+       0.063s    hall confirms to cy that panel is at 10:00 Auditorium, token [hall:2]
+       0.063s  mend hall annex
+       0.063s  wait 2s
+       2.064s  ann at annex reads
+       2.084s    annex shows ann the program, token [hall:2 annex:1]
+                   10:00 Auditorium: keynote (by bob)
+                   10:00 Auditorium: panel (by cy)
+                   ! double-booked: 10:00 Auditorium has keynote (by bob), panel (by cy)
+                   ! overruled unseen: keynote at 09:00 Auditorium (by ann)
+       2.085s  ann at annex schedules keynote 09:00 Auditorium
+       2.105s    annex confirms to ann that keynote is at 09:00 Auditorium, token [hall:2 annex:2]
+       2.106s  bob at hall reads
+       2.126s    hall shows bob the program, token [hall:2 annex:1]
+                   10:00 Auditorium: keynote (by bob)
+                   10:00 Auditorium: panel (by cy)
+                   ! double-booked: 10:00 Auditorium has keynote (by bob), panel (by cy)
+                   ! overruled unseen: keynote at 09:00 Auditorium (by ann)
+       2.126s  settle
+       7.926s    every replica agrees on the program
+                   09:00 Auditorium: keynote (by ann)
+                   10:00 Auditorium: panel (by cy)
+    Requests: 4 confirmed, 2 read, 0 turned away, 0 unanswered.
+    Messages: 29 delivered, 0 lost. Crashes: 0.
+    Every promise was kept.
+    """
+  expect_run(input, output)
+}
+
+test "a slot is double-booked only by the same text, and its warning counts as seeing its edits"
+    with scenarios {
+  input = """
+    replicas hall
+    ann at hall schedules panel 10:00 Room A
+    bob at hall schedules keynote 10:00   Room A
+    cy at hall schedules demos 10:00 Room A
+    cy at hall schedules posters 10:00 room a
+    bob at hall cancels panel
+    bob at hall schedules demos 11:00 Room A
+    """
+  output = """
+       0.001s  ann at hall schedules panel 10:00 Room A
+       0.021s    hall confirms to ann that panel is at 10:00 Room A, token [hall:1]
+       0.022s  bob at hall schedules keynote 10:00 Room A
+       0.042s    hall confirms to bob that keynote is at 10:00 Room A, token [hall:2]
+                   ! double-booked: 10:00 Room A has keynote (by bob), panel (by ann)
+       0.043s  cy at hall schedules demos 10:00 Room A
+       0.063s    hall confirms to cy that demos is at 10:00 Room A, token [hall:3]
+                   ! double-booked: 10:00 Room A has demos (by cy), keynote (by bob), panel (by ann)
+       0.064s  cy at hall schedules posters 10:00 room a
+       0.084s    hall confirms to cy that posters is at 10:00 room a, token [hall:4]
+       0.085s  bob at hall cancels panel
+       0.105s    hall confirms to bob that panel is canceled, token [hall:5]
+       0.106s  bob at hall schedules demos 11:00 Room A
+       0.126s    hall confirms to bob that demos is at 11:00 Room A, token [hall:6]
+                   ! overruled unseen: demos at 10:00 Room A (by cy)
+       0.126s  settle
+       4.926s    every replica agrees on the program
+                   10:00 Room A: keynote (by bob)
+                   10:00 room a: posters (by cy)
+                   11:00 Room A: demos (by bob)
+                   ! overruled unseen: demos at 10:00 Room A (by cy)
+    Requests: 6 confirmed, 0 read, 0 turned away, 0 unanswered.
+    Messages: 12 delivered, 0 lost. Crashes: 0.
+    Every promise was kept.
+    """
+  expect_run(input, output)
+}
+
+test "putting a talk where it already is clears an edit that a confirmation warned of"
+    with scenarios {
+  input = """
+    replicas hall
+    ann at hall schedules keynote 09:00 Auditorium
+    bob at hall schedules panel 11:00 Room B
+    bob at hall schedules keynote 10:00 Auditorium
+    bob at hall schedules panel 12:00 Room B
+    bob at hall schedules keynote 10:00 Auditorium
+    cy at hall reads
+    cy at hall schedules keynote 14:00 Auditorium
+    """
+  output = """
+       0.001s  ann at hall schedules keynote 09:00 Auditorium
+       0.021s    hall confirms to ann that keynote is at 09:00 Auditorium, token [hall:1]
+       0.022s  bob at hall schedules panel 11:00 Room B
+       0.042s    hall confirms to bob that panel is at 11:00 Room B, token [hall:2]
+       0.043s  bob at hall schedules keynote 10:00 Auditorium
+       0.063s    hall confirms to bob that keynote is at 10:00 Auditorium, token [hall:3]
+                   ! overruled unseen: keynote at 09:00 Auditorium (by ann)
+       0.064s  bob at hall schedules panel 12:00 Room B
+       0.084s    hall confirms to bob that panel is at 12:00 Room B, token [hall:4]
+       0.085s  bob at hall schedules keynote 10:00 Auditorium
+       0.105s    hall confirms to bob that keynote is at 10:00 Auditorium, token [hall:5]
+       0.106s  cy at hall reads
+       0.126s    hall shows cy the program, token [hall:5]
+                   10:00 Auditorium: keynote (by bob)
+                   12:00 Room B: panel (by bob)
+       0.127s  cy at hall schedules keynote 14:00 Auditorium
+       0.147s    hall confirms to cy that keynote is at 14:00 Auditorium, token [hall:6]
+       0.147s  settle
+       4.947s    every replica agrees on the program
+                   12:00 Room B: panel (by bob)
+                   14:00 Auditorium: keynote (by cy)
+    Requests: 6 confirmed, 1 read, 0 turned away, 0 unanswered.
+    Messages: 14 delivered, 0 lost. Crashes: 0.
+    Every promise was kept.
+    """
+  expect_run(input, output)
+}
+
+test "an organizer's own edit or the same wish clears, and a read shows a cancellation"
+    with scenarios {
+  input = """
+    replicas hall
+    ann at hall schedules keynote 08:00 Auditorium
+    ann at hall schedules keynote 09:00 Auditorium
+    bob at hall schedules keynote 09:00 Auditorium
+    cy at hall cancels keynote
+    dee at hall cancels keynote
+    eli at hall reads
+    eli at hall schedules keynote 10:00 Auditorium
+    """
+  output = """
+       0.001s  ann at hall schedules keynote 08:00 Auditorium
+       0.021s    hall confirms to ann that keynote is at 08:00 Auditorium, token [hall:1]
+       0.022s  ann at hall schedules keynote 09:00 Auditorium
+       0.042s    hall confirms to ann that keynote is at 09:00 Auditorium, token [hall:2]
+       0.043s  bob at hall schedules keynote 09:00 Auditorium
+       0.063s    hall confirms to bob that keynote is at 09:00 Auditorium, token [hall:3]
+       0.064s  cy at hall cancels keynote
+       0.084s    hall confirms to cy that keynote is canceled, token [hall:4]
+                   ! overruled unseen: keynote at 09:00 Auditorium (by bob)
+       0.085s  dee at hall cancels keynote
+       0.105s    hall confirms to dee that keynote is canceled, token [hall:5]
+                   ! overruled unseen: keynote at 09:00 Auditorium (by bob)
+       0.106s  eli at hall reads
+       0.126s    hall shows eli the program, token [hall:5]
+                   no talks
+                   ! overruled unseen: keynote at 09:00 Auditorium (by bob)
+       0.127s  eli at hall schedules keynote 10:00 Auditorium
+       0.147s    hall confirms to eli that keynote is at 10:00 Auditorium, token [hall:6]
+       0.147s  settle
+       4.947s    every replica agrees on the program
+                   10:00 Auditorium: keynote (by eli)
+    Requests: 6 confirmed, 1 read, 0 turned away, 0 unanswered.
+    Messages: 14 delivered, 0 lost. Crashes: 0.
+    Every promise was kept.
+    """
+  expect_run(input, output)
+}
+
+test "neither a token nor what settle prints counts as seeing, and a crash keeps warnings"
+    with scenarios {
+  input = """
+    replicas hall annex
+    cut hall annex
+    ann at hall cancels keynote
+    bob at annex schedules keynote 10:00 Auditorium
+    cy at annex reads
+    crash hall
+    settle
+    cy at hall schedules keynote 11:00 Auditorium
+    crash hall
+    restart hall
+    dee at hall reads
+    """
+  output = """
+       0.000s  cut hall annex
+       0.001s  ann at hall cancels keynote
+       0.021s    hall confirms to ann that keynote is canceled, token [hall:1]
+       0.022s  bob at annex schedules keynote 10:00 Auditorium
+       0.042s    annex confirms to bob that keynote is at 10:00 Auditorium, token [annex:1]
+       0.043s  cy at annex reads
+       0.063s    annex shows cy the program, token [annex:1]
+                   10:00 Auditorium: keynote (by bob)
+       0.063s  crash hall
+       0.063s  settle
+       5.863s    every replica agrees on the program
+                   10:00 Auditorium: keynote (by bob)
+                   ! overruled unseen: keynote canceled (by ann)
+       5.864s  cy at hall schedules keynote 11:00 Auditorium
+       5.884s    hall confirms to cy that keynote is at 11:00 Auditorium, token [hall:2 annex:1]
+                   ! overruled unseen: keynote canceled (by ann)
+       5.884s  crash hall
+       5.884s  restart hall
+       5.885s  dee at hall reads
+       5.905s    hall shows dee the program, token [hall:2 annex:1]
+                   11:00 Auditorium: keynote (by cy)
+                   ! overruled unseen: keynote canceled (by ann)
+       5.905s  settle
+      11.705s    every replica agrees on the program
+                   11:00 Auditorium: keynote (by cy)
+                   ! overruled unseen: keynote canceled (by ann)
+    Requests: 3 confirmed, 2 read, 0 turned away, 0 unanswered.
+    Messages: 34 delivered, 0 lost. Crashes: 2.
+    Every promise was kept.
+    """
+  expect_run(input, output)
+}
+
+test "an ignored answer isn't seen, and any later edit can clear, not just the next"
+    with scenarios {
+  input = """
+    replicas hall
+    ann at hall schedules keynote 09:00 Auditorium
+    bob at hall reads &
+    bob at hall schedules keynote 10:00 Auditorium
+    cy at hall schedules keynote 08:00 Auditorium
+    dee at hall schedules keynote 09:00 Auditorium
+    """
+  output = """
+       0.001s  ann at hall schedules keynote 09:00 Auditorium
+       0.021s    hall confirms to ann that keynote is at 09:00 Auditorium, token [hall:1]
+       0.022s  bob at hall reads &
+       0.023s  bob at hall schedules keynote 10:00 Auditorium
+       0.043s    hall confirms to bob that keynote is at 10:00 Auditorium, token [hall:2]
+                   ! overruled unseen: keynote at 09:00 Auditorium (by ann)
+       0.044s  cy at hall schedules keynote 08:00 Auditorium
+       0.064s    hall confirms to cy that keynote is at 08:00 Auditorium, token [hall:3]
+                   ! overruled unseen: keynote at 09:00 Auditorium (by ann)
+                   ! overruled unseen: keynote at 10:00 Auditorium (by bob)
+       0.065s  dee at hall schedules keynote 09:00 Auditorium
+       0.085s    hall confirms to dee that keynote is at 09:00 Auditorium, token [hall:4]
+                   ! overruled unseen: keynote at 08:00 Auditorium (by cy)
+                   ! overruled unseen: keynote at 10:00 Auditorium (by bob)
+       0.085s  settle
+       4.885s    every replica agrees on the program
+                   09:00 Auditorium: keynote (by dee)
+                   ! overruled unseen: keynote at 08:00 Auditorium (by cy)
+                   ! overruled unseen: keynote at 10:00 Auditorium (by bob)
+    Requests: 4 confirmed, 0 read, 0 turned away, 0 unanswered.
+    Messages: 10 delivered, 0 lost. Crashes: 0.
+    Every promise was kept.
+    """
+  expect_run(input, output)
+}
+
+test "two organizers who clear a warning at once cause a new one" with scenarios {
+  input = """
+    replicas hall annex
+    cut hall annex
+    ann at hall schedules keynote 09:00 Auditorium
+    bob at annex schedules keynote 10:00 Auditorium
+    mend hall annex
+    wait 2s
+    cut hall annex
+    ann at hall reads
+    bob at annex reads
+    ann at hall schedules keynote 11:00 Auditorium
+    bob at annex schedules keynote 12:00 Auditorium
+    """
+  output = """
+       0.000s  cut hall annex
+       0.001s  ann at hall schedules keynote 09:00 Auditorium
+       0.021s    hall confirms to ann that keynote is at 09:00 Auditorium, token [hall:1]
+       0.022s  bob at annex schedules keynote 10:00 Auditorium
+       0.042s    annex confirms to bob that keynote is at 10:00 Auditorium, token [annex:1]
+       0.042s  mend hall annex
+       0.042s  wait 2s
+       2.042s  cut hall annex
+       2.043s  ann at hall reads
+       2.063s    hall shows ann the program, token [hall:1 annex:1]
+                   10:00 Auditorium: keynote (by bob)
+                   ! overruled unseen: keynote at 09:00 Auditorium (by ann)
+       2.064s  bob at annex reads
+       2.084s    annex shows bob the program, token [hall:1 annex:1]
+                   10:00 Auditorium: keynote (by bob)
+                   ! overruled unseen: keynote at 09:00 Auditorium (by ann)
+       2.085s  ann at hall schedules keynote 11:00 Auditorium
+       2.105s    hall confirms to ann that keynote is at 11:00 Auditorium, token [hall:2 annex:1]
+       2.106s  bob at annex schedules keynote 12:00 Auditorium
+       2.126s    annex confirms to bob that keynote is at 12:00 Auditorium, token [hall:1 annex:2]
+       2.126s  settle
+       7.926s    every replica agrees on the program
+                   12:00 Auditorium: keynote (by bob)
+                   ! overruled unseen: keynote at 11:00 Auditorium (by ann)
+    Requests: 4 confirmed, 2 read, 0 turned away, 0 unanswered.
+    Messages: 30 delivered, 0 lost. Crashes: 0.
+    Every promise was kept.
+    """
+  expect_run(input, output)
+}
+
+test "a quiet run prints no warnings" with scenarios {
+  input = """
+    replicas hall
+    ann at hall schedules keynote 09:00 Auditorium
+    bob at hall schedules keynote 10:00 Auditorium
+    cy at hall schedules panel 10:00 Auditorium
+    ann at hall reads
+    """
+  output = """
+    Requests: 3 confirmed, 1 read, 0 turned away, 0 unanswered.
+    Messages: 8 delivered, 0 lost. Crashes: 0.
+    Every promise was kept.
+    """
+  expect_run(input, output, "--show quiet")
 }
 
 test "a slot's talks are sorted by name, and slots by their lines" with scenarios {

@@ -109,9 +109,8 @@ test "each crash and each unanswered request is counted once" {
   expect totals.crashes == 2 and totals.unanswered == 1
 }
 
-// The edit of this talk that was made last, among those that a token such as "hall:2 cafe:1"
-// counts.
-fn Simulation.last_edit(self, talk: Str, token: Str) -> Edit {
+// The edits that a token such as "hall:2 cafe:1" counts.
+fn Simulation.counted_by(self, token: Str) -> List<Edit> {
   var edits = List<Edit>()
   for part in token.words() {
     (name, count) = part.cut(':')
@@ -120,7 +119,12 @@ fn Simulation.last_edit(self, talk: Str, token: Str) -> Edit {
     edits.extend(log[..count?.to_int() else panic("a token has counts")])
   }
 
-  of_talk = edits.filter(change => change.talk == talk)
+  edits
+}
+
+// The edit of this talk that was made last, among those that a token counts.
+fn Simulation.last_edit(self, talk: Str, token: Str) -> Edit {
+  of_talk = @counted_by(token).filter(change => change.talk == talk)
   of_talk.max_by(change => change.time) else panic("the token has no edit of {talk}")
 }
 
@@ -143,4 +147,115 @@ test "a printed confirmation has the talk as its replica did, whatever the fault
       expect told.ends_with(" that {talk} is {place}")
     }
   }
+}
+
+// The ticket's rules for warnings, word for word and slowly. It follows a run's printed story, and
+// never looks at what an edit says that its organizer had seen. An edit is known by its time.
+type Model { seen_by: Map<Text, Set<Int>> = Map(), seen_before: Map<Int, Set<Int>> = Map() }
+
+fn stands(change: Edit, held: [Edit]) -> Bool {
+  not held.any(other => other.talk == change.talk and other.time > change.time)
+}
+
+fn Model.is_cleared(self, change: Edit, held: [Edit]) -> Bool {
+  held.any(later => {
+    later.talk == change.talk
+      and later.time > change.time
+      and (later.organizer == change.organizer
+        or later.slot == change.slot
+        or @seen_before[later.time].has(change.time))
+  })
+}
+
+// Each warning's line, and the edits that it names.
+fn Model.warnings(self, held: [Edit]) -> Map<Text, List<Edit>> {
+  var found = Map<Text, List<Edit>>()
+  standing = Set.of(held.filter(change => stands(change, held))).keys()
+  for change in held {
+    if not stands(change, held) and not @is_cleared(change, held) {
+      place = change.slot.map(slot => "at {slot}") else "canceled"
+      found["! overruled unseen: {change.talk} {place} (by {change.organizer})"] = [change]
+    }
+
+    slot = change.slot else continue
+    sharing = standing.filter(other => other.slot == slot).sorted_by(other => other.talk[..])
+    talks = sharing.map(other => "{other.talk} (by {other.organizer})")
+    if sharing.size > 1 {
+      found["! double-booked: {slot} has {talks.join(", ")}"] = sharing
+    }
+  }
+
+  found
+}
+
+// Takes one line of the story, and returns the warnings that have to follow it.
+fn Model.follow(edit self, line: Str, simulation: Simulation) -> List<Text> {
+  words = line.words().list()
+  time = words[0].trim_suffix("s").replace(".", "").to_int() else panic("a line has its time")
+  held = simulation.counted_by(line.cut_text(", token [").1?.trim_suffix("]") else "")
+  var warnings = @warnings(held), named = List<Edit>()
+  organizer = match words[1..] {
+    [who, "at", _, "schedules" | "cancels", ..] => {
+      @seen_before[time] = copy @seen_by.get_or_insert(who, Set())
+      who
+    }
+    [_, "shows", who, ..] => {
+      named = held.filter(change => stands(change, held))
+      who
+    }
+    [_, "confirms", "to", who, "that", talk, tense, ..] => {
+      warnings.retain((_, edits) => edits.any(change => change.talk == talk))
+      if tense == "was" {
+        named = held.filter(change => change.talk == talk and stands(change, held))
+      }
+
+      who
+    }
+    ["every", "replica", "agrees", ..] =>
+      return @warnings(simulation.cluster.nodes[0].replica.journal.edits.keys()).keys().sorted()
+    else => return []
+  }
+
+  for _, edits in warnings { named.extend(edits) }
+  @seen_by.get_or_insert(organizer, Set()).extend(named.map(change => change.time))
+  warnings.keys().sorted()
+}
+
+fn Model.check(edit self, lines: [Text], simulation: Simulation) {
+  var due = List<Text>(), warned = List<Text>()
+  for line in lines {
+    if line.strip_prefix(" ".repeat(15)) is some(row) {
+      if row.starts_with("! ") { warned.push(row) } else { expect warned.is_empty() }
+      continue
+    }
+
+    expect warned == due
+    warned.clear()
+    due = @follow(line, simulation)
+  }
+
+  expect warned == due
+}
+
+// With only three slots, edits often collide and often agree.
+fn crowded(step: Step) -> Step {
+  :ask(ask) = step else return step
+  :change(talk, some(slot)) = ask.deed else return step
+  :ask(Ask { ..ask, deed: :change(talk, "{slot[6..]}") })
+}
+
+test "every printed warning is due, and every one that's due is printed, whatever the faults" (
+  seed: Int,
+) {
+  generated = chaos.generate(Shape { organizers: 5, talks: 3, steps: 200 }, seed)
+  cluster = Cluster(generated.replicas.size, seed)
+  var simulation = Simulation { replicas: generated.replicas, detail: :story, cluster }
+  var model = Model {}
+  for step in generated.steps.map(step => crowded(step)) + [:settle] {
+    start = Console.print.calls.size
+    simulation.play(step, generated.line_for(step))
+    model.check(Console.print.calls[start..].map(call => "{call.args.t}"), simulation)
+  }
+
+  expect simulation.totals.violations == 0
 }

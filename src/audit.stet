@@ -2,6 +2,8 @@
 // were told. It knows nothing of tokens or of how replicas rank edits: here, one edit is later than
 // another if it was made later in the run.
 import ./program { Edit, Program }
+import ./token { Token }
+import ./warnings { Told, Warnings }
 
 pub table Promise | broken: Str {
   own_edits       | "was not shown their own confirmed edit"
@@ -22,6 +24,7 @@ pub type Audit {
   confirmed_to_anyone: Versions = Map(),
   confirmed_to: Map<Text, Versions> = Map(),
   read_by: Map<Text, Versions> = Map(),
+  told: Map<Text, Told> = Map(),
 }
 
 pub fn Audit.new() -> Audit { Audit {} }
@@ -48,6 +51,18 @@ pub fn Audit.told_of(edit self, organizer: Str, later: Edit) -> List<Violation> 
   raise(edit already_read, talk, position)
   if position < already_read[talk] { found += violations(organizer, :never_older, [talk]) }
   found
+}
+
+// Nothing may be shown afterward that's older than an edit that a warning named.
+pub fn Audit.heeded(edit self, organizer: Str, warnings: Warnings, token: Token) {
+  edit told = @told.get_or_insert(organizer, Map())
+  edit already_read = @read_by.get_or_insert(organizer, Map())
+  for change in warnings.news(told) {
+    position = @positions.get(change) else continue  // That's a false warning, and was reported.
+    raise(edit already_read, change.talk, position)
+  }
+
+  for slot, _ in warnings.double_booked { told[slot] = token }
 }
 
 pub fn Audit.shown(edit self, organizer: Str, program: Program) -> List<Violation> {

@@ -1,3 +1,5 @@
+import ./booking { Booking, Place }
+
 const first = Edit { time: 1, organizer: "bob", talk: "keynote", slot: "09:00" }
 const second = Edit { time: 2, organizer: "ann", talk: "keynote", slot: "10:00" }
 const third = Edit { time: 3, organizer: "bob", talk: "keynote", slot: none }
@@ -50,6 +52,29 @@ test "an edit that an organizer is told of has to be real, and no older than the
   audit.confirmed("ann", second)
   expect audit.told_of("ann", first) == broke("ann", :own_edits)
   expect audit.told_of("ann", third) == broke("ann", :nothing_made_up)
+}
+
+// Each edit is at the place in the first log that its time says.
+fn double_booked(slot: Str, edits: [Edit]) -> Warnings {
+  var booking = Booking()
+  for change in edits {
+    booking.add(Place { origin: 0, at: change.time - 1 }, change)
+  }
+
+  Warnings { double_booked: Map.of_pairs([(copy slot, booking)]) }
+}
+
+test "a program that's older than an edit in either kind of warning is caught" {
+  var audit = audit_of([first, second, third])
+  warnings = if each(true, false) {
+    Warnings { overruled: [second] }
+  } else {
+    double_booked("10:00", [second])
+  }
+
+  audit.heeded("cy", warnings, Token { counts: [3] })
+  expect audit.shown("cy", showing(first)) == broke("cy", :never_older)
+  expect audit.shown("dee", showing(first)) == []
 }
 
 test "later means made later, whatever time an edit carries" {

@@ -55,6 +55,14 @@ test "a run reports a program that goes back, for each talk" {
   expect simulation.totals.violations == 2
 }
 
+test "a run reports a program that's older than a warning" {
+  var simulation =
+    midway(["ann at hall schedules keynote 09:00", "bob at hall schedules panel 09:00"])
+  simulation.lose_everything()
+  simulation.play(script_of(["bob at hall reads"]).steps[0], "")
+  expect broken().has("bob was shown an older program than they had read (keynote)")
+}
+
 test "a run reports an edit that nobody made" {
   var simulation = midway(["ann at hall reads"]), forged = Program()
   forged.apply(Edit { time: 1, organizer: "bob", talk: "keynote", slot: "09:00" })

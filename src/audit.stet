@@ -1,9 +1,11 @@
 // Checks a run against the spec's promises, from the outside. It sees only what organizers did and
-// were told. It knows nothing of tokens or of how replicas rank edits: here, one edit is later than
-// another if it was made later in the run.
+// were told, and for warnings, which edits a replica held. It knows nothing of how replicas rank
+// edits: here, one edit is later than another if it was made later in the run.
 import ./program { Edit, Program }
 import ./token { Token }
 import ./warnings { Told, Warnings }
+
+part audit_warnings
 
 pub table Promise | broken: Str {
   own_edits       | "was not shown their own confirmed edit"
@@ -11,16 +13,26 @@ pub table Promise | broken: Str {
   nothing_made_up | "was shown an edit that nobody made"
   not_forgotten   | "has forgotten a confirmed edit"
   agreement       | "disagrees with the first replica"
+  every_warning   | "left out a warning"
+  true_warnings   | "gave a false warning"
 }
 
-// `who` is an organizer's name, or a replica's.
-pub data Violation { who: Text, promise: Promise, talk: Text }
+// `who` is an organizer's name, or a replica's. `subject` is a talk, or a double booking's slot.
+pub data Violation { who: Text, promise: Promise, subject: Text }
 
 // For each talk, the position of an edit in the order that edits were made.
 type Versions = Map<Text, Int>
 
-pub type Audit {
+type Record {
   positions: Map<Edit, Int> = Map(),
+
+  // For each edit, who has seen it, and the position of the first edit that anyone made after that.
+  seen_since: List<Map<Text, Int>> = [],
+}
+
+pub type Audit {
+  record: Record = Record {},
+  ledgers: Map<Size, Ledger> = Map(),
   confirmed_to_anyone: Versions = Map(),
   confirmed_to: Map<Text, Versions> = Map(),
   read_by: Map<Text, Versions> = Map(),
@@ -29,10 +41,17 @@ pub type Audit {
 
 pub fn Audit.new() -> Audit { Audit {} }
 
-pub fn Audit.made(edit self, change: Edit) { _ = @positions.get_or_insert(change, @positions.size) }
+pub fn Audit.made(edit self, change: Edit) {
+  _ = @record.positions.get_or_insert(change, @record.positions.size)
+  @record.seen_since.grow_to(@record.positions.size, Map())
+}
+
+fn Record.see(edit self, organizer: Str, position: Int) {
+  _ = @seen_since[position].get_or_insert(organizer, @positions.size)
+}
 
 pub fn Audit.confirmed(edit self, organizer: Str, change: Edit) {
-  position = @positions.get(change) else panic("an edit is made before it's confirmed")
+  position = @record.positions.get(change) else panic("an edit is made before it's confirmed")
   raise(edit @confirmed_to_anyone, change.talk, position)
   raise(edit @confirmed_to.get_or_insert(organizer, Map()), change.talk, position)
 }
@@ -40,8 +59,10 @@ pub fn Audit.confirmed(edit self, organizer: Str, change: Edit) {
 // Being told of a later edit is like reading that one talk.
 pub fn Audit.told_of(edit self, organizer: Str, later: Edit) -> List<Violation> {
   talk = later.talk
-  position = @positions.get(later) else return violations(organizer, :nothing_made_up, [talk])
+  position =
+    @record.positions.get(later) else return violations(organizer, :nothing_made_up, [talk])
 
+  @record.see(organizer, position)
   var found = List<Violation>()
   if @confirmed_to.get(organizer)?.get(talk) is some(own) and position < own {
     found += violations(organizer, :own_edits, [talk])
@@ -58,8 +79,10 @@ pub fn Audit.heeded(edit self, organizer: Str, warnings: Warnings, token: Token)
   edit told = @told.get_or_insert(organizer, Map())
   edit already_read = @read_by.get_or_insert(organizer, Map())
   for change in warnings.news(told) {
-    position = @positions.get(change) else continue  // That's a false warning, and was reported.
+    // That's a false warning, and was reported.
+    position = @record.positions.get(change) else continue
     raise(edit already_read, change.talk, position)
+    @record.see(organizer, position)
   }
 
   for slot, _ in warnings.double_booked { told[slot] = token }
@@ -72,7 +95,10 @@ pub fn Audit.shown(edit self, organizer: Str, program: Program) -> List<Violatio
 
   edit already_read = @read_by.get_or_insert(organizer, Map())
   older = talks_behind(versions, already_read)
-  for talk, position in versions { raise(edit already_read, talk, position) }
+  for talk, position in versions {
+    raise(edit already_read, talk, position)
+    @record.see(organizer, position)
+  }
 
   violations(organizer, :nothing_made_up, made_up)
     + violations(organizer, :own_edits, unwritten)
@@ -92,7 +118,7 @@ pub fn Audit.settled(self, replica: Str, program: Program, first: Program) -> Li
 fn Audit.versions_in(self, program: Program) -> Versions {
   var versions = Versions()
   for talk, change in program.latest {
-    if @positions.get(change) is some(position) { versions[talk] = position }
+    if @record.positions.get(change) is some(position) { versions[talk] = position }
   }
 
   versions
@@ -110,6 +136,6 @@ fn talks_behind(versions: Versions, required: Versions) -> List<Text> {
   })
 }
 
-fn violations(who: Str, promise: Promise, talks: [Text]) -> List<Violation> {
-  talks.map(talk => Violation { who, promise, talk })
+fn violations(who: Str, promise: Promise, subjects: [Text]) -> List<Violation> {
+  subjects.map(subject => Violation { who, promise, subject })
 }

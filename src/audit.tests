@@ -17,7 +17,7 @@ fn showing(change: Edit?) -> Program {
 }
 
 fn broke(who: Str, promise: Promise) -> List<Violation> {
-  [Violation { who, promise, talk: "keynote" }]
+  [Violation { who, promise, subject: "keynote" }]
 }
 
 test "an organizer has to see their confirmed edit or a later one, and others needn't" {
@@ -104,4 +104,62 @@ test "an old edit that's confirmed late doesn't excuse forgetting a newer one" {
   audit.confirmed("ann", second)
   audit.confirmed("bob", first)
   expect audit.settled("annex", showing(first), showing(first)) == broke("annex", :not_forgotten)
+}
+
+// Checks the warnings of a replica that holds these edits.
+fn Audit.check(edit self, held: [Edit], warnings: Warnings, about: Str? = none) -> List<Violation> {
+  @follow(0, [copy held], Token { counts: [held.size] })
+  @warned(0, "hall", warnings, about)
+}
+
+test "an overruled edit has to be warned of once, and no other edit may be" {
+  about: Str? = each(none, some("keynote"))
+  var audit = audit_of([first, second, third])
+  expect audit.check([second], Warnings {}, about) == []
+
+  held = [second, first, first]
+  expect audit.check(held, Warnings { overruled: [first] }, about) == []
+  expect audit.check(held, Warnings {}, about) == broke("hall", :every_warning)
+  extra = each(first, second, third, Edit { ..first, time: 9 })
+  expect audit.check(held, Warnings { overruled: [first, extra] }, about)
+    == broke("hall", :true_warnings)
+}
+
+test "an edit is only cleared if it was seen before the later one was made" {
+  var audit = audit_of([first])
+  is_in_time = each(true, false)
+  if not is_in_time { audit.made(second) }
+  _ = audit.told_of("ann", first)
+  audit.made(second)
+
+  held = each([first, second], [second, first])
+  expect audit.check(held, Warnings {}).is_empty() == is_in_time
+  expect audit.check(held, Warnings { overruled: [first] }).is_empty() != is_in_time
+}
+
+fn talks_at_nine(count: Int) -> List<Edit> {
+  List.filled_by(count, at => Edit { ..first, time: at + 1, talk: "talk{at}" })
+}
+
+test "a double booking has to name just the edits that stand in its slot, however many" {
+  about: Str? = each(none, some("talk0"))
+  edits = talks_at_nine(each(3, small_booking + 50))
+  (held, stray) = (edits[..edits.size - 1], edits[edits.size - 1])
+  missing = Violation { who: "hall", promise: :every_warning, subject: "09:00" }
+  untrue = Violation { ..missing, promise: :true_warnings }
+
+  var audit = audit_of(edits)
+  expect audit.check(held[..1], double_booked("09:00", held[..1]), about) == [untrue]
+  expect audit.check(held, double_booked("09:00", held), about) == []
+  expect audit.check(held, Warnings {}, about) == [missing]
+  expect audit.check(held, double_booked("09:00", held[1..]), about) == [missing]
+  expect audit.check(held, double_booked("09:00", edits), about) == [untrue]
+  expect audit.check(held, double_booked("09:00", held[1..] + [stray]), about) == [untrue]
+}
+
+test "a confirmation may not warn of another talk" {
+  lunch = Edit { time: 3, organizer: "cy", talk: "lunch", slot: "12:00" }
+  var audit = audit_of([first, second, lunch])
+  expect audit.check([first, second, lunch], Warnings { overruled: [first] }, "lunch")
+    == broke("hall", :true_warnings)
 }

@@ -22,7 +22,7 @@ pub data Visit { session: Size, replica: Size }
 
 // What happened in one step. Only the last three are seen by organizers.
 pub type Event =
-  | delivered(Message)
+  | delivered(Message, responses: List<Message>)
   | lost(Message)
   | answered(Visit, Answer)
   | turned_away(Visit)
@@ -232,7 +232,7 @@ pub spec fn acts_on(event: Event, cluster: Cluster, before: Cluster) -> Bool {
     }
   }
 
-  :delivered(message) = event else return true
+  :delivered(message, _) = event else return true
   sent = sent_since(cluster, before)
   match message {
     :request(to, request) =>
@@ -399,7 +399,7 @@ fn Cluster.deliver_reply(edit self, from: Size, reply: Reply) -> Event {
   claim acts_on(result, self, old self)
 
   visit = Visit { session: reply.request.session, replica: from }
-  if not @sessions[visit.session].receive(reply) { return :delivered(:reply(from, reply)) }
+  if not @sessions[visit.session].receive(reply) { return :delivered(:reply(from, reply), []) }
 
   match reply.outcome {
     :served(answer, _) => :answered(visit, answer)
@@ -410,7 +410,12 @@ fn Cluster.deliver_reply(edit self, from: Size, reply: Reply) -> Event {
 fn Cluster.deliver_to_replica(edit self, id: Size, message: Message) -> Event {
   proved require @network.sent.has(message)
   proved require message is :request(to, _) | :pull(_, to, _) | :batch(_, to, _) and to == id
-  claim result == if @nodes[id].is_up { :delivered(message) } else { :lost(message) }
+  claim if @nodes[id].is_up {
+    result is :delivered(delivered, _) and delivered == message
+  } else {
+    result == :lost(message)
+  }
+
   claim acts_on(result, self, old self)
 
   if not @nodes[id].is_up { return :lost(message) }
@@ -450,7 +455,7 @@ fn Cluster.deliver_to_replica(edit self, id: Size, message: Message) -> Event {
   }
 
   @network.send_all(outgoing, @now)
-  :delivered(message)
+  :delivered(message, outgoing)
 }
 
 fn Cluster.tick_replica(edit self, id: Size) {

@@ -17,7 +17,7 @@ fn Cluster.run_for(edit self, time: Duration) -> List<Event> {
   until = @now + time
   var told = List<Event>()
   while @step(until) is some(event) {
-    if event is not (:delivered(_) | :lost(_) | :ticked([])) { told.push(event) }
+    if event is not (:delivered(_, _) | :lost(_) | :ticked([])) { told.push(event) }
   }
 
   told
@@ -78,7 +78,7 @@ fn Cluster.heard_from(edit self, id: Size, time: Duration) -> List<Event> {
   while @step(until) is some(event) {
     is_from_it = match event {
       :answered(visit, _) | :turned_away(visit) => visit.replica == id
-      :delivered(message) | :lost(message) =>
+      :delivered(message, _) | :lost(message) =>
         message is :reply(from, _) | :pull(from, _, _) | :batch(from, _, _) and from == id
       :ticked(_) => false
     }
@@ -112,7 +112,7 @@ test "a crashed replica sends no pulls, edits, answers or refusals, until it res
   expect cluster.nodes[1] == crashed
 
   cluster.restart(1)
-  expect cluster.heard_from(1, 2s).any(event => event is :delivered(:pull(_, _, _)))
+  expect cluster.heard_from(1, 2s).any(event => event is :delivered(:pull(_, _, _), _))
 }
 
 test "what a replica sent before it crashed still arrives" {

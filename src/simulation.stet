@@ -96,9 +96,10 @@ fn Simulation.run_until(edit self, until: Duration) {
 
 fn Simulation.observe(edit self, event: Event) {
   match event {
-    :delivered(message) => {
+    :delivered(message, responses) => {
       @totals.messages_delivered += 1
       @trace_message(message, "")
+      for response in responses { @audit_response(response) }
     }
     :lost(message) => {
       @totals.messages_lost += 1
@@ -146,6 +147,18 @@ fn Simulation.observe_answer(edit self, visit: Visit, answer: Answer) {
   }
 }
 
+// Warnings are checked as they're sent, since the replica may have moved on by the time they
+// arrive.
+fn Simulation.audit_response(edit self, response: Message) {
+  :reply(id, reply) = response else return
+  :served(answer, token) = reply.outcome else return
+  @audit.follow(id, @cluster.nodes[id].replica.journal.logs, token)
+  @report(match answer {
+    :confirmed(change, _, warnings) => @audit.warned(id, @replicas[id], warnings, change.talk)
+    :shown(_, warnings) => @audit.warned(id, @replicas[id], warnings, none)
+  })
+}
+
 fn Simulation.settle(edit self) {
   @run_until(@cluster.calm())
   @audit_replicas()
@@ -153,9 +166,20 @@ fn Simulation.settle(edit self) {
 
 fn Simulation.audit_replicas(edit self) {
   programs = @cluster.nodes.map(node => copy node.replica.journal.program)
+
+  // Every replica has to have the warnings that are due at the first.
+  first = @cluster.nodes[0].replica.journal
+  @audit.follow(0, first.logs, first.token())
+
   var violations = List<Violation>()
   for id, program in programs {
     violations += @audit.settled(@replicas[id], program, programs[0])
+    violations += @audit.warned(
+      0,
+      @replicas[id],
+      @cluster.nodes[id].replica.journal.warnings(),
+      none,
+    )
   }
 
   @report(violations)
@@ -172,7 +196,7 @@ fn Simulation.report(edit self, violations: [Violation]) {
   @totals.violations += violations.size
   for found in violations {
     Console.print(
-      "{time_column(@cluster.now)}  BROKEN: {found.who} {found.promise.broken} ({found.talk})"
+      "{time_column(@cluster.now)}  BROKEN: {found.who} {found.promise.broken} ({found.subject})"
     )
   }
 }

@@ -1,6 +1,7 @@
 // A real cluster keeps every promise, so no script can show that a run uses its audit. These tests
 // break each promise from outside the cluster, and expect the run to say so.
 import ./chaos { Shape }
+import ./message { Reply, Request }
 import ./network { Delay }
 import ./program { Edit }
 import ./script { parse }
@@ -79,6 +80,45 @@ test "a run reports a confirmation that names an edit that nobody made" {
     :answered(Visit { session: 0, replica: 0 }, :confirmed(made, forged, Warnings {}))
   )
   expect broken() == ["ann was shown an edit that nobody made (keynote)"]
+}
+
+test "a run reports an answer whose warnings are missing or false" {
+  var simulation = midway(
+    [
+      "ann at hall schedules keynote 09:00",
+      "bob at hall schedules keynote 10:00",
+      "cy at hall schedules panel 10:00",
+    ],
+    each(Detail.all),
+  )
+
+  journal = copy simulation.cluster.nodes[0].replica.journal
+  bobs = journal.logs[0][1]
+  warnings = Warnings { overruled: [bobs] }
+  answer = each(Answer.shown(journal.program, warnings), Answer.confirmed(bobs, none, warnings))
+  request = Request { session: 0, number: 1, token: journal.token(), action: :view }
+  reply = Reply { request, outcome: :served(answer, journal.token()) }
+  simulation.observe(:delivered(:request(0, request), [:reply(0, reply)]))
+  expect broken() == [
+    "hall gave a false warning (keynote)",
+    "hall left out a warning (keynote)",
+    "hall left out a warning (10:00)",
+  ]
+  expect simulation.totals.violations == 3
+}
+
+// The hall's program is the same as the others', but only it holds the edit that was overruled.
+test "a run reports replicas whose warnings differ" {
+  var simulation = midway([
+    "lose 100%",
+    "ann at hall schedules keynote 09:00",
+    "bob at annex schedules keynote 10:00 &",
+    "settle",
+    "ann at hall retries",
+  ])
+
+  simulation.audit_replicas()
+  expect broken() == ["annex left out a warning (keynote)", "cafe left out a warning (keynote)"]
 }
 
 // The edit has arrived but isn't confirmed yet, so nothing is wrong except that replicas differ.

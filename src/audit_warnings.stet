@@ -1,0 +1,171 @@
+// The audit works out each replica's warnings for itself, from the edits in its logs and from what
+// organizers were told. It never looks at what an edit says that its organizer had seen.
+part of audit
+
+// A confirmation's double booking is checked in full up to this size. Of a larger one, the audit
+// checks the size and the talks that are new, or filling a slot would take hours.
+const small_booking = 100
+
+// What one replica should be warning of. Edits are known by their positions.
+type Ledger {
+  // How much of each log this has followed.
+  followed: Token = Token {},
+  held: Set<Int> = Set(),
+  standing: Versions = Map(),
+  overruled: Map<Text, List<Int>> = Map(),
+  slot_sizes: Map<Text, Int> = Map(),
+
+  // The latest edit of each talk by each organizer, and for each slot.
+  latest_by: Map<(Text, Text), Int> = Map(),
+  latest_for: Map<(Text, Text?), Int> = Map(),
+
+  // How far each slot's double booking has been checked.
+  checked: Told = Map(),
+}
+
+// Moves a replica's ledger on to the edits that the token counts in its logs.
+pub fn Audit.follow(edit self, id: Size, logs: [List<Edit>], token: Token) {
+  @ledgers.get_or_insert_by(id, () => Ledger {}).follow(logs, token, @record)
+}
+
+// Checks a replica's warnings against that ledger. A confirmation's are `about` one talk.
+pub fn Audit.warned(
+  edit self,
+  id: Size,
+  replica: Str,
+  warnings: Warnings,
+  about: Str?,
+) -> List<Violation> {
+  edit ledger = @ledgers[id]
+  found = ledger.check_overruled(replica, warnings, about, @record)
+    + ledger.check_double_booked(replica, warnings, about, @record)
+  if about is not none {
+    for slot, _ in warnings.double_booked { ledger.checked[slot] = ledger.followed }
+  }
+
+  found
+}
+
+fn Ledger.follow(edit self, logs: [List<Edit>], token: Token, record: Record) {
+  for origin, log in logs {
+    for at in @followed.count(origin)..token.count(origin) {
+      // An edit that nobody made is reported when it's shown.
+      position = record.positions.get(log[at]) else continue
+      if @held.add(position) { @take_in(position, record) }
+    }
+  }
+
+  @followed = token
+}
+
+fn Ledger.take_in(edit self, position: Int, record: Record) {
+  change = record.edit_at(position)
+  edit by_them = @latest_by.get_or_insert((change.talk, change.organizer), position)
+  by_them = max(by_them, position)
+  edit for_slot = @latest_for.get_or_insert((change.talk, change.slot), position)
+  for_slot = max(for_slot, position)
+
+  rival = copy @standing.get_or_insert(change.talk, position)
+  if rival > position { return @overrule(position, position, record) }
+  @count_in(change.slot, 1)
+  if rival == position { return }
+
+  @standing[change.talk] = position
+  @count_in(record.edit_at(rival).slot, -1)
+  @overrule(rival, position, record)
+}
+
+fn Ledger.count_in(edit self, slot: Text?, talks: Int) {
+  if slot is some(text) { @slot_sizes.get_or_insert(text, 0) += talks }
+}
+
+// Lists an edit that doesn't stand, unless it's cleared, and drops those that the new one clears.
+fn Ledger.overrule(edit self, loser: Int, newcomer: Int, record: Record) {
+  change = record.edit_at(loser)
+  is_cleared = @latest_by[(change.talk, change.organizer)] > loser
+    or @latest_for[(change.talk, change.slot)] > loser
+    or record.seen_since[loser].any((organizer, since) => {
+      @latest_by.get((change.talk, organizer)) is some(latest) and latest >= since
+    })
+
+  edit overruled = @overruled.get_or_insert(change.talk, [])
+  overruled.retain(earlier => not record.clears(newcomer, earlier))
+  if not is_cleared { overruled.push(loser) }
+}
+
+fn Record.edit_at(self, position: Int) -> read Edit { @positions.key_at(position) }
+
+fn Record.clears(self, later: Int, earlier: Int) -> Bool {
+  later > earlier
+    and (@edit_at(later).organizer == @edit_at(earlier).organizer
+      or @edit_at(later).slot == @edit_at(earlier).slot
+      or @seen_since[earlier].get(@edit_at(later).organizer) is some(since) and later >= since)
+}
+
+fn Ledger.check_overruled(
+  self,
+  replica: Str,
+  warnings: Warnings,
+  about: Str?,
+  record: Record,
+) -> List<Violation> {
+  var due = Set<Int>(), untrue = List<Text>()
+  if about is some(talk) {
+    if @overruled.get(talk) is some(positions) { due.extend(positions) }
+  } else {
+    for _, positions in @overruled { due.extend(positions) }
+  }
+
+  for change in warnings.overruled {
+    is_due = record.positions.get(change) is some(position) and due.swap_remove(position)
+    if not is_due { untrue.push(change.talk) }
+  }
+
+  missing = due.map(position => copy record.edit_at(position).talk)
+  violations(replica, :true_warnings, untrue) + violations(replica, :every_warning, missing)
+}
+
+fn Ledger.check_double_booked(
+  self,
+  replica: Str,
+  warnings: Warnings,
+  about: Str?,
+  record: Record,
+) -> List<Violation> {
+  var due = Map<Text, Int>(), untrue = List<Text>()
+  if about is none {
+    due = @slot_sizes.filter((_, size) => size > 1)
+  } else if about is some(talk) and @standing.get(talk) is some(position) {
+    if record.edit_at(position).slot is some(slot) and @slot_sizes[slot] > 1 {
+      due[slot] = @slot_sizes[slot]
+    }
+  }
+
+  for slot, booking in warnings.double_booked {
+    in_full = about is none or booking.size() <= small_booking
+    named = if not in_full and @checked.get(slot) is some(token) {
+      booking.edits_after(token)
+    } else {
+      booking.edits()
+    }
+
+    if not due.has(slot) or booking.size() > due[slot] or not @all_stand_in(slot, named, record) {
+      untrue.push(slot)
+    }
+
+    if due.get(slot) is some(size) and booking.size() >= size { due.swap_remove(slot) }
+  }
+
+  violations(replica, :true_warnings, untrue) + violations(replica, :every_warning, due.keys())
+}
+
+// Whether each of these edits stands in the slot, and none is there twice.
+fn Ledger.all_stand_in(self, slot: Str, edits: [Edit], record: Record) -> Bool {
+  var listed = Set<Int>()
+  edits.all(change => {
+    record.positions.get(change) is some(position)
+      and @standing.get(change.talk) == position
+      and change.slot == slot
+      and listed.add(position)
+  })
+}

@@ -74,18 +74,23 @@ pub fn Audit.told_of(edit self, organizer: Str, later: Edit) -> List<Violation> 
   found
 }
 
-// Nothing may be shown afterward that's older than an edit that a warning named.
+// The organizer has had a confirmation with these warnings and this token.
 pub fn Audit.heeded(edit self, organizer: Str, warnings: Warnings, token: Token) {
   edit told = @told.get_or_insert(organizer, Map())
+  news = warnings.news(told)
+  for slot, _ in warnings.double_booked { told[slot] = token }
+  @named(organizer, news)
+}
+
+// Nothing may be shown afterward that's older than an edit that a warning named.
+pub fn Audit.named(edit self, organizer: Str, edits: [Edit]) {
   edit already_read = @read_by.get_or_insert(organizer, Map())
-  for change in warnings.news(told) {
+  for change in edits {
     // That's a false warning, and was reported.
     position = @record.positions.get(change) else continue
     raise(edit already_read, change.talk, position)
     @record.see(organizer, position)
   }
-
-  for slot, _ in warnings.double_booked { told[slot] = token }
 }
 
 pub fn Audit.shown(edit self, organizer: Str, program: Program) -> List<Violation> {

@@ -228,7 +228,9 @@ pub spec fn acts_on(event: Event, cluster: Cluster, before: Cluster) -> Bool {
       message is :reply(from, reply)
         and from == visit.replica
         and reply.request.session == visit.session
-        and reply.outcome == :served(answer, cluster.sessions[visit.session].token)
+        and reply.outcome is :served(sent, token)
+        and sent.value == answer
+        and token == cluster.sessions[visit.session].token
     }
   }
 
@@ -402,7 +404,7 @@ fn Cluster.deliver_reply(edit self, from: Size, reply: Reply) -> Event {
   if not @sessions[visit.session].receive(reply) { return :delivered(:reply(from, reply), []) }
 
   match reply.outcome {
-    :served(answer, _) => :answered(visit, answer)
+    :served(answer, _) => :answered(visit, answer.value)
     :not_yet => :turned_away(visit)
   }
 }

@@ -24,7 +24,8 @@ pub fn Request.is_same_as(self, other: Request) -> Bool {
 // A confirmation only has the warnings about its own talk.
 pub type Answer = shown(Program, Warnings) | confirmed(Edit, later: Edit?, Warnings)
 
-pub type Outcome = served(Answer, Token) | not_yet
+// An answer can be large, so its copies on the network share it.
+pub type Outcome = served(Frozen<Answer>, Token) | not_yet
 
 // A reply repeats its request, so that it can't be taken for the reply to another.
 pub data Reply { request: Request, outcome: Outcome }

@@ -209,7 +209,7 @@ fn Replica.serve(edit self, request: Request) -> Message {
     }
   }
 
-  :reply(@id, Reply { request, outcome: :served(answer, @journal.token()) })
+  :reply(@id, Reply { request, outcome: :served(Frozen.of(answer), @journal.token()) })
 }
 
 // A peer that lacks anything is sent all of it.

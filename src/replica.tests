@@ -17,6 +17,10 @@ fn asking(action: Action, take counts: List<Size>) -> Request {
   Request { session: 0, number: 1, token: Token { counts }, action }
 }
 
+fn served(take answer: Answer, take counts: List<Size>) -> Outcome {
+  :served(Frozen.of(answer), Token { counts })
+}
+
 fn reply(from: Size, request: Request, outcome: Outcome) -> Message {
   :reply(from, Reply { request, outcome })
 }
@@ -25,11 +29,8 @@ test "an edit is on disk when it's confirmed, and is logged once if it comes twi
   var replica = empty_replica(1)
   request = asking(:change(keynote), [])
   for _ in 0..2 {
-    expect replica.receive_request(request, 0s) == [
-      reply(1, request, :served(:confirmed(keynote, none, Warnings {}), Token {
-        counts: [0, 1, 0],
-      })),
-    ]
+    expect replica.receive_request(request, 0s)
+      == [reply(1, request, served(:confirmed(keynote, none, Warnings {}), [0, 1, 0]))]
     expect replica.journal.logs == [[], [keynote], []]
   }
 }
@@ -46,9 +47,8 @@ test "a confirmation names an edit that came in while its request was waiting" {
   bobs = Edit { ..moved, organizer: "bob" }
   warnings = Warnings { overruled: [keynote] }
   _ = replica.receive_request(request, 0s)
-  expect replica.receive_batch(Batch { after: Token {}, logs: [[bobs], [], []] }) == [
-    reply(1, request, :served(:confirmed(keynote, bobs, warnings), Token { counts: [1, 1, 0] })),
-  ]
+  expect replica.receive_batch(Batch { after: Token {}, logs: [[bobs], [], []] })
+    == [reply(1, request, served(:confirmed(keynote, bobs, warnings), [1, 1, 0]))]
 }
 
 test "a replica that's behind asks its peers, and answers once it has all that the token names" {
@@ -61,7 +61,7 @@ test "a replica that's behind asks its peers, and answers once it has all that t
 
   [:batch(2, 1, batch)] = peer.receive_pull(1, nothing) else panic("the peer sent no batch")
   expect replica.receive_batch(batch)
-    == [reply(1, request, :served(:shown(peer.journal.program, Warnings {}), request.token))]
+    == [reply(1, request, served(:shown(peer.journal.program, Warnings {}), [2, 0, 0]))]
   expect replica.waiting == []
 }
 

@@ -183,7 +183,7 @@ pub fn Session.receive(edit self, reply: Reply) -> Bool {
           // A read names every edit that hasn't been cleared.
           @seen.clear()
           for _, standing in program.latest { @see(standing) }
-          @heed(warnings)
+          for change in warnings.overruled { @see(change) }
         }
       }
     }

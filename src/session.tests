@@ -1,5 +1,5 @@
 import ./booking { Booking, Place }
-import ./message { Outcome }
+import ./message { Answer, Outcome }
 import ./program { Program }
 
 const later_token = Token { counts: [1, 2] }
@@ -7,7 +7,7 @@ const later_token = Token { counts: [1, 2] }
 fn showing(request: Request, edits: [Edit]) -> Reply {
   var program = Program()
   program.apply_all(edits)
-  Reply { request, outcome: :served(:shown(program, Warnings {}), later_token) }
+  Reply { request, outcome: :served(Frozen.of(Answer.shown(program, Warnings {})), later_token) }
 }
 
 fn time_of(request: Request) -> Int? {
@@ -47,7 +47,8 @@ test "an edit is dated after one that a confirmation named, whatever the clock s
   request = session.change("keynote", "09:00", 0, 5s)
   :change(made) = request.action else panic("a change carries its edit")
   from_fast_clock = Edit { time: 900_000, organizer: "bob", talk: "keynote", slot: none }
-  outcome = Outcome.served(:confirmed(made, from_fast_clock, Warnings {}), later_token)
+  outcome =
+    Outcome.served(Frozen.of(Answer.confirmed(made, from_fast_clock, Warnings {})), later_token)
   expect session.receive(Reply { request, outcome })
   expect time_of(session.change("keynote", "11:00", 0, 7s)) == 900_001
 }
@@ -105,7 +106,8 @@ fn Session.next_edit(edit self, talk: Str) -> Edit { edit_in(@change(talk, "11:0
 // Has an edit of this talk confirmed.
 fn Session.confirm(edit self, talk: Str, later: Edit?, warnings: Warnings = Warnings {}) {
   request = @change(talk, "10:00", 0, 0s)
-  outcome = Outcome.served(:confirmed(edit_in(request), later, warnings), later_token)
+  outcome =
+    Outcome.served(Frozen.of(Answer.confirmed(edit_in(request), later, warnings)), later_token)
   expect @receive(Reply { request, outcome })
 }
 

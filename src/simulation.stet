@@ -124,8 +124,7 @@ fn Simulation.observe(edit self, event: Event) {
 fn Simulation.observe_answer(edit self, visit: Visit, answer: Answer) {
   replica = @replicas[visit.replica]
   organizer = @organizer(visit)
-  session_token = copy @cluster.sessions[visit.session].token
-  token = token_text(session_token, @replicas)
+  token = token_text(@cluster.sessions[visit.session].token, @replicas)
   match answer {
     :confirmed(change, later, warnings) => {
       @totals.edits_confirmed += 1
@@ -134,7 +133,7 @@ fn Simulation.observe_answer(edit self, visit: Visit, answer: Answer) {
       @warn(warnings)
       @audit.confirmed(organizer, change)
       if later is some(standing) { @report(@audit.told_of(organizer, standing)) }
-      @audit.heeded(organizer, warnings, session_token)
+      @audit.heeded(organizer, warnings, @cluster.sessions[visit.session].token)
     }
     :shown(program, warnings) => {
       @totals.programs_shown += 1
@@ -142,7 +141,7 @@ fn Simulation.observe_answer(edit self, visit: Visit, answer: Answer) {
       @show(program)
       @warn(warnings)
       @report(@audit.shown(organizer, program))
-      @audit.heeded(organizer, warnings, session_token)
+      @audit.named(organizer, warnings.overruled)
     }
   }
 }

@@ -97,7 +97,7 @@ test "a run reports an answer whose warnings are missing or false" {
   warnings = Warnings { overruled: [bobs] }
   answer = each(Answer.shown(journal.program, warnings), Answer.confirmed(bobs, none, warnings))
   request = Request { session: 0, number: 1, token: journal.token(), action: :view }
-  reply = Reply { request, outcome: :served(answer, journal.token()) }
+  reply = Reply { request, outcome: :served(Frozen.of(answer), journal.token()) }
   simulation.observe(:delivered(:request(0, request), [:reply(0, reply)]))
   expect broken() == [
     "hall gave a false warning (keynote)",

@@ -6,6 +6,21 @@ set -e
 timeout 60 "$PROGRAM" random --show quiet --steps 1000000
 "$PROGRAM" random --show quiet --replicas 40 --organizers 100 --talks 200 --steps 5000
 
+# These would take minutes too, if a confirmation's cost grew with the program, with its slot or with
+# the talk's past. Each plays 100,000 lines made by an awk expression of i, and then a read.
+play_many() {
+  awk "BEGIN {
+    print \"replicas hall annex\"; print \"$1\"
+    for (i = 0; i < 100000; i++) print $2
+    print \"ann at hall reads\"
+  }" | timeout 60 "$PROGRAM" run - --show quiet
+}
+
+venue='(i % 2 ? "hall" : "annex")'
+play_many '' '"ann at hall schedules talk" i " slot " i'
+play_many '' '"p" i % 3 " at " '"$venue"' " schedules talk" i " 09:00" (i % 20 ? " &" : "")'
+play_many 'cut hall annex' '"p" i % 2 " at " '"$venue"' " schedules keynote slot " i'
+
 # Each limit can be reached.
 "$PROGRAM" generate --replicas 1000 --steps 1000000 > widest
 [ "$(head -n 1 widest | wc -w)" -eq 1001 ]

@@ -1,9 +1,9 @@
 // The rules that an organizer's device follows. It carries the token, dates the edits, and has one
 // request out at a time.
 import ./message { Action, Reply, Request }
-import ./program { Edit, Stamp }
+import ./program { Edit }
+import ./sightings { Sightings }
 import ./token { Token }
-import ./warnings { Told, Warnings }
 
 // How long a session waits before it sends a request again.
 const resend_interval = 500ms
@@ -25,10 +25,7 @@ pub type Session {
 
   // The time of the newest edit that the organizer has made or seen.
   pub readonly newest_time: Int = 0,
-
-  // For each talk, the edits that the organizer has seen, and that may not have been cleared yet.
-  pub readonly seen: Map<Text, List<Stamp>> = Map(),
-  pub readonly told: Told = Map(),
+  pub readonly sightings: Sightings = Sightings(),
 
   // Every edit that was confirmed to the organizer, was named in a confirmation or a warning, or
   // was in a program that they were shown.
@@ -90,12 +87,9 @@ pub fn Session.change(edit self, talk: Str, slot: Text?, replica: Size, now: Dur
     and every earlier in @known { made.replaces(earlier) }
 
   @newest_time = max(now.ms(), @newest_time + 1)
-  seen: List<Stamp> = if @seen.get(talk) is some(stamps) { stamps } else { [] }
-  @start(
-    :change(Edit { time: @newest_time, organizer: @organizer, talk, slot, seen }),
-    replica,
-    now,
-  )
+  seen = @sightings.of_talk(talk)
+  made = Edit { time: @newest_time, organizer: @organizer, talk, slot, seen }
+  @start(:change(made), replica, now)
 }
 
 fn Session.start(edit self, take action: Action, replica: Size, now: Duration) -> Request {
@@ -171,37 +165,15 @@ pub fn Session.receive(edit self, reply: Reply) -> Bool {
     :served(answer, token) => {
       @unserved = none
       @token = token
-      match answer {
-        :confirmed(made, later, warnings) => {
-          // This edit has cleared those, on every replica that will ever hold the next one.
-          @seen.swap_remove(made.talk)
-          @known = proof_only(@known + [made])
-          if later is some(standing) { @see(standing) }
-          @heed(warnings)
-        }
-        :shown(program, warnings) => {
-          // A read names every edit that hasn't been cleared.
-          @seen.clear()
-          for _, standing in program.latest { @see(standing) }
-          for change in warnings.overruled { @see(change) }
-        }
-      }
+      named = @sightings.note(answer.value, token)
+      for change in named { @newest_time = max(@newest_time, change.time) }
+      @known = proof_only(@known + named)
+      if answer is :confirmed(made, _, _) { @known = proof_only(@known + [made]) }
     }
   }
 
   @attempt = none
   true
-}
-
-fn Session.heed(edit self, warnings: Warnings) {
-  for change in warnings.news(@told) { @see(change) }
-  for slot, _ in warnings.double_booked { @told[slot] = @token }
-}
-
-fn Session.see(edit self, change: Edit) {
-  @newest_time = max(@newest_time, change.time)
-  @seen.get_or_insert(change.talk, []).push(change.stamp())
-  @known = proof_only(@known + [change])
 }
 
 pub type Timeout = resend(replica: Size, Request) | give_up(replica: Size)

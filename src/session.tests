@@ -1,6 +1,7 @@
 import ./booking { Booking, Place }
 import ./message { Answer, Outcome }
 import ./program { Program }
+import ./warnings { Warnings }
 
 const later_token = Token { counts: [1, 2] }
 

@@ -78,7 +78,7 @@ pub fn Audit.told_of(edit self, organizer: Str, later: Edit) -> List<Violation> 
 pub fn Audit.heeded(edit self, organizer: Str, warnings: Warnings, token: Token) {
   edit told = @told.get_or_insert(organizer, Map())
   news = warnings.news(told)
-  for slot, _ in warnings.double_booked { told[slot] = token }
+  warnings.tell(edit told, token)
   @named(organizer, news)
 }
 

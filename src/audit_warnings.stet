@@ -39,10 +39,7 @@ pub fn Audit.warned(
   edit ledger = @ledgers[id]
   found = ledger.check_overruled(replica, warnings, about, @record)
     + ledger.check_double_booked(replica, warnings, about, @record)
-  if about is not none {
-    for slot, _ in warnings.double_booked { ledger.checked[slot] = ledger.followed }
-  }
-
+  if about is not none { warnings.tell(edit ledger.checked, ledger.followed) }
   found
 }
 

@@ -1,16 +1,26 @@
 // Replicas and sessions on one simulated network and clock.
 import ./history {
-  are_true, is_true, is_true_reply, messages_stay_true, stands_for, token_keeps_its_meaning,
+  are_true, counted, is_true, is_true_reply, messages_stay_true, stands_for,
+  token_keeps_its_meaning,
 }
-import ./journal { Journal, Logs, extends, has_edit, holds, same_logs_same_program }
-import ./message { Action, Answer, Message, Reply, Request, sender }
-import ./network { Faults, Network }
+import ./journal {
+  Journal, Logs, extends, has_edit, holds, programs_never_go_back, same_logs_same_program,
+  same_logs_same_warnings,
+}
+import ./message {
+  Action, Answer, Message, Reply, Request, answers_name_only_what_is_held, names, sender,
+}
+import ./network { Faults, Network, is_among }
 import ./program { Edit, shows }
 import ./replica {
   Replica, answers_from_all_it_holds, answers_or_asks, answers_pull, catch_up_time, has_heard_of,
   has_taken_in, is_not_refused_early, pull_interval, runs_timers, serves_all_it_can,
 }
-import ./session { Session, is_dated_fairly, is_waiting_for, patience }
+import ./session {
+  Session, clears_what_was_seen, has_seen, is_dated_fairly, is_waiting_for, patience,
+}
+import ./token { Token }
+import ./warnings { say_the_same }
 
 // How often replicas and sessions look at their timers.
 const tick_interval = 100ms
@@ -57,6 +67,11 @@ pub type Cluster {
 
   // A token counts only edits that exist, so there's always a way to catch up with it.
   claim every session in @sessions { holds(@history, session.token) }
+
+  // An organizer's last answer came from edits that their token stands for.
+  claim every session in @sessions {
+    is_counted_by(session.sightings.logs, session.token, @history)
+  }
 
   // Nobody is kept waiting at a replica that could serve them.
   claim every node in @nodes {
@@ -153,6 +168,11 @@ spec fn leaves_no_gap(message: Message, nodes: [Node]) -> Bool {
   }
 }
 
+spec fn is_counted_by(logs: [List<Edit>], token: Token, history: [List<Edit>]) -> Bool {
+  logs.is_empty()
+    or (extends(history, logs) and every origin, log in logs { log.size <= token.count(origin) })
+}
+
 spec fn was_asked_for(request: Request, asked_for: [Edit]) -> Bool {
   if request.action is :change(change) { asked_for.has(change) } else { true }
 }
@@ -170,6 +190,17 @@ pub spec fn keeps_promises(event: Event, before: [Session], after: [Session]) ->
       }
     :shown(program, _) => (every change in before[visit.session].known { shows(program, change) })
       and every _, winner in program.latest { after[visit.session].known.has(winner) }
+  }
+}
+
+// An organizer sees just what's named in the answers that they get, and nothing older comes after.
+pub spec fn sees_what_is_named(event: Event, before: [Session], after: [Session]) -> Bool {
+  before.size == after.size and every id, session in before {
+    if event is :answered(visit, answer) and visit.session == id {
+      has_seen(after[id].sightings, session.sightings, answer)
+    } else {
+      identical(after[id].sightings, session.sightings)
+    }
   }
 }
 
@@ -192,6 +223,10 @@ pub spec fn has_only_sent(cluster: Cluster, before: Cluster, visit: Visit, actio
   visit.session < cluster.sessions.size == before.sessions.size
     and cluster.sessions[visit.session].unserved is some(request)
     and request.action == action
+    and identical(
+      cluster.sessions[visit.session].sightings,
+      before.sessions[visit.session].sightings,
+    )
     and cluster.network.sent == before.network.sent + [:request(visit.replica, request)]
     and every id, session in before.sessions {
       id == visit.session or identical(cluster.sessions[id], session)
@@ -209,6 +244,13 @@ spec fn has_ticked(cluster: Cluster, before: Cluster, id: Int) -> Bool {
   not node.is_up or runs_timers(node.replica, before.nodes[id].replica, cluster.now, sent)
 }
 
+spec fn has_a_receiver(message: Message, cluster: Cluster) -> Bool {
+  match message {
+    :request(to, _) | :pull(_, to, _) | :batch(_, to, _) => to < cluster.nodes.size
+    :reply(_, reply) => reply.request.session < cluster.sessions.size
+  }
+}
+
 // Whoever gets a message or a tick follows the rule for it, and all that they send goes to the
 // network.
 pub spec fn acts_on(event: Event, cluster: Cluster, before: Cluster) -> Bool {
@@ -218,7 +260,8 @@ pub spec fn acts_on(event: Event, cluster: Cluster, before: Cluster) -> Bool {
 
   // An organizer is only turned away if that replica refused their latest attempt.
   if event is :turned_away(visit) {
-    return before.sessions[visit.session].unserved is some(request)
+    return visit.session < before.sessions.size
+      and before.sessions[visit.session].unserved is some(request)
       and before.network.sent.has(:reply(visit.replica, Reply { request, outcome: :not_yet }))
   }
 
@@ -236,7 +279,7 @@ pub spec fn acts_on(event: Event, cluster: Cluster, before: Cluster) -> Bool {
 
   :delivered(message, _) = event else return true
   sent = sent_since(cluster, before)
-  match message {
+  has_a_receiver(message, cluster) and has_a_receiver(message, before) and match message {
     :request(to, request) =>
       answers_or_asks(cluster.nodes[to].replica, before.nodes[to].replica, request, sent)
     :pull(from, to, token) => answers_pull(cluster.nodes[to].replica, from, token, sent)
@@ -276,6 +319,7 @@ pub fn Cluster.change(edit self, visit: Visit, talk: Str, slot: Text?) -> Edit {
   claim has_only_sent(self, old self, visit, :change(result))
   claim is_dated_fairly(result, (old @sessions)[visit.session], @now)
   claim every earlier in @sessions[visit.session].known { result.replaces(earlier) }
+  claim clears_what_was_seen(result, @sessions[visit.session].sightings)
   claim @asked_for == old @asked_for + [result]
 
   request = @sessions[visit.session].change(talk, slot, visit.replica, @now)
@@ -345,6 +389,7 @@ pub fn Cluster.step(edit self, until: Duration) -> Event? {
   claim if result is some(event) { keeps_promises(event, old @sessions, @sessions) }
   claim if result is some(event) {
     answers_what_was_asked(event, old @sessions, @sessions)
+      and sees_what_is_named(event, old @sessions, @sessions)
   } else {
     identical(@sessions, old @sessions)
   }
@@ -382,9 +427,10 @@ pub fn Cluster.step(edit self, until: Duration) -> Event? {
 }
 
 fn Cluster.deliver(edit self, message: Message) -> Event {
-  proved require @network.sent.has(message)
+  proved require is_among(message, @network.sent)
   claim keeps_promises(result, old @sessions, @sessions)
   claim answers_what_was_asked(result, old @sessions, @sessions)
+  claim sees_what_is_named(result, old @sessions, @sessions)
   claim acts_on(result, self, old self)
 
   match message {
@@ -398,10 +444,27 @@ fn Cluster.deliver_reply(edit self, from: Size, reply: Reply) -> Event {
   proved require is_true_reply(reply, @history)
   claim keeps_promises(result, old @sessions, @sessions)
   claim answers_what_was_asked(result, old @sessions, @sessions)
+  claim sees_what_is_named(result, old @sessions, @sessions)
   claim acts_on(result, self, old self)
 
   visit = Visit { session: reply.request.session, replica: from }
-  if not @sessions[visit.session].receive(reply) { return :delivered(:reply(from, reply), []) }
+  spec logs = if reply.outcome is :served(_, token) {
+    counted(token, @history)
+  } else {
+    @history[..]
+  }
+
+  prove if reply.outcome is :served(answer, token) {
+    every change: Edit {
+      if names(answer.value, change) { stands_for(token, change, @history) }
+    }
+  } by {
+    if reply.outcome is :served(given, _) { answers_name_only_what_is_held(given.value, logs) }
+  }
+
+  if not @sessions[visit.session].receive(reply, proof_only(copy logs)) {
+    return :delivered(:reply(from, reply), [])
+  }
 
   match reply.outcome {
     :served(answer, _) => :answered(visit, answer.value)
@@ -456,6 +519,7 @@ fn Cluster.deliver_to_replica(edit self, id: Size, message: Message) -> Event {
     token_keeps_its_meaning(session.token, change, old @history, @history)
   }
 
+  proof programs_never_go_back((old @nodes)[id].replica.journal, @nodes[id].replica.journal)
   @network.send_all(outgoing, @now)
   :delivered(message, outgoing)
 }
@@ -470,7 +534,10 @@ fn Cluster.tick_replica(edit self, id: Size) {
 
 // Returns the attempts that have run out of patience.
 fn Cluster.tick_sessions(edit self) -> List<Visit> {
-  claim every id, session in old @sessions { @sessions[id].unserved == session.unserved }
+  claim every id, session in old @sessions {
+    @sessions[id].unserved == session.unserved
+      and identical(@sessions[id].sightings, session.sightings)
+  }
 
   var given_up = List<Visit>()
   for id in 0..@sessions.size {
@@ -525,7 +592,8 @@ pub spec fn is_caught_up(replica: Replica, nodes: [Node]) -> Bool {
   }
 }
 
-// Replicas that have caught up show one program, with every confirmed edit or a later one.
+// Replicas that have caught up show one program, with every confirmed edit or a later one, and they
+// have the same warnings.
 pub proof fn caught_up_replicas_agree(cluster: Cluster, a: Size, b: Size) {
   require a < cluster.nodes.size and is_caught_up(cluster.nodes[a].replica, cluster.nodes)
   require b < cluster.nodes.size and is_caught_up(cluster.nodes[b].replica, cluster.nodes)
@@ -534,7 +602,13 @@ pub proof fn caught_up_replicas_agree(cluster: Cluster, a: Size, b: Size) {
     every change in session.known { shows(cluster.nodes[a].replica.journal.program, change) }
   }
 
+  claim say_the_same(
+    cluster.nodes[a].replica.journal.warnings(),
+    cluster.nodes[b].replica.journal.warnings(),
+  )
+
   same_logs_same_program(cluster.nodes[a].replica.journal, cluster.nodes[b].replica.journal)
+  same_logs_same_warnings(cluster.nodes[a].replica.journal, cluster.nodes[b].replica.journal)
 }
 
 // Nobody is locked out: a replica that has caught up is behind no token, and has nobody waiting.

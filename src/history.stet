@@ -1,7 +1,7 @@
 // What tokens and messages mean, for proofs. A history is the true log of each replica: all the
 // edits that it has accepted from organizers. Other replicas hold the start of that log.
 import ./journal { extends, holds, is_part_of }
-import ./message { Message, Reply }
+import ./message { Message, Reply, is_answer_from }
 import ./program { Edit, Program, shows }
 import ./token { Token }
 
@@ -9,6 +9,23 @@ pub spec fn stands_for(token: Token, change: Edit, history: [List<Edit>]) -> Boo
   any origin in 0..history.size {
     any at in 0..history[origin].size { at < token.count(origin) and history[origin][at] == change }
   }
+}
+
+// The logs of a replica that holds just what the token stands for.
+pub spec fn counted(token: Token, history: [List<Edit>]) -> [List<Edit>] {
+  opaque
+
+  claim extends(history, result)
+  claim every origin, log in result { log.size == min(token.count(origin), history[origin].size) }
+
+  range_list(0, history.size)
+    .map(origin => copy history[origin][..min(token.count(origin), history[origin].size)])
+}
+
+// Any replica that holds what a token stands for finds the same edits under it.
+pub proof fn counted_stays(token: Token, earlier: [List<Edit>], later: [List<Edit>]) {
+  require extends(later, earlier), holds(earlier, token)
+  claim identical(counted(token, later), counted(token, earlier))
 }
 
 // Whether the program is the latest of just the edits that the token stands for.
@@ -30,10 +47,12 @@ spec fn is_latest(winner: Edit, token: Token, history: [List<Edit>]) -> Bool {
 
 // A served request's token only moves forward, counts only edits that exist, and stands for what
 // the organizer is told. A confirmation names the talk's latest edit, just if its slot differs.
+// The warnings are those of the edits that the token stands for.
 pub spec fn is_true_reply(reply: Reply, history: [List<Edit>]) -> Bool {
   :served(answer, token) = reply.outcome else return true
   (every origin in 0..history.size { token.count(origin) >= reply.request.token.count(origin) })
     and holds(history, token)
+    and is_answer_from(answer.value, counted(token, history))
     and match answer {
       :shown(program, _) => reply.request.action is :view and reflects(program, token, history)
       :confirmed(change, later, _) => reply.request.action == :change(change)
@@ -73,6 +92,10 @@ pub proof fn token_keeps_its_meaning(
 pub proof fn message_stays_true(message: Message, earlier: [List<Edit>], later: [List<Edit>]) {
   require extends(later, earlier), is_true(message, earlier)
   claim is_true(message, later)
+
+  if message is :reply(_, reply) and reply.outcome is :served(_, token) {
+    counted_stays(token, earlier, later)
+  }
 }
 
 pub proof fn messages_stay_true(messages: [Message], earlier: [List<Edit>], later: [List<Edit>]) {

@@ -1,9 +1,12 @@
 // The edits that a replica holds, and the program and the warnings that they add up to.
-import ./booking { Booking, Place }
-import ./dispute { Dispute }
-import ./program { Edit, Program, shows }
+import ./booking { Booking, Place, books, has_at }
+import ./dispute { Dispute, would_clear }
+import ./program { Edit, Program, clears, shows }
 import ./token { Token }
-import ./warnings { Warnings }
+import ./warnings {
+  Warnings, are_due, is_booking_of, is_cleared, is_double_booked, is_overruled_unseen, say_the_same,
+  stands,
+}
 
 // `logs[origin]` has the edits that replica `origin` accepted from organizers, in its order.
 pub type Logs = List<List<Edit>>
@@ -30,6 +33,47 @@ pub type Journal {
     every change in log { shows(@program, change) }
   }
   claim every _, winner in @program.latest { has_edit(@logs, winner) }
+
+  // The rest is kept in step with those.
+  claim every change, place in @edits { is_at(@logs, place, change) }
+  claim are_slots_of(@slots, @program, @edits)
+  claim are_disputes_of(@disputes, @edits)
+
+spec fn are_slots_of(slots: Map<Text, Booking>, program: Program, edits: Map<Edit, Place>) -> Bool {
+  opaque
+  (every _, winner in program.latest {
+    if winner.slot is some(slot) { slots.has(slot) }
+  })
+    and every slot, booking in slots {
+      every place: Place {
+        every change: Edit {
+          has_at(booking, place, change)
+            == (program.latest.get(change.talk) == change
+              and change.slot == slot
+              and edits.get(change) == place)
+        }
+      }
+    }
+}
+
+spec fn are_disputes_of(disputes: Map<Text, Dispute>, edits: Map<Edit, Place>) -> Bool {
+  opaque
+  (every change, _ in edits { disputes.has(change.talk) }) and every talk, dispute in disputes {
+    every change: Edit {
+      dispute.uncleared.has(change)
+          == (change.talk == talk and edits.has(change) and not would_clear(dispute, change))
+        and if change.talk == talk {
+          would_clear(dispute, change) == any later, _ in edits { clears(later, change) }
+        } else {
+          true
+        }
+    }
+  }
+}
+
+pub spec fn is_at(logs: [List<Edit>], place: Place, change: Edit) -> Bool {
+  place.origin < logs.size and logs[place.origin].get(place.at) == change
+}
 
 pub spec fn has_edit(logs: [List<Edit>], change: Edit) -> Bool {
   any origin in 0..logs.size { logs[origin].has(change) }
@@ -92,6 +136,9 @@ pub fn Journal.append(edit self, origin: Size, edits: [Edit]) {
 }
 
 fn Journal.push(edit self, origin: Size, change: Edit) {
+  require origin < @logs.size
+  claim @logs == (old @logs).with_item_at(origin, (old @logs)[origin] + [change])
+
   place = Place { origin, at: @logs[origin].size }
   @logs[origin].push(change)
   if @edits.has(change) { return }
@@ -108,12 +155,34 @@ fn Journal.push(edit self, origin: Size, change: Edit) {
 }
 
 pub fn Journal.warnings(self) -> Warnings {
+  claim are_due(result, none, @logs)
+
+  proof the_program_is_what_stands(self)
   var found = Warnings {}
-  for _, standing in @program.latest { @add_warnings(standing, edit found) }
+  for _, standing in @program.latest {
+    invariant every change: Edit {
+      found.overruled.has(change)
+        == (not _rest.has(change.talk) and is_overruled_unseen(change, @logs))
+    }
+
+    invariant every slot: Text {
+      found.double_booked.has(slot) == any change: Edit {
+        not _rest.has(change.talk) and change.slot == slot and is_double_booked(change, @logs)
+      }
+    }
+
+    invariant every slot, booking in found.double_booked { is_booking_of(booking, slot, @logs) }
+
+    @add_warnings(standing, edit found)
+  }
+
   found
 }
 
 pub fn Journal.warnings_about(self, talk: Str) -> Warnings {
+  claim are_due(result, copy talk, @logs)
+
+  proof the_program_is_what_stands(self)
   var found = Warnings {}
   @add_warnings(@program.latest[talk], edit found)
   found
@@ -121,7 +190,35 @@ pub fn Journal.warnings_about(self, talk: Str) -> Warnings {
 
 // Adds the warnings about the talk for which this edit stands.
 fn Journal.add_warnings(self, standing: Edit, edit found: Warnings) {
-  for change in @disputes[standing.talk].uncleared {
+  proved require @program.latest.get(standing.talk) == standing
+  proved require every slot, booking in found.double_booked { is_booking_of(booking, slot, @logs) }
+  claim every slot, booking in found.double_booked { is_booking_of(booking, slot, @logs) }
+  claim every change: Edit {
+    found.overruled.has(change)
+      == ((old found).overruled.has(change)
+        or (change.talk == standing.talk and is_overruled_unseen(change, @logs)))
+  }
+
+  claim every slot: Text {
+    found.double_booked.has(slot)
+      == ((old found).double_booked.has(slot)
+        or (standing.slot == slot and is_double_booked(standing, @logs)))
+  }
+
+  proof the_program_is_what_stands(self)
+  proof indexes_are_true(self)
+  spec uncleared = @disputes[standing.talk].uncleared
+  prove every change: Edit {
+    (uncleared.has(change) and change != standing)
+      == (change.talk == standing.talk and is_overruled_unseen(change, @logs))
+  }
+
+  for at, change in @disputes[standing.talk].uncleared {
+    invariant every other: Edit {
+      found.overruled.has(other)
+        == ((old found).overruled.has(other) or (uncleared[..at].has(other) and other != standing))
+    }
+
     if change != standing { found.overruled.push(change) }
   }
 
@@ -177,4 +274,48 @@ pub fn Journal.merge(edit self, batch: Batch) {
 pub proof fn same_logs_same_program(a: Journal, b: Journal) {
   require a.logs == b.logs
   claim a.program == b.program
+}
+
+pub proof fn same_logs_same_warnings(a: Journal, b: Journal) {
+  require a.logs == b.logs
+  claim say_the_same(a.warnings(), b.warnings())
+}
+
+pub proof fn programs_never_go_back(earlier: Journal, later: Journal) {
+  require extends(later.logs, earlier.logs)
+  claim every change: Edit {
+    if shows(earlier.program, change) { shows(later.program, change) }
+  }
+}
+
+pub proof fn the_program_is_what_stands(journal: Journal) {
+  claim every change: Edit {
+    stands(change, journal.logs) == (journal.program.latest.get(change.talk) == change)
+  }
+}
+
+proof fn indexes_are_true(journal: Journal) {
+  claim every slot, booking in journal.slots { is_booking_of(booking, slot, journal.logs) }
+  claim every talk, dispute in journal.disputes {
+    every change: Edit {
+      dispute.uncleared.has(change)
+        == (change.talk == talk
+          and has_edit(journal.logs, change)
+          and not is_cleared(change, journal.logs))
+    }
+  }
+
+  the_program_is_what_stands(journal)
+}
+
+// Each edit stands, has been cleared or is warned of, and only one of these.
+pub proof fn no_edit_is_overruled_in_silence(journal: Journal, change: Edit) {
+  require has_edit(journal.logs, change)
+  claim if journal.program.latest.get(change.talk) == change {
+    not is_cleared(change, journal.logs) and not journal.warnings().overruled.has(change)
+  } else {
+    is_cleared(change, journal.logs) != journal.warnings().overruled.has(change)
+  }
+
+  the_program_is_what_stands(journal)
 }

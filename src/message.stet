@@ -1,8 +1,8 @@
 // What travels over the network. Replicas and sessions are known by their positions in the cluster.
-import ./journal { Batch }
+import ./journal { Batch, has_edit }
 import ./program { Edit, Program }
 import ./token { Token }
-import ./warnings { Warnings }
+import ./warnings { Warnings, are_due, stands, warns_of }
 
 pub type Action = view | change(Edit)
 
@@ -23,6 +23,35 @@ pub fn Request.is_same_as(self, other: Request) -> Bool {
 // `later` is the edit that stands, if the replica's program doesn't have the talk as it was asked.
 // A confirmation only has the warnings about its own talk.
 pub type Answer = shown(Program, Warnings) | confirmed(Edit, later: Edit?, Warnings)
+
+// Whether a replica with these logs would give this answer's warnings, and holds all that it names.
+pub spec fn is_answer_from(answer: Answer, logs: [List<Edit>]) -> Bool {
+  opaque
+  match answer {
+    :shown(program, warnings) => are_due(warnings, none, logs) and every change: Edit {
+      stands(change, logs) == (program.latest.get(change.talk) == change)
+    }
+    :confirmed(made, later, warnings) => are_due(warnings, made.talk, logs)
+      and has_edit(logs, made)
+      and if later is some(standing) { has_edit(logs, standing) } else { true }
+  }
+}
+
+// Whether an organizer who gets this answer has seen this edit. A program has its cancellations.
+pub spec fn names(answer: Answer, change: Edit) -> Bool {
+  match answer {
+    :shown(program, warnings) =>
+      program.latest.get(change.talk) == change or warns_of(warnings, change)
+    :confirmed(_, later, warnings) => later == change or warns_of(warnings, change)
+  }
+}
+
+pub proof fn answers_name_only_what_is_held(answer: Answer, logs: [List<Edit>]) {
+  require is_answer_from(answer, logs)
+  claim every change: Edit {
+    if names(answer, change) { has_edit(logs, change) }
+  }
+}
 
 // An answer can be large, so its copies on the network share it.
 pub type Outcome = served(Frozen<Answer>, Token) | not_yet

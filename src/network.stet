@@ -28,7 +28,11 @@ pub type Network {
   pub readonly sent: ProofOnly<List<Message>> = proof_only([]),
 }
   // The network never makes up a message or alters one. Proofs assume nothing else about it.
-  claim every packet in @queue.items() { @sent.has(packet.message) }
+  claim every packet in @queue.items() { is_among(packet.message, @sent) }
+
+pub spec fn is_among(message: Message, sent: [Message]) -> Bool {
+  any other in sent { identical(other, message) }
+}
 
 pub fn Network.new(seed: Int) -> Network { Network { rng: random.new(seed) } }
 
@@ -49,7 +53,7 @@ pub fn Network.send_all(edit self, messages: [Message], now: Duration) {
 }
 
 fn Network.enqueue(edit self, message: Message, now: Duration) {
-  proved require @sent.has(message)
+  proved require is_among(message, @sent)
 
   delay = @rng.between(@faults.delay.shortest.micros(), @faults.delay.longest.micros()) * 1us
   is_lost = @rng.below(100) < @faults.lose
@@ -60,7 +64,7 @@ fn Network.enqueue(edit self, message: Message, now: Duration) {
 // Takes the next packet, if it's due by this time. It's lost if its link is cut when it arrives.
 pub fn Network.next(edit self, time: Duration) -> Packet? {
   claim identical(@sent, old @sent)
-  claim if result is some(packet) { @sent.has(packet.message) }
+  claim if result is some(packet) { is_among(packet.message, @sent) }
 
   if (try @queue.peek()).due > time { return none }
   var packet = try @queue.pop(is_sooner)

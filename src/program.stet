@@ -29,6 +29,16 @@ pub fn Edit.replaces(self, other: Edit) -> Bool {
   slot > other_slot
 }
 
+// Whether a later edit of the same talk is by the same organizer, asks for the same thing, or was
+// made by someone who had seen the earlier one.
+pub spec fn clears(later: Edit, earlier: Edit) -> Bool {
+  later.talk == earlier.talk
+    and (later.time, later.organizer) > (earlier.time, earlier.organizer)
+    and (later.organizer == earlier.organizer
+      or later.slot == earlier.slot
+      or later.seen.has((earlier.time, earlier.organizer)))
+}
+
 // The winning edit of each talk. A cancellation is kept, or an older edit could bring its talk
 // back.
 pub type Program { pub readonly latest: Map<Text, Edit> }

@@ -1,9 +1,11 @@
 // The rules that an organizer's device follows. It carries the token, dates the edits, and has one
 // request out at a time.
-import ./message { Action, Reply, Request }
-import ./program { Edit }
-import ./sightings { Sightings }
+import ./journal { Logs, holds }
+import ./message { Action, Answer, Reply, Request, is_answer_from, names }
+import ./program { Edit, clears }
+import ./sightings { Sightings, carries, follows }
 import ./token { Token }
+import ./warnings { is_cleared }
 
 // How long a session waits before it sends a request again.
 const resend_interval = 500ms
@@ -35,9 +37,11 @@ pub type Session {
   claim if @unserved is some(request) and request.action is :change(made) {
     made.organizer == @organizer
       and made.time <= @newest_time
+      and carries(made, @sightings)
       and every earlier in @known { made.replaces(earlier) }
   }
   claim every change in @known { change.time <= @newest_time }
+  claim every change in @sightings.edits { @known.has(change) }
   claim @newest_time >= 0
   claim every method { @newest_time >= old @newest_time }
 
@@ -64,6 +68,17 @@ pub spec fn is_dated_fairly(made: Edit, session: Session, now: Duration) -> Bool
   made.time == if now.ms() > session.newest_time { now.ms() } else { session.newest_time + 1 }
 }
 
+// The edit clears each edit of its talk that was seen, unless the last answer's logs had cleared it
+// already. It doesn't pass off any other as seen.
+pub spec fn clears_what_was_seen(made: Edit, sightings: Sightings) -> Bool {
+  (every change in sightings.edits {
+    change.talk != made.talk or clears(made, change) or is_cleared(change, sightings.logs)
+  })
+    and every stamp in made.seen {
+      any change in sightings.edits { change.talk == made.talk and change.stamp() == stamp }
+    }
+}
+
 // Starts a request, and stops waiting for any earlier one.
 pub fn Session.view(edit self, replica: Size, now: Duration) -> Request {
   claim result.action is :view and @unserved == result
@@ -86,6 +101,8 @@ pub fn Session.change(edit self, talk: Str, slot: Text?, replica: Size, now: Dur
     and made.time == @newest_time
     and every earlier in @known { made.replaces(earlier) }
 
+  claim result.action is :change(made) and clears_what_was_seen(made, @sightings)
+
   @newest_time = max(now.ms(), @newest_time + 1)
   seen = @sightings.of_talk(talk)
   made = Edit { time: @newest_time, organizer: @organizer, talk, slot, seen }
@@ -96,6 +113,7 @@ fn Session.start(edit self, take action: Action, replica: Size, now: Duration) -
   proved require if action is :change(made) {
     made.organizer == @organizer
       and made.time <= @newest_time
+      and carries(made, @sightings)
       and every earlier in @known { made.replaces(earlier) }
   }
 
@@ -136,8 +154,20 @@ pub spec fn is_waiting_for(session: Session, reply: Reply) -> Bool {
   }
 }
 
+// Whether what has been seen has grown by just what the answer names.
+pub spec fn has_seen(sightings: Sightings, before: Sightings, answer: Answer) -> Bool {
+  every change: Edit {
+    sightings.edits.has(change) == (before.edits.has(change) or names(answer, change))
+  }
+}
+
 // Returns whether the reply ends the attempt, and so is passed on to the organizer.
-pub fn Session.receive(edit self, reply: Reply) -> Bool {
+// `logs` are those that an answer came from.
+pub fn Session.receive(edit self, reply: Reply, logs: ProofOnly<Logs>) -> Bool {
+  proved require if is_waiting_for(self, reply) and reply.outcome is :served(answer, token) {
+    is_answer_from(answer.value, logs) and follows(logs, @sightings.logs) and holds(logs, token)
+  }
+
   proved require if reply.outcome is :served(:confirmed(made, _, _), _) {
     reply.request.action == :change(made)
   }
@@ -147,14 +177,20 @@ pub fn Session.receive(edit self, reply: Reply) -> Bool {
     reply.request.token == old @token
       and @unserved is none
       and @token == token
-      and @known
-        == old @known + match answer {
-          :shown(program, _) => program.latest.values()
-          :confirmed(made, none, _) => [made]
-          :confirmed(made, some(later), _) => [made, later]
-        }
+      and (old @known).is_prefix_of(@known)
+      and (every change: Edit {
+        @known.has(change)
+          == ((old @known).has(change)
+            or names(answer.value, change)
+            or (answer is :confirmed(made, _, _) and made == change))
+      })
+      and has_seen(@sightings, old @sightings, answer.value)
+      and identical(@sightings.logs, logs)
   } else {
-    @token == old @token and @known == old @known and @unserved == old @unserved
+    @token == old @token
+      and @known == old @known
+      and @unserved == old @unserved
+      and identical(@sightings, old @sightings)
   }
 
   request = @unserved else return false
@@ -165,7 +201,7 @@ pub fn Session.receive(edit self, reply: Reply) -> Bool {
     :served(answer, token) => {
       @unserved = none
       @token = token
-      named = @sightings.note(answer.value, token)
+      named = @sightings.note(answer.value, token, logs)
       for change in named { @newest_time = max(@newest_time, change.time) }
       @known = proof_only(@known + named)
       if answer is :confirmed(made, _, _) { @known = proof_only(@known + [made]) }

@@ -11,6 +11,9 @@ fn showing(request: Request, edits: [Edit]) -> Reply {
   Reply { request, outcome: :served(Frozen.of(Answer.shown(program, Warnings {})), later_token) }
 }
 
+// Only proofs look at the logs that an answer came from.
+fn Session.hear(edit self, reply: Reply) -> Bool { @receive(reply, proof_only([])) }
+
 fn time_of(request: Request) -> Int? {
   if request.action is :change(made) { made.time } else { none }
 }
@@ -19,7 +22,7 @@ test "the token that comes back goes out with the next request" {
   var session = Session(0, "ann")
   first = session.view(0, 0s)
   expect first.token == Token {}
-  expect session.receive(showing(first, []))
+  expect session.hear(showing(first, []))
   expect session.view(1, 1s).token == later_token
 }
 
@@ -27,9 +30,9 @@ test "a repeated reply, or one to an earlier request, is ignored" {
   var session = Session(0, "ann")
   first = session.view(0, 0s)
   second = session.view(0, 0s)
-  expect not session.receive(showing(first, []))
-  expect session.receive(showing(second, []))
-  expect not session.receive(showing(second, []))
+  expect not session.hear(showing(first, []))
+  expect session.hear(showing(second, []))
+  expect not session.hear(showing(second, []))
 }
 
 test "an edit is dated by the clock, but after all that its organizer has made or seen" {
@@ -39,7 +42,7 @@ test "an edit is dated by the clock, but after all that its organizer has made o
 
   from_fast_clock = Edit { time: 900_000, organizer: "bob", talk: "keynote", slot: none }
   request = session.view(0, 6s)
-  expect session.receive(showing(request, [from_fast_clock]))
+  expect session.hear(showing(request, [from_fast_clock]))
   expect time_of(session.change("keynote", "11:00", 0, 7s)) == 900_001
 }
 
@@ -50,7 +53,7 @@ test "an edit is dated after one that a confirmation named, whatever the clock s
   from_fast_clock = Edit { time: 900_000, organizer: "bob", talk: "keynote", slot: none }
   outcome =
     Outcome.served(Frozen.of(Answer.confirmed(made, from_fast_clock, Warnings {})), later_token)
-  expect session.receive(Reply { request, outcome })
+  expect session.hear(Reply { request, outcome })
   expect time_of(session.change("keynote", "11:00", 0, 7s)) == 900_001
 }
 
@@ -75,8 +78,8 @@ test "only a refusal of the latest attempt turns a request away" {
   var session = Session(0, "ann")
   first = session.view(0, 0s)
   second = session.retry(each(0, 1), 1s) else panic("it wasn't served")
-  expect not session.receive(Reply { request: first, outcome: :not_yet })
-  expect session.receive(Reply { request: second, outcome: :not_yet })
+  expect not session.hear(Reply { request: first, outcome: :not_yet })
+  expect session.hear(Reply { request: second, outcome: :not_yet })
   expect session.attempt is none and session.token == Token {}
 }
 
@@ -84,14 +87,14 @@ test "an answer to an earlier attempt still serves a retry" {
   var session = Session(0, "ann")
   first = session.view(0, 0s)
   _ = session.retry(each(0, 1), 1s)
-  expect session.receive(showing(first, []))
+  expect session.hear(showing(first, []))
   expect session.attempt is none and session.token == later_token
 }
 
 test "a request that was served can't be retried" {
   var session = Session(0, "ann")
   request = session.view(0, 0s)
-  expect session.receive(showing(request, []))
+  expect session.hear(showing(request, []))
   expect session.retry(1, 1s) is none
 }
 
@@ -109,13 +112,13 @@ fn Session.confirm(edit self, talk: Str, later: Edit?, warnings: Warnings = Warn
   request = @change(talk, "10:00", 0, 0s)
   outcome =
     Outcome.served(Frozen.of(Answer.confirmed(edit_in(request), later, warnings)), later_token)
-  expect @receive(Reply { request, outcome })
+  expect @hear(Reply { request, outcome })
 }
 
 test "edits say what their organizer had read of that talk, until one is confirmed" {
   var session = Session(0, "ann")
   request = session.view(0, 0s)
-  expect session.receive(showing(request, [Edit { ..bobs, slot: each(none, some("10:00")) }]))
+  expect session.hear(showing(request, [Edit { ..bobs, slot: each(none, some("10:00")) }]))
   expect session.next_edit("panel").seen == []
   for _ in 0..2 { expect session.next_edit("keynote").seen == [bobs.stamp()] }
   session.confirm("keynote", none)
@@ -126,7 +129,7 @@ test "an answer that's ignored shows the organizer nothing" {
   var session = Session(0, "ann")
   abandoned = session.view(0, 0s)
   _ = session.view(0, 0s)
-  expect not session.receive(showing(abandoned, [bobs]))
+  expect not session.hear(showing(abandoned, [bobs]))
   expect session.next_edit("keynote").seen == []
 }
 

@@ -90,7 +90,6 @@ pub fn Booking.edits_after(self, token: Token) -> List<Edit> {
 
   var found = List<Edit>()
   for start, page in @pages {
-    invariant every change in found { books(self, change) }
     invariant every place: Place {
       every change: Edit {
         if has_at(self, place, change)

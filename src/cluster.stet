@@ -510,12 +510,15 @@ fn Cluster.deliver_to_replica(edit self, id: Size, message: Message) -> Event {
 
   spec logs = @nodes[id].replica.journal.logs
   @history = proof_only(@history.with_item_at(id, logs[id]))
+
+  // The history has only grown, so every message and every token still means what it did.
   prove extends(@history, old @history) and extends(@history, logs)
   proof messages_stay_true(@network.sent, old @history, @history)
   proof messages_stay_true(outgoing, logs, @history)
   prove every session in @sessions {
     every change in session.known { stands_for(session.token, change, @history) }
   } by {
+    // The prover can do without this, but it's the reason.
     token_keeps_its_meaning(session.token, change, old @history, @history)
   }
 

@@ -182,7 +182,6 @@ pub fn Journal.warnings(self) -> Warnings {
 pub fn Journal.warnings_about(self, talk: Str) -> Warnings {
   claim are_due(result, copy talk, @logs)
 
-  proof the_program_is_what_stands(self)
   var found = Warnings {}
   @add_warnings(@program.latest[talk], edit found)
   found
@@ -208,10 +207,6 @@ fn Journal.add_warnings(self, standing: Edit, edit found: Warnings) {
   proof the_program_is_what_stands(self)
   proof indexes_are_true(self)
   spec uncleared = @disputes[standing.talk].uncleared
-  prove every change: Edit {
-    (uncleared.has(change) and change != standing)
-      == (change.talk == standing.talk and is_overruled_unseen(change, @logs))
-  }
 
   for at, change in @disputes[standing.talk].uncleared {
     invariant every other: Edit {

@@ -31,7 +31,7 @@ fn Cluster.settled_programs(edit self) -> List<Program> {
 
 fn program_of(edits: [Edit]) -> Program {
   var program = Program()
-  program.apply_all(edits)
+  for change in edits { program.apply(change) }
   program
 }
 

@@ -64,14 +64,3 @@ pub fn Program.apply(edit self, change: Edit) {
   if @latest.get(change.talk) is some(winner) and not change.replaces(winner) { return }
   @latest[change.talk] = change
 }
-
-pub fn Program.apply_all(edit self, edits: [Edit]) {
-  claim every change in edits { shows(self, change) }
-  claim every other: Edit {
-    if shows(old self, other) { shows(self, other) }
-  }
-
-  claim every talk, winner in @latest { edits.has(winner) or (old @latest).get(talk) == winner }
-
-  for change in edits { @apply(change) }
-}

@@ -1,6 +1,6 @@
 fn program_of(edits: [Edit]) -> Program {
   var program = Program()
-  program.apply_all(edits)
+  for change in edits { program.apply(change) }
   program
 }
 

@@ -7,7 +7,7 @@ const later_token = Token { counts: [1, 2] }
 
 fn showing(request: Request, edits: [Edit]) -> Reply {
   var program = Program()
-  program.apply_all(edits)
+  for change in edits { program.apply(change) }
   Reply { request, outcome: :served(Frozen.of(Answer.shown(program, Warnings {})), later_token) }
 }
 

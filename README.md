@@ -23,9 +23,10 @@ This is part of [its output](examples/walk.out):
        0.951s    annex shows ann the program, token [hall:1]
                    09:00 Auditorium: keynote (by ann)
 
-Every run ends by letting the network settle. An audit checks each program that's shown, and the
-replicas whenever they settle. The exit code is 1 if it finds a broken promise, and 2 for a wrong
-option or script. Time is simulated, and the same script and seed always give the same run.
+Every run ends by letting the network settle. An audit checks each program that's shown, each
+answer's warnings, and the replicas whenever they settle. The exit code is 1 if it finds a broken
+promise, and 2 for a wrong option or script. Time is simulated, and the same script and seed always
+give the same run.
 
 ## Scripts
 
@@ -48,6 +49,41 @@ name can't begin with `#`.
 | `wait 2s` | Lets time pass. |
 | `settle` | Ends every fault, restarts every replica, waits, and checks that they agree. |
 
+## Warnings
+
+    ! double-booked: 10:00 Auditorium has keynote (by bob), panel (by cy)
+    ! overruled unseen: demos canceled (by dee)
+    ! overruled unseen: keynote at 09:00 Auditorium (by ann)
+
+**Double-booked** means that two or more talks stand in slots with exactly the same text. The
+warning lasts until all but one have been moved or canceled.
+
+**Overruled unseen** means that the replica holds a later edit of the talk, and that no later one
+has cleared this one. A later edit clears it if it's by the same organizer, if it asks for the same
+slot or both cancel, or if its organizer had seen this edit when they first asked for theirs.
+
+An organizer has seen an edit once an answer to them has named it: in a program, as the later edit
+in a confirmation, or in a warning. A read also shows them each cancellation that stands. A token,
+an answer that was lost or ignored, and what `settle` prints don't count.
+
+Reading alone clears nothing. To clear a warning, see it and then edit that talk, even if only to
+put it where it already is. Here Bob overrules Ann without knowing, is told so, and insists:
+
+       0.001s  ann at hall schedules keynote 09:00 Auditorium
+       0.021s    hall confirms to ann that keynote is at 09:00 Auditorium, token [hall:1]
+       0.022s  bob at hall schedules keynote 10:00 Auditorium
+       0.042s    hall confirms to bob that keynote is at 10:00 Auditorium, token [hall:2]
+                   ! overruled unseen: keynote at 09:00 Auditorium (by ann)
+       0.043s  bob at hall schedules keynote 10:00 Auditorium
+       0.063s    hall confirms to bob that keynote is at 10:00 Auditorium, token [hall:3]
+
+Two organizers who do that at once may cause a new warning.
+
+A read has all of the replica's warnings, and so does the program at each `settle`. A confirmation
+has its own talk's overruled edits, and the double booking of the slot where that talk now stands.
+A warning isn't a refusal: the later edit still wins, and the exit code stays 0. `--show quiet`
+prints none.
+
 ## Limits
 
 - A `wait` or a `delay` can be at most 7 days.
@@ -57,7 +93,11 @@ name can't begin with `#`.
 The options have these limits for both `random` and `generate`. Anything more is refused with exit
 code 2 before anything is played, and the message names the line or the option. A run that's near
 several limits at once can still be very slow. A long `delay` also takes memory, since every message
-on its way is kept: `delay 7d` and then `wait 7d` take about 700 MB on three replicas.
+on its way is kept: `delay 7d` and then `wait 7d` take about 500 MB on three replicas.
+
+Each organizer's device remembers the talks that it has been told of, in double bookings too. So
+scheduling 100,000 talks takes 2 or 3 seconds and under 1 GB for a few organizers, even in one slot,
+but 11 seconds and 4 GB for 100 organizers who all share the same few slots.
 
 ## How it works
 
@@ -76,6 +116,10 @@ on its way is kept: `delay 7d` and then `wait 7d` take about 700 MB on three rep
   `it's now canceled (by bob)`.
 
       annex confirms to ann that keynote was at 09:00, but it's now at 10:00 (by bob), token [annex:2]
+
+- **An edit says what its organizer had seen** of that talk (src/sightings.stet). So warnings follow
+  from the edits that a replica holds, and need no messages of their own. src/warnings.stet defines
+  them, and a replica keeps them up to date as edits arrive (src/dispute.stet, src/booking.stet).
 
 src/cluster.stet joins those to the network, and has the proofs about the whole system.
 
@@ -98,6 +142,17 @@ of messages.
 - An edit is dated by the clock, or just after the newest that its organizer had made or seen if
   that's later. It's never dated further ahead, where it could outrank a newer edit.
 
+**Warnings**
+- Each edit that a replica holds stands there, has been cleared, or is warned of, and only one of
+  these.
+- An answer warns of just the overruled edits and the double bookings that its replica had when it
+  answered, and a confirmation of just those about its own talk. A double booking names every talk
+  that stood in that slot, and no other.
+- Once a warning has named an edit to an organizer, every program that they're shown has that edit
+  or a later one, and each edit that they make of that talk replaces it. Each also clears it, unless
+  an edit that their token counts has done so already.
+- An edit never says that its organizer had seen one that no answer to them had named.
+
 **When a replica answers**
 - A replica that's up and isn't behind a request's token answers as soon as the request arrives.
 - One that's behind asks all of its peers, and neither answers nor makes the edit meanwhile. Unless
@@ -116,7 +171,8 @@ of messages.
 - A peer that gets a pull sends every edit that it has and the asker lacked. When those arrive, the
   asker takes them all in, however late they are.
 - Settling restarts every replica. Those that have caught up with all the others show the same
-  program, which has every confirmed edit or a later one, and are behind nobody's token.
+  program, which has every confirmed edit or a later one. They have the same warnings, and are
+  behind nobody's token.
 
 **Limits**
 - No script is played that has more than 1,000 replicas, or a `wait` or a `delay` of over 7 days.
@@ -139,12 +195,19 @@ of messages.
   and gives up on time.
 - That a healthy network delivers every message and serves every request, that faults happen as
   often as asked, and that random scripts have every kind.
+- That a replica which gets an edit from a peer also has all that its organizer's token counted. An
+  edit relies on that when it leaves out what was cleared already.
+- That a warning lists each edit only once.
 - That comments change nothing, that `--steps` is limited, and that each limit can be reached.
 - Reading scripts, and printing. One test checks the promises again from a run's printed words, and
-  another checks each printed confirmation against the replicas' logs.
+  another checks each printed confirmation against the replicas' logs. A third works out every
+  printed warning again, with a slow model of the rules.
 - The audit, which checks every run as it's played. Tests break each promise on purpose, and expect
-  the run to print it and count it (src/simulation.tests).
+  the run to print it and count it (src/simulation.tests). It checks an answer's warnings as the
+  replica sends it. If a confirmation's double booking has over 100 talks, it checks their number
+  and the ones that are new. Reads and `settle` are always checked in full.
 
-The tests play random scripts on up to 40 replicas, and one of a million steps, which takes a few
-seconds. Logs are never trimmed, so memory grows with the number of edits. It also grows with the
-square of the number of replicas: a random run on 1,000 takes about 140 MB and half a minute.
+The tests play random scripts on up to 40 replicas, one of a million steps, and scripts of 100,000
+edits, each of which takes a few seconds. Logs are never trimmed, so memory grows with the number of
+edits. It also grows with the square of the number of replicas: a random run on 1,000 takes about
+160 MB and up to half a minute.

@@ -1,4 +1,4 @@
-// The program of talks, and the rule that settles competing edits.
+// The program of talks, and the rules that settle competing edits.
 
 // Puts a talk in a slot, such as "09:00 Auditorium", or cancels it if there's no slot.
 //

@@ -25,6 +25,10 @@ None.
     settles, every replica has the same ones.
 14. Once a warning has named an edit to me, I'm never shown a program that's older than that edit,
     and my next edit of that talk replaces and clears it.
+15. A lookup tells me what that replica had for my talk when it answered, with just that talk's
+    warnings.
+16. A lookup never gives me an older edit of the talk than one that was confirmed or shown to me,
+    and nothing that I'm shown afterwards has an older one.
 
 ## Other rules that a user would notice
 - The later of two edits is the one that was made later, by its device's clock, whichever reaches a
@@ -39,6 +43,10 @@ None.
 - An edit that has been cleared stays cleared, even if the edit that cleared it is overruled in turn.
 - An organizer who has seen an edit clears it with any later edit of that talk, even if their first
   one was lost.
+- A lookup counts as seeing the edit that it gives, even a cancellation, and each edit that its
+  warnings name, even of another talk. It shows nothing else, though its token covers all that the
+  replica held.
+- A warning that an edit was overruled doesn't count as showing me an older edit.
 - `--show quiet` doesn't change what organizers have seen.
 - An edit waits for a replica to catch up, just as a read does.
 - A confirmation's token covers all that the replica held, and not just the organizer's own edit.

@@ -190,6 +190,10 @@ pub spec fn keeps_promises(event: Event, before: [Session], after: [Session]) ->
       }
     :shown(program, _) => (every change in before[visit.session].known { shows(program, change) })
       and every _, winner in program.latest { after[visit.session].known.has(winner) }
+    :looked_up(talk, standing, _) => (every change in before[visit.session].known {
+      change.talk != talk
+        or (standing is some(winner) and (winner == change or winner.replaces(change)))
+    }) and if standing is some(winner) { after[visit.session].known.has(winner) } else { true }
   }
 }
 
@@ -211,6 +215,7 @@ pub spec fn answers_what_was_asked(event: Event, before: [Session], after: [Sess
       after[id].unserved is none and session.unserved is some(request) and match answer {
         :confirmed(change, _, _) => request.action == :change(change)
         :shown(_, _) => request.action is :view
+        :looked_up(talk, _, _) => request.action == :look_up(talk)
       }
     } else {
       after[id].unserved == session.unserved
@@ -312,6 +317,13 @@ pub fn Cluster.view(edit self, visit: Visit) {
   @network.send(:request(visit.replica, request), @now)
 }
 
+pub fn Cluster.look_up(edit self, visit: Visit, talk: Str) {
+  claim has_only_sent(self, old self, visit, :look_up(talk))
+
+  request = @sessions[visit.session].look_up(talk, visit.replica, @now)
+  @network.send(:request(visit.replica, request), @now)
+}
+
 // Returns the edit, as the session dated it.
 pub fn Cluster.change(edit self, visit: Visit, talk: Str, slot: Text?) -> Edit {
   claim result.talk == talk and result.slot == slot
@@ -385,7 +397,7 @@ pub fn Cluster.calm(edit self) -> Duration {
 // Delivers the next packet or runs the next tick. Returns none once the clock has reached `until`.
 pub fn Cluster.step(edit self, until: Duration) -> Event? {
   // A program that's shown has every edit that was ever confirmed or shown to that organizer, or
-  // a later one that replaced it.
+  // a later one that replaced it. So has a lookup, for its own talk.
   claim if result is some(event) { keeps_promises(event, old @sessions, @sessions) }
   claim if result is some(event) {
     answers_what_was_asked(event, old @sessions, @sessions)

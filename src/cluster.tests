@@ -43,6 +43,16 @@ test "an organizer sees their edit at a replica that had to catch up" {
   expect cluster.run_for(40ms) == [:answered(ann_at_annex, :shown(program_of([made]), Warnings {}))]
 }
 
+test "a lookup waits for a replica that's behind, even on another talk" {
+  var cluster = three_replicas()
+  made = cluster.change(ann_at_hall, "keynote", "09:00")
+  _ = cluster.run_for(20ms)
+  (talk, standing) = each(("keynote", some(made)), ("panel", none))
+  cluster.look_up(ann_at_annex, talk)
+  expect cluster.run_for(39ms) == []
+  expect cluster.run_for(1ms) == [:answered(ann_at_annex, :looked_up(talk, standing, Warnings {}))]
+}
+
 test "a confirmed edit survives a crash, and nobody answers without it meanwhile" {
   var cluster = three_replicas()
   made = cluster.change(ann_at_hall, "keynote", "09:00")
@@ -182,6 +192,7 @@ test "the last edit to arrive reaches every replica in time, with nobody asking 
 // Unlike a script's lines, these take no time, so organizers often act at the same instant.
 type Move =
   | view(Who, Where)
+  | look_up(Who, Where, Word)
   | change(Who, Where, Word, Word?)
   | retry(Who, Where)
   | crash(Where)
@@ -199,6 +210,7 @@ type Tenths = Int where 0 <= it <= 50
 fn Cluster.make(edit self, move: Move) {
   match move {
     :view(session, replica) => @view(Visit { session, replica })
+    :look_up(session, replica, talk) => @look_up(Visit { session, replica }, talk.name)
     :change(session, replica, talk, slot) => {
       _ = @change(Visit { session, replica }, talk.name, slot.map(word => "{word.name}"))
     }
@@ -242,7 +254,7 @@ type Onlooker {
 }
 
 fn Onlooker.make(edit self, move: Move) {
-  if move is :view(who, _) | :change(who, _, _, _) | :retry(who, _) {
+  if move is :view(who, _) | :look_up(who, _, _) | :change(who, _, _, _) | :retry(who, _) {
     @asked_at[who] = @cluster.now
   }
 

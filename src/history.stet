@@ -47,7 +47,8 @@ spec fn is_latest(winner: Edit, token: Token, history: [List<Edit>]) -> Bool {
 
 // A served request's token only moves forward, counts only edits that exist, and stands for what
 // the organizer is told. A confirmation names the talk's latest edit, just if its slot differs.
-// The warnings are those of the edits that the token stands for.
+// A lookup always does, unless there's none. The warnings are those of the edits that the token
+// stands for.
 pub spec fn is_true_reply(reply: Reply, history: [List<Edit>]) -> Bool {
   :served(answer, token) = reply.outcome else return true
   (every origin in 0..history.size { token.count(origin) >= reply.request.token.count(origin) })
@@ -55,6 +56,14 @@ pub spec fn is_true_reply(reply: Reply, history: [List<Edit>]) -> Bool {
     and is_answer_from(answer.value, counted(token, history))
     and match answer {
       :shown(program, _) => reply.request.action is :view and reflects(program, token, history)
+      :looked_up(talk, standing, _) => reply.request.action == :look_up(talk)
+        and if standing is some(winner) {
+          winner.talk == talk and is_latest(winner, token, history)
+        } else {
+          every change: Edit {
+            change.talk != talk or not stands_for(token, change, history)
+          }
+        }
       :confirmed(change, later, _) => reply.request.action == :change(change)
         and stands_for(token, change, history)
         and any winner: Edit {

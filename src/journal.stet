@@ -183,7 +183,7 @@ pub fn Journal.warnings_about(self, talk: Str) -> Warnings {
   claim are_due(result, copy talk, @logs)
 
   var found = Warnings {}
-  @add_warnings(@program.latest[talk], edit found)
+  if @program.latest.get(talk) is some(standing) { @add_warnings(standing, edit found) }
   found
 }
 

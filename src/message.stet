@@ -4,7 +4,7 @@ import ./program { Edit, Program }
 import ./token { Token }
 import ./warnings { Warnings, are_due, stands, warns_of }
 
-pub type Action = view | change(Edit)
+pub type Action = view | look_up(talk: Text) | change(Edit)
 
 // `number` tells a session's requests apart, and `retries` tells the attempts at one request apart.
 // A device that sends a request again during an attempt keeps both.
@@ -21,8 +21,12 @@ pub fn Request.is_same_as(self, other: Request) -> Bool {
 }
 
 // `later` is the edit that stands, if the replica's program doesn't have the talk as it was asked.
-// A confirmation only has the warnings about its own talk.
-pub type Answer = shown(Program, Warnings) | confirmed(Edit, later: Edit?, Warnings)
+// `standing` is none if the replica holds no edit of the talk. A lookup and a confirmation only
+// have the warnings about their own talk.
+pub type Answer =
+  | shown(Program, Warnings)
+  | looked_up(talk: Text, standing: Edit?, Warnings)
+  | confirmed(Edit, later: Edit?, Warnings)
 
 // Whether a replica with these logs would give this answer's warnings, and holds all that it names.
 pub spec fn is_answer_from(answer: Answer, logs: [List<Edit>]) -> Bool {
@@ -30,6 +34,9 @@ pub spec fn is_answer_from(answer: Answer, logs: [List<Edit>]) -> Bool {
   match answer {
     :shown(program, warnings) => are_due(warnings, none, logs) and every change: Edit {
       stands(change, logs) == (program.latest.get(change.talk) == change)
+    }
+    :looked_up(talk, standing, warnings) => are_due(warnings, talk, logs) and every change: Edit {
+      (standing == change) == (change.talk == talk and stands(change, logs))
     }
     :confirmed(made, later, warnings) => are_due(warnings, made.talk, logs)
       and has_edit(logs, made)
@@ -42,7 +49,8 @@ pub spec fn names(answer: Answer, change: Edit) -> Bool {
   match answer {
     :shown(program, warnings) =>
       program.latest.get(change.talk) == change or warns_of(warnings, change)
-    :confirmed(_, later, warnings) => later == change or warns_of(warnings, change)
+    :looked_up(_, standing, warnings) | :confirmed(_, standing, warnings) =>
+      standing == change or warns_of(warnings, change)
   }
 }
 

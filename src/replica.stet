@@ -203,6 +203,8 @@ fn Replica.serve(edit self, request: Request) -> Message {
 
   answer: Answer = match request.action {
     :view => :shown(@journal.program, @journal.warnings())
+    :look_up(talk) =>
+      :looked_up(talk, @journal.program.latest.get(talk), @journal.warnings_about(talk))
     :change(change) => {
       if not @journal.edits.has(change) { @journal.append(@id, [change]) }
       standing = @journal.program.latest[change.talk]

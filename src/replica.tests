@@ -65,6 +65,21 @@ test "a replica that's behind asks its peers, and answers once it has all that t
   expect replica.waiting == []
 }
 
+test "a lookup has just its talk and its warnings, and a token for all that the replica holds" {
+  bobs = Edit { ..moved, organizer: "bob", slot: each(none, some("10:00")) }
+  lunch = Edit { time: 3, organizer: "cy", talk: "lunch", slot: "12:00" }
+  var replica = replica_with(1, [[keynote], [bobs], [lunch]])
+  for answer in [
+    Answer.looked_up("keynote", bobs, Warnings { overruled: [keynote] }),
+    Answer.looked_up("lunch", lunch, Warnings {}),
+    Answer.looked_up("Keynote", none, Warnings {}),
+  ] {
+    :looked_up(talk, _, _) = answer else panic("these are lookups")
+    request = asking(:look_up(talk), [])
+    expect replica.receive_request(request, 0s) == [reply(1, request, served(answer, [1, 1, 1]))]
+  }
+}
+
 test "a replica that can't catch up says so once, and doesn't make the edit afterward" {
   var replica = empty_replica(1)
   request = asking(:change(moved), [1, 0, 0])

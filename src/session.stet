@@ -86,6 +86,12 @@ pub fn Session.view(edit self, replica: Size, now: Duration) -> Request {
   @start(:view, replica, now)
 }
 
+pub fn Session.look_up(edit self, talk: Str, replica: Size, now: Duration) -> Request {
+  claim result.action is :look_up(asked) and asked == talk and @unserved == result
+
+  @start(:look_up(talk), replica, now)
+}
+
 pub fn Session.change(edit self, talk: Str, slot: Text?, replica: Size, now: Duration) -> Request {
   // The edit is the one that was asked for, and has its true date.
   claim result.action is :change(made)

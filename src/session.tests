@@ -154,3 +154,25 @@ test "an overruled edit has been seen, and is replaced whatever the clock says" 
   made = session.next_edit("keynote")
   expect made.seen == [bobs.stamp()] and made.replaces(bobs)
 }
+
+fn Session.be_told(edit self, talk: Str, standing: Edit?, warnings: Warnings = Warnings {}) {
+  request = @look_up(talk, 0, 0s)
+  outcome = Outcome.served(Frozen.of(Answer.looked_up(talk, standing, warnings)), later_token)
+  expect @hear(Reply { request, outcome })
+}
+
+test "an edit that was looked up has been seen, and is replaced whatever the clock says" {
+  var session = Session(0, "ann")
+  cys = Edit { ..bobs, time: 5, organizer: "cy" }
+  standing = Edit { ..bobs, slot: each(none, some("11:00")) }
+
+  // Looking again doesn't make the next edit carry more, and looking elsewhere forgets nothing.
+  for _ in 0..3 {
+    session.be_told("keynote", standing, Warnings { overruled: [cys] })
+  }
+
+  session.be_told("panel", none)
+
+  made = session.next_edit("keynote")
+  expect made.seen == [cys.stamp(), bobs.stamp()] and made.replaces(standing)
+}

@@ -105,10 +105,10 @@ pub fn Sightings.note(
 
   var named = List<Edit>()
   match answer {
-    :confirmed(made, later, warnings) => {
-      @stamps.swap_remove(made.talk)
+    :looked_up(talk, given, warnings) | :confirmed(Edit { talk, .. }, given, warnings) => {
+      @stamps.swap_remove(talk)
       named = warnings.news(@told)
-      if later is some(standing) { named.push(standing) }
+      if given is some(standing) { named.push(standing) }
       warnings.tell(edit @told, token)
     }
     :shown(program, warnings) => {

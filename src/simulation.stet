@@ -7,7 +7,8 @@ import ./program { Program }
 import ./script { Ask, Script, Step, is_within_limits }
 import ./warnings { Warnings }
 import ./wording {
-  confirmation_text, message_text, program_lines, time_column, token_text, warning_lines,
+  confirmation_text, lookup_text, message_text, program_lines, time_column, token_text,
+  warning_lines,
 }
 
 // How much is printed. A broken promise always is.
@@ -15,7 +16,7 @@ pub type Detail = quiet | story | messages
 
 pub data Totals {
   edits_confirmed: Int = 0,
-  programs_shown: Int = 0,
+  programs_shown: Int = 0,  // Lookups count too.
   turned_away: Int = 0,
   unanswered: Int = 0,
   crashes: Int = 0,
@@ -143,6 +144,11 @@ fn Simulation.observe_answer(edit self, visit: Visit, answer: Answer) {
       @report(@audit.shown(organizer, program))
       @audit.named(organizer, warnings.overruled)
     }
+    :looked_up(talk, standing, warnings) => {
+      @totals.programs_shown += 1
+      @say("  {replica} tells {organizer} that {lookup_text(talk, standing)}, token {token}")
+      @warn(warnings)
+    }
   }
 }
 
@@ -154,6 +160,7 @@ fn Simulation.audit_response(edit self, response: Message) {
   @audit.follow(id, @cluster.nodes[id].replica.journal.logs, token)
   @report(match answer {
     :confirmed(change, _, warnings) => @audit.warned(id, @replicas[id], warnings, change.talk)
+    :looked_up(talk, _, warnings) => @audit.warned(id, @replicas[id], warnings, talk)
     :shown(_, warnings) => @audit.warned(id, @replicas[id], warnings, none)
   })
 }

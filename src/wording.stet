@@ -26,6 +26,11 @@ pub fn confirmation_text(change: Edit, later: Edit?) -> Text {
   "{change.talk} was {place_text(change)}, but {news}"
 }
 
+pub fn lookup_text(talk: Str, standing: Edit?) -> Text {
+  change = standing else return "it has no talk named {talk}"
+  "{talk} is {place_text(change)} (by {change.organizer})"
+}
+
 // A line for each talk that isn't canceled, sorted by slot.
 pub fn program_lines(program: Program) -> List<Text> {
   lines = program.latest.filter_map((talk, winner) => {

@@ -1,6 +1,6 @@
 // Checks a run against the spec's promises, from the outside. It sees only what organizers did and
-// were told, and for warnings, which edits a replica held. It knows nothing of how replicas rank
-// edits: here, one edit is later than another if it was made later in the run.
+// were told, and for warnings and lookups, which edits a replica held. It knows nothing of how
+// replicas rank edits: here, one edit is later than another if it was made later in the run.
 import ./program { Edit, Program }
 import ./token { Token }
 import ./warnings { Told, Warnings }
@@ -15,6 +15,7 @@ pub table Promise | broken: Str {
   agreement       | "disagrees with the first replica"
   every_warning   | "left out a warning"
   true_warnings   | "gave a false warning"
+  true_lookups    | "gave a false answer to a lookup"
 }
 
 // `who` is an organizer's name, or a replica's. `subject` is a talk, or a double booking's slot.
@@ -74,7 +75,23 @@ pub fn Audit.told_of(edit self, organizer: Str, later: Edit) -> List<Violation> 
   found
 }
 
-// The organizer has had a confirmation with these warnings and this token.
+// Being told that there's no such talk is like reading a program without it.
+pub fn Audit.looked_up(edit self, organizer: Str, talk: Str, standing: Edit?) -> List<Violation> {
+  if standing is some(change) { return @told_of(organizer, change) }
+
+  var found = List<Violation>()
+  if @confirmed_to.get(organizer)?.get(talk) is not none {
+    found += violations(organizer, :own_edits, [talk])
+  }
+
+  if @read_by.get(organizer)?.get(talk) is not none {
+    found += violations(organizer, :never_older, [talk])
+  }
+
+  found
+}
+
+// The organizer has had a confirmation or a lookup with these warnings and this token.
 pub fn Audit.heeded(edit self, organizer: Str, warnings: Warnings, token: Token) {
   edit told = @told.get_or_insert(organizer, Map())
   news = warnings.news(told)

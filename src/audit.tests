@@ -54,6 +54,23 @@ test "an edit that an organizer is told of has to be real, and no older than the
   expect audit.told_of("ann", third) == broke("ann", :nothing_made_up)
 }
 
+test "a lookup may not go back on what was confirmed or shown, even by finding nothing" {
+  var audit = audit_of([first, second, third])
+  audit.confirmed("ann", second)
+  expect audit.shown("bob", showing(second)) == []
+  expect audit.looked_up("cy", "keynote", second) == []
+
+  older = each(none, some(first))
+  expect audit.looked_up("ann", "keynote", older) == broke("ann", :own_edits)
+  expect audit.looked_up("dee", "keynote", older) == []
+  for who in ["bob", "cy"] {
+    expect audit.looked_up(who, "keynote", older) == broke(who, :never_older)
+    expect audit.shown(who, showing(older)) == broke(who, :never_older)
+    expect audit.looked_up(who, "keynote", third) == []
+    expect audit.looked_up(who, "panel", none) == []
+  }
+}
+
 // Each edit is at the place in the first log that its time says.
 fn double_booked(slot: Str, edits: [Edit]) -> Warnings {
   var booking = Booking()
@@ -162,4 +179,17 @@ test "a confirmation may not warn of another talk" {
   var audit = audit_of([first, second, lunch])
   expect audit.check([first, second, lunch], Warnings { overruled: [first] }, "lunch")
     == broke("hall", :true_warnings)
+}
+
+test "a lookup has to give the edit of its talk that stands at that replica" {
+  lunch = Edit { time: 4, organizer: "cy", talk: "lunch", slot: "12:00" }
+  var audit = audit_of([first, second, third, lunch])
+  audit.follow(0, [[second, first, lunch]], Token { counts: [3] })
+  audit.follow(1, [[]], Token { counts: [0] })
+  expect audit.gave(0, "hall", "keynote", second) == []
+  expect audit.gave(1, "annex", "keynote", none) == []
+
+  wrong = each(first, third, lunch, Edit { ..second, time: 9 })
+  expect audit.gave(0, "hall", "keynote", each(none, some(wrong))) == broke("hall", :true_lookups)
+  expect audit.gave(1, "annex", "keynote", wrong) == broke("annex", :true_lookups)
 }

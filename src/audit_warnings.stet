@@ -2,8 +2,8 @@
 // organizers were told. It never looks at what an edit says that its organizer had seen.
 part of audit
 
-// A confirmation's double booking is checked in full up to this size. Of a larger one, the audit
-// checks the size and the talks that are new, or filling a slot would take hours.
+// The double booking in a confirmation or a lookup is checked in full up to this size. Of a larger
+// one, the audit checks the size and the talks that are new, or filling a slot would take hours.
 const small_booking = 100
 
 // What one replica should be warning of. Edits are known by their positions.
@@ -28,7 +28,13 @@ pub fn Audit.follow(edit self, id: Size, logs: [List<Edit>], token: Token) {
   @ledgers.get_or_insert_by(id, () => Ledger {}).follow(logs, token, @record)
 }
 
-// Checks a replica's warnings against that ledger. A confirmation's are `about` one talk.
+// Checks that a lookup gives the edit of its talk that stands in that ledger, if there's one.
+pub fn Audit.gave(self, id: Size, replica: Str, talk: Str, given: Edit?) -> List<Violation> {
+  due = @ledgers[id].standing.get(talk).map(position => copy @record.edit_at(position))
+  if given == due { [] } else { violations(replica, :true_lookups, [talk]) }
+}
+
+// Checks a replica's warnings against that ledger. Only a read's aren't `about` one talk.
 pub fn Audit.warned(
   edit self,
   id: Size,

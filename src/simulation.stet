@@ -148,19 +148,22 @@ fn Simulation.observe_answer(edit self, visit: Visit, answer: Answer) {
       @totals.programs_shown += 1
       @say("  {replica} tells {organizer} that {lookup_text(talk, standing)}, token {token}")
       @warn(warnings)
+      @report(@audit.looked_up(organizer, talk, standing))
+      @audit.heeded(organizer, warnings, @cluster.sessions[visit.session].token)
     }
   }
 }
 
-// Warnings are checked as they're sent, since the replica may have moved on by the time they
-// arrive.
+// Warnings and lookups are checked as they're sent, since the replica may have moved on by the time
+// they arrive.
 fn Simulation.audit_response(edit self, response: Message) {
   :reply(id, reply) = response else return
   :served(answer, token) = reply.outcome else return
   @audit.follow(id, @cluster.nodes[id].replica.journal.logs, token)
   @report(match answer {
     :confirmed(change, _, warnings) => @audit.warned(id, @replicas[id], warnings, change.talk)
-    :looked_up(talk, _, warnings) => @audit.warned(id, @replicas[id], warnings, talk)
+    :looked_up(talk, standing, warnings) => @audit.gave(id, @replicas[id], talk, standing)
+      + @audit.warned(id, @replicas[id], warnings, talk)
     :shown(_, warnings) => @audit.warned(id, @replicas[id], warnings, none)
   })
 }

@@ -82,6 +82,25 @@ test "a run reports a confirmation that names an edit that nobody made" {
   expect broken() == ["ann was shown an edit that nobody made (keynote)"]
 }
 
+fn Simulation.have_hall_send(edit self, answer: Answer) {
+  token = @cluster.nodes[0].replica.journal.token()
+  request = Request { session: 0, number: 1, token, action: :view }
+  reply = Reply { request, outcome: :served(Frozen.of(answer), token) }
+  @observe(:delivered(:request(0, request), [:reply(0, reply)]))
+}
+
+test "a run reports a lookup that leaves out an edit, as it's sent and as it arrives" {
+  var simulation = midway(["ann at hall cancels keynote"], each(Detail.all))
+  answer = Answer.looked_up("keynote", none, Warnings {})
+  simulation.have_hall_send(answer)
+  simulation.observe(:answered(Visit { session: 0, replica: 0 }, answer))
+  expect broken() == [
+    "hall gave a false answer to a lookup (keynote)",
+    "ann was not shown their own confirmed edit (keynote)",
+  ]
+  expect simulation.totals.violations == 2
+}
+
 test "a run reports an answer whose warnings are missing or false" {
   var simulation = midway(
     [
@@ -95,10 +114,13 @@ test "a run reports an answer whose warnings are missing or false" {
   journal = copy simulation.cluster.nodes[0].replica.journal
   bobs = journal.logs[0][1]
   warnings = Warnings { overruled: [bobs] }
-  answer = each(Answer.shown(journal.program, warnings), Answer.confirmed(bobs, none, warnings))
-  request = Request { session: 0, number: 1, token: journal.token(), action: :view }
-  reply = Reply { request, outcome: :served(Frozen.of(answer), journal.token()) }
-  simulation.observe(:delivered(:request(0, request), [:reply(0, reply)]))
+  simulation.have_hall_send(
+    each(
+      Answer.shown(journal.program, warnings),
+      Answer.looked_up("keynote", bobs, warnings),
+      Answer.confirmed(bobs, none, warnings),
+    )
+  )
   expect broken() == [
     "hall gave a false warning (keynote)",
     "hall left out a warning (keynote)",

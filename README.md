@@ -38,6 +38,7 @@ name can't begin with `#`.
 |-|-|
 | `replicas hall annex` | Names the replicas. It comes first. |
 | `ann at hall reads` | Asks for the program. |
+| `ann at hall looks up keynote` | Asks about just one talk. |
 | `ann at hall schedules keynote 09:00 Room A` | Adds or moves a talk. The rest of the line is its slot. |
 | `ann at hall cancels keynote` | Takes a talk off the program. |
 | `ann at annex retries` | Tries Ann's last request again, if it wasn't served. |

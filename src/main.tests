@@ -569,6 +569,275 @@ test "a confirmation warns of the slot where its talk now stands" with scenarios
   })
 }
 
+test "a lookup tells of a talk's slot, of its cancellation, or that there's no such talk"
+    with scenarios {
+  input = """
+    replicas hall
+    cy at hall looks up keynote
+    ann at hall schedules keynote 09:00 Auditorium
+    ann at hall schedules demos 11:00 Room #3
+    cy at hall looks up keynote
+    cy at hall looks up demos # a speaker asked
+    ann at hall cancels demos
+    cy at hall looks up demos
+    cy at hall looks up Keynote
+    """
+  output = """
+       0.001s  cy at hall looks up keynote
+       0.021s    hall tells cy that it has no talk named keynote, token []
+       0.022s  ann at hall schedules keynote 09:00 Auditorium
+       0.042s    hall confirms to ann that keynote is at 09:00 Auditorium, token [hall:1]
+       0.043s  ann at hall schedules demos 11:00 Room #3
+       0.063s    hall confirms to ann that demos is at 11:00 Room #3, token [hall:2]
+       0.064s  cy at hall looks up keynote
+       0.084s    hall tells cy that keynote is at 09:00 Auditorium (by ann), token [hall:2]
+       0.085s  cy at hall looks up demos
+       0.105s    hall tells cy that demos is at 11:00 Room #3 (by ann), token [hall:2]
+       0.106s  ann at hall cancels demos
+       0.126s    hall confirms to ann that demos is canceled, token [hall:3]
+       0.127s  cy at hall looks up demos
+       0.147s    hall tells cy that demos is canceled (by ann), token [hall:3]
+       0.148s  cy at hall looks up Keynote
+       0.168s    hall tells cy that it has no talk named Keynote, token [hall:3]
+       0.168s  settle
+       4.968s    every replica agrees on the program
+                   09:00 Auditorium: keynote (by ann)
+    Requests: 3 confirmed, 5 read, 0 turned away, 0 unanswered.
+    Messages: 16 delivered, 0 lost. Crashes: 0.
+    Every promise was kept.
+    """
+  expect_run(input, output)
+}
+
+test "a lookup has just its own talk's warnings" with scenarios {
+  input = """
+    replicas hall
+    ann at hall schedules keynote 09:00 Auditorium
+    bob at hall schedules keynote 10:00 Auditorium
+    dee at hall schedules panel 10:00 Auditorium
+    ann at hall schedules demos 11:00 Lab
+    dee at hall cancels demos
+    ann at hall schedules lunch 12:00 Foyer
+    cy at hall looks up keynote
+    cy at hall looks up panel
+    cy at hall looks up demos
+    cy at hall looks up lunch
+    """
+  output = """
+       0.001s  ann at hall schedules keynote 09:00 Auditorium
+       0.021s    hall confirms to ann that keynote is at 09:00 Auditorium, token [hall:1]
+       0.022s  bob at hall schedules keynote 10:00 Auditorium
+       0.042s    hall confirms to bob that keynote is at 10:00 Auditorium, token [hall:2]
+                   ! overruled unseen: keynote at 09:00 Auditorium (by ann)
+       0.043s  dee at hall schedules panel 10:00 Auditorium
+       0.063s    hall confirms to dee that panel is at 10:00 Auditorium, token [hall:3]
+                   ! double-booked: 10:00 Auditorium has keynote (by bob), panel (by dee)
+       0.064s  ann at hall schedules demos 11:00 Lab
+       0.084s    hall confirms to ann that demos is at 11:00 Lab, token [hall:4]
+       0.085s  dee at hall cancels demos
+       0.105s    hall confirms to dee that demos is canceled, token [hall:5]
+                   ! overruled unseen: demos at 11:00 Lab (by ann)
+       0.106s  ann at hall schedules lunch 12:00 Foyer
+       0.126s    hall confirms to ann that lunch is at 12:00 Foyer, token [hall:6]
+       0.127s  cy at hall looks up keynote
+       0.147s    hall tells cy that keynote is at 10:00 Auditorium (by bob), token [hall:6]
+                   ! double-booked: 10:00 Auditorium has keynote (by bob), panel (by dee)
+                   ! overruled unseen: keynote at 09:00 Auditorium (by ann)
+       0.148s  cy at hall looks up panel
+       0.168s    hall tells cy that panel is at 10:00 Auditorium (by dee), token [hall:6]
+                   ! double-booked: 10:00 Auditorium has keynote (by bob), panel (by dee)
+       0.169s  cy at hall looks up demos
+       0.189s    hall tells cy that demos is canceled (by dee), token [hall:6]
+                   ! overruled unseen: demos at 11:00 Lab (by ann)
+       0.190s  cy at hall looks up lunch
+       0.210s    hall tells cy that lunch is at 12:00 Foyer (by ann), token [hall:6]
+       0.210s  settle
+       5.010s    every replica agrees on the program
+                   10:00 Auditorium: keynote (by bob)
+                   10:00 Auditorium: panel (by dee)
+                   12:00 Foyer: lunch (by ann)
+                   ! double-booked: 10:00 Auditorium has keynote (by bob), panel (by dee)
+                   ! overruled unseen: demos at 11:00 Lab (by ann)
+                   ! overruled unseen: keynote at 09:00 Auditorium (by ann)
+    Requests: 6 confirmed, 4 read, 0 turned away, 0 unanswered.
+    Messages: 20 delivered, 0 lost. Crashes: 0.
+    Every promise was kept.
+    """
+  expect_run(input, output)
+}
+
+test "a lookup is turned away by a replica that's behind, and can be retried" with scenarios {
+  input = """
+    replicas hall annex
+    cut hall annex
+    ann at hall schedules keynote 09:00 Auditorium
+    cy at annex looks up keynote
+    ann at annex looks up keynote
+    mend hall annex
+    ann at annex retries
+    ann at annex retries
+    """
+  output = """
+       0.000s  cut hall annex
+       0.001s  ann at hall schedules keynote 09:00 Auditorium
+       0.021s    hall confirms to ann that keynote is at 09:00 Auditorium, token [hall:1]
+       0.022s  cy at annex looks up keynote
+       0.042s    annex tells cy that it has no talk named keynote, token []
+       0.043s  ann at annex looks up keynote
+       0.910s    annex is behind, and can't serve ann yet
+       0.910s  mend hall annex
+       0.911s  ann at annex retries
+       0.951s    annex tells ann that keynote is at 09:00 Auditorium (by ann), token [hall:1]
+       0.952s  ann at annex retries
+       0.952s    ann has nothing to retry
+       0.952s  settle
+       6.752s    every replica agrees on the program
+                   09:00 Auditorium: keynote (by ann)
+    Requests: 1 confirmed, 2 read, 1 turned away, 0 unanswered.
+    Messages: 23 delivered, 2 lost. Crashes: 0.
+    Every promise was kept.
+    """
+  expect_run(input, output)
+}
+
+test "what a lookup gave holds back a lagging replica" with scenarios {
+  input = """
+    replicas hall annex
+    ann at hall schedules keynote 09:00 Auditorium
+    wait 2s
+    cut hall annex
+    ann at hall schedules keynote 10:00 Auditorium
+    cy at annex looks up keynote
+    cy at hall looks up keynote
+    cy at annex reads
+    cy at annex looks up keynote
+    """
+  output = """
+       0.001s  ann at hall schedules keynote 09:00 Auditorium
+       0.021s    hall confirms to ann that keynote is at 09:00 Auditorium, token [hall:1]
+       0.021s  wait 2s
+       2.021s  cut hall annex
+       2.022s  ann at hall schedules keynote 10:00 Auditorium
+       2.042s    hall confirms to ann that keynote is at 10:00 Auditorium, token [hall:2]
+       2.043s  cy at annex looks up keynote
+       2.063s    annex tells cy that keynote is at 09:00 Auditorium (by ann), token [hall:1]
+       2.064s  cy at hall looks up keynote
+       2.084s    hall tells cy that keynote is at 10:00 Auditorium (by ann), token [hall:2]
+       2.085s  cy at annex reads
+       2.910s    annex is behind, and can't serve cy yet
+       2.911s  cy at annex looks up keynote
+       3.810s    annex is behind, and can't serve cy yet
+       3.810s  settle
+       9.610s    every replica agrees on the program
+                   10:00 Auditorium: keynote (by ann)
+    Requests: 2 confirmed, 2 read, 2 turned away, 0 unanswered.
+    Messages: 32 delivered, 6 lost. Crashes: 0.
+    Every promise was kept.
+    """
+  expect_run(input, output)
+}
+
+test "looking a talk up and then moving it overrules nothing unseen" with scenarios {
+  input = """
+    replicas hall
+    ann at hall schedules keynote 09:00 Auditorium
+    bob at hall schedules keynote 10:00 Auditorium
+    cy at hall looks up keynote
+    cy at hall schedules keynote 11:00 Auditorium
+    ann at hall looks up keynote
+    """
+  output = """
+       0.001s  ann at hall schedules keynote 09:00 Auditorium
+       0.021s    hall confirms to ann that keynote is at 09:00 Auditorium, token [hall:1]
+       0.022s  bob at hall schedules keynote 10:00 Auditorium
+       0.042s    hall confirms to bob that keynote is at 10:00 Auditorium, token [hall:2]
+                   ! overruled unseen: keynote at 09:00 Auditorium (by ann)
+       0.043s  cy at hall looks up keynote
+       0.063s    hall tells cy that keynote is at 10:00 Auditorium (by bob), token [hall:2]
+                   ! overruled unseen: keynote at 09:00 Auditorium (by ann)
+       0.064s  cy at hall schedules keynote 11:00 Auditorium
+       0.084s    hall confirms to cy that keynote is at 11:00 Auditorium, token [hall:3]
+       0.085s  ann at hall looks up keynote
+       0.105s    hall tells ann that keynote is at 11:00 Auditorium (by cy), token [hall:3]
+       0.105s  settle
+       4.905s    every replica agrees on the program
+                   11:00 Auditorium: keynote (by cy)
+    Requests: 3 confirmed, 2 read, 0 turned away, 0 unanswered.
+    Messages: 10 delivered, 0 lost. Crashes: 0.
+    Every promise was kept.
+    """
+  expect_run(input, output)
+}
+
+test "a lookup can go unanswered, or run in the background" with scenarios {
+  input = """
+    replicas hall annex
+    ann at annex schedules keynote 09:00 Auditorium
+    crash hall
+    cy at hall looks up keynote
+    cy at annex retries
+    bob at annex looks up keynote &
+    dee at annex looks up panel &
+    wait 100ms
+    """
+  output = """
+       0.001s  ann at annex schedules keynote 09:00 Auditorium
+       0.021s    annex confirms to ann that keynote is at 09:00 Auditorium, token [annex:1]
+       0.021s  crash hall
+       0.022s  cy at hall looks up keynote
+       3.100s    cy got no answer from hall
+       3.101s  cy at annex retries
+       3.121s    annex tells cy that keynote is at 09:00 Auditorium (by ann), token [annex:1]
+       3.122s  bob at annex looks up keynote &
+       3.123s  dee at annex looks up panel &
+       3.123s  wait 100ms
+       3.142s    annex tells bob that keynote is at 09:00 Auditorium (by ann), token [annex:1]
+       3.143s    annex tells dee that it has no talk named panel, token [annex:1]
+       3.223s  settle
+       9.023s    every replica agrees on the program
+                   09:00 Auditorium: keynote (by ann)
+    Requests: 1 confirmed, 3 read, 0 turned away, 1 unanswered.
+    Messages: 20 delivered, 9 lost. Crashes: 1.
+    Every promise was kept.
+    """
+  expect_run(input, output)
+}
+
+test "a quiet lookup prints nothing, and still counts as a read" with scenarios {
+  input = """
+    replicas hall
+    ann at hall schedules keynote 09:00 Auditorium
+    bob at hall cancels keynote
+    cy at hall looks up keynote
+    cy at hall looks up panel
+    """
+  output = """
+    Requests: 2 confirmed, 2 read, 0 turned away, 0 unanswered.
+    Messages: 8 delivered, 0 lost. Crashes: 0.
+    Every promise was kept.
+    """
+  expect_run(input, output, "--show quiet")
+}
+
+test "a lookup shows the talks that its warnings name, and no others" with scenarios {
+  with_tool(() => {
+    printed = responses([
+      "ann at hall schedules keynote 09:00",
+      "ann at hall schedules panel 09:00",
+      "ann at hall schedules lunch 12:00",
+      "cy at hall looks up keynote",
+      "cy at hall cancels panel",
+      "cy at hall cancels lunch",
+    ])
+
+    expect printed.last_items(3) == [
+      "every replica agrees on the program",
+      "09:00: keynote (by ann)",
+      "! overruled unseen: lunch at 12:00 (by ann)",
+    ]
+  })
+}
+
 test "organizers act at once, and every message comes twice" with scenarios {
   with_tool(() => {
     expect responses([
@@ -762,6 +1031,16 @@ fn expect_refusal(input: Str, message: Str) {
     expect run_command("run -", input: input)
       == CommandResult { exit_code: 2, stderr: "gateway: {message}\n" }
   })
+}
+
+test "a lookup of no talk, or of two, is refused" with scenarios {
+  expected = "expected `reads`, `looks up TALK`, `schedules TALK SLOT`, `cancels TALK` or `retries`"
+  (input, line) = each(
+    ("replicas hall\nann at hall reads\ncy at hall looks up keynote panel\n", 3),
+    ("replicas hall\ncy at hall looks up &\n", 2),
+  )
+
+  expect_refusal(input, "line {line}: {expected}")
 }
 
 test "a replica's name can't begin with #" with scenarios {

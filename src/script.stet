@@ -5,7 +5,7 @@ import ./network { Delay, Percent }
 // Steps name replicas by their positions in `replicas`.
 pub data Script { replicas: List<Text>, steps: List<Step> }
 
-pub type Deed = view | change(talk: Text, slot: Text?) | retry
+pub type Deed = view | look_up(talk: Text) | change(talk: Text, slot: Text?) | retry
 
 // The script waits for a request to end, unless it's in the background.
 pub data Ask { organizer: Text, replica: Size, deed: Deed, in_background: Bool }
@@ -126,11 +126,12 @@ fn Script.find_replica(self, name: Str) -> Size {
 fn parse_deed(words: [Str]) -> Deed {
   match words {
     ["reads"] => :view
+    ["looks", "up", talk] => :look_up(talk)
     ["schedules", talk, _, ..] => :change(talk, words[2..].join(" "))
     ["cancels", talk] => :change(talk, none)
     ["retries"] => :retry
     else => fail Problem {
-      message: "expected `reads`, `schedules TALK SLOT`, `cancels TALK` or `retries`",
+      message: "expected `reads`, `looks up TALK`, `schedules TALK SLOT`, `cancels TALK` or `retries`",
     }
   }
 }
@@ -181,6 +182,7 @@ pub fn Script.line_for(self, step: Step) -> Text {
 fn deed_text(deed: Deed) -> Text {
   match deed {
     :view => "reads"
+    :look_up(talk) => "looks up {talk}"
     :change(talk, some(slot)) => "schedules {talk} {slot}"
     :change(talk, none) => "cancels {talk}"
     :retry => "retries"

@@ -3,6 +3,7 @@ const every_line = """
   ann at annex schedules keynote 09:00 Main Stage &
   ann at hall cancels keynote
   bob at hall reads
+  cy at hall looks up keynote
   bob at annex retries
   crash annex
   restart hall
@@ -41,8 +42,17 @@ expect mistake_in("replicas a\nlose 101%") == "2: expected 0% to 100%, but got `
 expect mistake_in("replicas a\nwait -1s") == "2: expected a time such as 250ms or 2s, but got `-1s`"
 expect mistake_in("replicas a\ndelay 2s to 1s") == "2: the shortest delay comes first"
 
+const expected_deeds =
+  "expected `reads`, `looks up TALK`, `schedules TALK SLOT`, `cancels TALK` or `retries`"
+
 expect mistake_in("replicas a\nann at a {each("&", "schedules keynote", "schedules keynote &")}")
-  == "2: expected `reads`, `schedules TALK SLOT`, `cancels TALK` or `retries`"
+  == "2: {expected_deeds}"
+
+test "a lookup takes exactly one talk" {
+  deed = each("looks up", "looks keynote", "looks at keynote", "looks up keynote panel")
+  expect mistake_in("replicas a\nann at a {deed}{each("", " &", " # keynote")}")
+    == "2: {expected_deeds}"
+}
 
 fn replicas_line(count: Size) -> Text {
   "replicas {List.filled_by(count, id => "r{id}").join(" ")}"

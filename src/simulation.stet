@@ -80,6 +80,7 @@ fn Simulation.ask(edit self, ask: Ask) {
   visit = Visit { session: @session_ids[ask.organizer], replica: ask.replica }
   match ask.deed {
     :view => @cluster.view(visit)
+    :look_up(talk) => @cluster.look_up(visit, talk)
     :change(talk, slot) => @audit.made(@cluster.change(visit, talk, slot))
     :retry => if @cluster.retry(visit) is none { @say("  {ask.organizer} has nothing to retry") }
   }

@@ -64,6 +64,25 @@ test "a run reports a program that's older than a warning" {
   expect broken().has("bob was shown an older program than they had read (keynote)")
 }
 
+test "a run reports an answer that's older than a lookup, or than its warning" {
+  var simulation = midway([
+    "ann at hall schedules keynote 09:00",
+    "ann at hall schedules panel 09:00",
+    "ann at hall schedules lunch 12:00",
+    "bob at hall looks up keynote",
+  ])
+
+  simulation.lose_everything()
+  for talk in ["keynote", "panel", "lunch"] {
+    simulation.play(script_of(["bob at annex looks up {talk}"]).steps[0], "")
+  }
+
+  expect broken() == [
+    "bob was shown an older program than they had read (keynote)",
+    "bob was shown an older program than they had read (panel)",
+  ]
+}
+
 test "a run reports an edit that nobody made" {
   var simulation = midway(["ann at hall reads"]), forged = Program()
   forged.apply(Edit { time: 1, organizer: "bob", talk: "keynote", slot: "09:00" })

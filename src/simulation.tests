@@ -238,9 +238,20 @@ test "a printed confirmation has the talk as its replica did, whatever the fault
   }
 }
 
-// The ticket's rules for warnings, word for word and slowly. It follows a run's printed story, and
-// never looks at what an edit says that its organizer had seen. An edit is known by its time.
-type Model { seen_by: Map<Text, Set<Int>> = Map(), seen_before: Map<Int, Set<Int>> = Map() }
+// The tickets' rules for warnings and lookups, word for word and slowly. It follows a run's printed
+// story, and never looks at what an edit says that its organizer had seen. An edit is known by its
+// time.
+type Model {
+  seen_by: Map<Text, Set<Int>> = Map(),
+  seen_before: Map<Int, Set<Int>> = Map(),
+  looking_for: Map<Text, Text> = Map(),
+}
+
+fn description(talk: Str, standing: read Edit?) -> Text {
+  change = standing else return "it has no talk named {talk}"
+  slot = change.slot else return "{talk} is canceled (by {change.organizer})"
+  "{talk} is at {slot} (by {change.organizer})"
+}
 
 fn stands(change: Edit, held: [Edit]) -> Bool {
   not held.any(other => other.talk == change.talk and other.time > change.time)
@@ -292,6 +303,17 @@ fn Model.follow(edit self, line: Str, simulation: Simulation) -> List<Text> {
       named = held.filter(change => stands(change, held))
       who
     }
+    [_, "tells", who, "that", ..] => {
+      talk = @looking_for[copy who]
+      warnings.retain((_, edits) => edits.any(change => change.talk == talk))
+      named = held.filter(change => change.talk == talk and stands(change, held))
+      expect line.contains(" that {description(talk, named.first())}, token [")
+      who
+    }
+    [who, "at", _, "looks", "up", talk, ..] => {
+      @looking_for[who] = talk
+      return []
+    }
     [_, "confirms", "to", who, "that", talk, tense, ..] => {
       warnings.retain((_, edits) => edits.any(change => change.talk == talk))
       if tense == "was" {
@@ -333,10 +355,22 @@ fn crowded(step: Step) -> Step {
   :ask(Ask { ..ask, deed: :change(talk, "{slot[6..]}") })
 }
 
-test "every printed warning is due, and every one that's due is printed, whatever the faults" (
-  seed: Int,
-) {
-  generated = chaos.generate(Shape { organizers: 5, talks: 3, steps: 200 }, seed)
+// Random scripts have no lookups, so this turns three reads in four into one.
+fn with_lookups(generated: Script) -> Script {
+  talks = ["keynote", "panel", "workshop"]
+  steps = List.filled_by(generated.steps.size, at => {
+    step = generated.steps[at]
+    if step is :ask(ask) and ask.deed is :view and talks.get(at % 4) is some(talk) {
+      Step.ask(Ask { ..ask, deed: :look_up(talk) })
+    } else {
+      step
+    }
+  })
+
+  Script { ..generated, steps }
+}
+
+fn expect_to_match_model(generated: Script, seed: Int) {
   cluster = Cluster(generated.replicas.size, seed)
   var simulation = Simulation { replicas: generated.replicas, detail: :story, cluster }
   var model = Model {}
@@ -347,4 +381,33 @@ test "every printed warning is due, and every one that's due is printed, whateve
   }
 
   expect simulation.totals.violations == 0
+}
+
+test "every printed warning is due, and every one that's due is printed, whatever the faults" (
+  seed: Int,
+) {
+  expect_to_match_model(chaos.generate(Shape { organizers: 5, talks: 3, steps: 200 }, seed), seed)
+}
+
+test "a printed lookup has its replica's talk and warnings, whatever the faults" (seed: Int) {
+  generated = chaos.generate(Shape { organizers: 5, talks: 3, steps: 200 }, seed)
+  expect_to_match_model(with_lookups(generated), seed)
+}
+
+// A run's totals, and each message and token with its time. What reads and lookups say is left out.
+fn traffic(script: Script, seed: Int) -> (Totals, List<Text>) {
+  start = Console.print.calls.size
+  totals = run(script, seed, :messages)
+  lines = Console.print.calls[start..].filter_map(call => {
+    line = "{call.args.t}"
+    if line.contains(" -> ") { return line }
+    "{line[..9]} {try line.cut_text(", token ").1}"
+  })
+
+  (totals, lines)
+}
+
+test "a lookup takes the same time, messages and token as a read, whatever the faults" (seed: Int) {
+  generated = chaos.generate(Shape { talks: 3, steps: 60 }, seed)
+  expect traffic(with_lookups(generated), seed) == traffic(generated, seed)
 }

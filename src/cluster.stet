@@ -8,7 +8,8 @@ import ./journal {
   same_logs_same_warnings,
 }
 import ./message {
-  Action, Answer, Message, Reply, Request, answers_name_only_what_is_held, names, sender,
+  Action, Answer, Message, Reply, Request, answers_double_book_only_what_stands,
+  answers_name_only_what_is_held, double_books, names, sender,
 }
 import ./network { Faults, Network, is_among }
 import ./program { Edit, shows }
@@ -20,7 +21,7 @@ import ./session {
   Session, clears_what_was_seen, has_seen, is_dated_fairly, is_waiting_for, patience,
 }
 import ./token { Token }
-import ./warnings { say_the_same }
+import ./warnings { say_the_same, stands }
 
 // How often replicas and sessions look at their timers.
 const tick_interval = 100ms
@@ -194,6 +195,16 @@ pub spec fn keeps_promises(event: Event, before: [Session], after: [Session]) ->
       change.talk != talk
         or (standing is some(winner) and (winner == change or winner.replaces(change)))
     }) and if standing is some(winner) { after[visit.session].known.has(winner) } else { true }
+  }
+}
+
+// Nor does a double booking take an organizer back to an older edit, even of another talk.
+pub spec fn books_nothing_older(event: Event, before: [Session]) -> Bool {
+  :answered(visit, answer) = event else return true
+  visit.session < before.size and every seen in before[visit.session].known {
+    every change: Edit {
+      if double_books(answer, change) and change.talk == seen.talk { not seen.replaces(change) }
+    }
   }
 }
 
@@ -399,6 +410,7 @@ pub fn Cluster.step(edit self, until: Duration) -> Event? {
   // A program that's shown has every edit that was ever confirmed or shown to that organizer, or
   // a later one that replaced it. So has a lookup, for its own talk.
   claim if result is some(event) { keeps_promises(event, old @sessions, @sessions) }
+  claim if result is some(event) { books_nothing_older(event, old @sessions) }
   claim if result is some(event) {
     answers_what_was_asked(event, old @sessions, @sessions)
       and sees_what_is_named(event, old @sessions, @sessions)
@@ -441,6 +453,7 @@ pub fn Cluster.step(edit self, until: Duration) -> Event? {
 fn Cluster.deliver(edit self, message: Message) -> Event {
   proved require is_among(message, @network.sent)
   claim keeps_promises(result, old @sessions, @sessions)
+  claim books_nothing_older(result, old @sessions)
   claim answers_what_was_asked(result, old @sessions, @sessions)
   claim sees_what_is_named(result, old @sessions, @sessions)
   claim acts_on(result, self, old self)
@@ -455,6 +468,7 @@ fn Cluster.deliver_reply(edit self, from: Size, reply: Reply) -> Event {
   proved require @network.sent.has(:reply(from, reply))
   proved require is_true_reply(reply, @history)
   claim keeps_promises(result, old @sessions, @sessions)
+  claim books_nothing_older(result, old @sessions)
   claim answers_what_was_asked(result, old @sessions, @sessions)
   claim sees_what_is_named(result, old @sessions, @sessions)
   claim acts_on(result, self, old self)
@@ -472,6 +486,16 @@ fn Cluster.deliver_reply(edit self, from: Size, reply: Reply) -> Event {
     }
   } by {
     if reply.outcome is :served(given, _) { answers_name_only_what_is_held(given.value, logs) }
+  }
+
+  prove if reply.outcome is :served(answer, _) {
+    every change: Edit {
+      if double_books(answer.value, change) { stands(change, logs) }
+    }
+  } by {
+    if reply.outcome is :served(given, _) {
+      answers_double_book_only_what_stands(given.value, logs)
+    }
   }
 
   if not @sessions[visit.session].receive(reply, proof_only(copy logs)) {

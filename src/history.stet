@@ -37,7 +37,7 @@ pub spec fn reflects(program: Program, token: Token, history: [List<Edit>]) -> B
 }
 
 // Whether this is the edit of its talk that wins, among those that the token stands for.
-spec fn is_latest(winner: Edit, token: Token, history: [List<Edit>]) -> Bool {
+pub spec fn is_latest(winner: Edit, token: Token, history: [List<Edit>]) -> Bool {
   stands_for(token, winner, history) and every other: Edit {
     if other.talk == winner.talk and stands_for(token, other, history) {
       other == winner or winner.replaces(other)

@@ -1,4 +1,5 @@
 // What travels over the network. Replicas and sessions are known by their positions in the cluster.
+import ./booking { books }
 import ./journal { Batch, has_edit }
 import ./program { Edit, Program }
 import ./token { Token }
@@ -58,6 +59,24 @@ pub proof fn answers_name_only_what_is_held(answer: Answer, logs: [List<Edit>]) 
   require is_answer_from(answer, logs)
   claim every change: Edit {
     if names(answer, change) { has_edit(logs, change) }
+  }
+}
+
+// Whether a double booking in the answer says that this edit stands.
+pub spec fn double_books(answer: Answer, change: Edit) -> Bool {
+  match answer {
+    :shown(_, warnings)
+      | :looked_up(_, _, warnings)
+      | :confirmed(_, _, warnings) => any _, booking in warnings.double_booked {
+        books(booking, change)
+      }
+  }
+}
+
+pub proof fn answers_double_book_only_what_stands(answer: Answer, logs: [List<Edit>]) {
+  require is_answer_from(answer, logs)
+  claim every change: Edit {
+    if double_books(answer, change) { stands(change, logs) }
   }
 }
 

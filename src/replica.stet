@@ -1,6 +1,6 @@
 // The rules that each replica follows. Each takes one message or the time, and returns the messages
 // to send. What it adds to the journal is on disk before those go out.
-import ./history { are_true, counted, is_true, messages_stay_true }
+import ./history { are_true, counted, is_latest, is_true, messages_stay_true }
 import ./journal {
   Batch, Journal, end_of, extends, has_edit, holds, is_token_of, the_program_is_what_stands,
 }
@@ -215,6 +215,10 @@ fn Replica.serve(edit self, request: Request) -> Message {
 
   proof the_program_is_what_stands(@journal)
   prove is_answer_from(answer, @journal.logs)
+  prove every _, winner in @journal.program.latest {
+    is_latest(winner, @journal.token(), @journal.logs)
+  }
+
   prove identical(counted(@journal.token(), @journal.logs), @journal.logs[..])
   :reply(@id, Reply { request, outcome: :served(Frozen.of(answer), @journal.token()) })
 }

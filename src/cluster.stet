@@ -493,6 +493,7 @@ fn Cluster.deliver_reply(edit self, from: Size, reply: Reply) -> Event {
       if double_books(answer.value, change) { stands(change, logs) }
     }
   } by {
+    // The prover can do without this, but it's the reason.
     if reply.outcome is :served(given, _) {
       answers_double_book_only_what_stands(given.value, logs)
     }

@@ -21,6 +21,12 @@ play_many '' '"ann at hall schedules talk" i " slot " i'
 play_many '' '"p" i % 3 " at " '"$venue"' " schedules talk" i " 09:00" (i % 20 ? " &" : "")'
 play_many 'cut hall annex' '"p" i % 2 " at " '"$venue"' " schedules keynote slot " i'
 
+# Nor may a lookup's cost grow with those, or with the lookups before it. Each follows an edit.
+then_look_up='"\ncy at hall looks up"'
+play_many '' '"ann at hall schedules talk" i " slot " i '"$then_look_up"' " talk" i'
+play_many '' '"ann at hall schedules talk" i " 09:00" '"$then_look_up"' " talk0"'
+play_many '' '"ann at hall schedules keynote slot " i '"$then_look_up"' " keynote"'
+
 # Each limit can be reached.
 "$PROGRAM" generate --replicas 1000 --steps 1000000 > widest
 [ "$(head -n 1 widest | wc -w)" -eq 1001 ]

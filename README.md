@@ -24,9 +24,9 @@ This is part of [its output](examples/walk.out):
                    09:00 Auditorium: keynote (by ann)
 
 Every run ends by letting the network settle. An audit checks each program that's shown, each
-answer's warnings, and the replicas whenever they settle. The exit code is 1 if it finds a broken
-promise, and 2 for a wrong option or script. Time is simulated, and the same script and seed always
-give the same run.
+lookup, each answer's warnings, and the replicas whenever they settle. The exit code is 1 if it
+finds a broken promise, and 2 for a wrong option or script. Time is simulated, and the same script
+and seed always give the same run.
 
 ## Scripts
 
@@ -50,6 +50,22 @@ name can't begin with `#`.
 | `wait 2s` | Lets time pass. |
 | `settle` | Ends every fault, restarts every replica, waits, and checks that they agree. |
 
+## Lookups
+
+`cy at hall looks up keynote` takes exactly one talk, whose name has to match exactly. It gets one
+of these answers, and then that talk's warnings:
+
+    hall tells cy that keynote is at 10:00 Auditorium (by bob), token [hall:2]
+    hall tells cy that keynote is canceled (by bob), token [hall:2]
+    hall tells cy that it has no talk named keynote, token [hall:2]
+
+The name in parentheses is whoever made the edit that stands. The last form isn't an error, and
+means that this replica holds no edit of the talk.
+
+A lookup is served as a read is, brings back the same token, and counts as `read` in the totals.
+Looking a talk up before moving it is as good as reading it in the program. `random` and `generate`
+make no lookups.
+
 ## Warnings
 
     ! double-booked: 10:00 Auditorium has keynote (by bob), panel (by cy)
@@ -63,9 +79,9 @@ warning lasts until all but one have been moved or canceled.
 has cleared this one. A later edit clears it if it's by the same organizer, if it asks for the same
 slot or both cancel, or if its organizer had seen this edit when they first asked for theirs.
 
-An organizer has seen an edit once an answer to them has named it: in a program, as the later edit
-in a confirmation, or in a warning. A read also shows them each cancellation that stands. A token,
-an answer that was lost or ignored, and what `settle` prints don't count.
+An organizer has seen an edit once an answer to them has named it: in a program, in a lookup, as
+the later edit in a confirmation, or in a warning. A read also shows them each cancellation that
+stands. A token, an answer that was lost or ignored, and what `settle` prints don't count.
 
 Reading alone clears nothing. To clear a warning, see it and then edit that talk, even if only to
 put it where it already is. Here Bob overrules Ann without knowing, is told so, and insists:
@@ -81,9 +97,9 @@ put it where it already is. Here Bob overrules Ann without knowing, is told so, 
 Two organizers who do that at once may cause a new warning.
 
 A read has all of the replica's warnings, and so does the program at each `settle`. A confirmation
-has its own talk's overruled edits, and the double booking of the slot where that talk now stands.
-A warning isn't a refusal: the later edit still wins, and the exit code stays 0. `--show quiet`
-prints none.
+or a lookup has its own talk's overruled edits, and the double booking of the slot where that talk
+now stands. A warning isn't a refusal: the later edit still wins, and the exit code stays 0.
+`--show quiet` prints none.
 
 ## Limits
 
@@ -143,12 +159,23 @@ of messages.
 - An edit is dated by the clock, or just after the newest that its organizer had made or seen if
   that's later. It's never dated further ahead, where it could outrank a newer edit.
 
+**Lookups**
+- A lookup is answered about the talk that was asked for. It gives the edit that stood at that
+  replica when it answered, and says that there's no such talk only if the replica held no edit of
+  it.
+- It never gives an older edit of the talk than one that was confirmed or shown to that organizer,
+  and never says that there's none after that. No later program, lookup, confirmation or double
+  booking has an older edit standing.
+- The organizer has then seen just that edit and those that the warnings name. Each edit that they
+  make of the talk replaces it. Each also clears it, unless an edit that their token counts has done
+  so already.
+
 **Warnings**
 - Each edit that a replica holds stands there, has been cleared, or is warned of, and only one of
   these.
 - An answer warns of just the overruled edits and the double bookings that its replica had when it
-  answered, and a confirmation of just those about its own talk. A double booking names every talk
-  that stood in that slot, and no other.
+  answered, and a confirmation or a lookup of just those about its own talk. A double booking names
+  every talk that stood in that slot, and no other.
 - Once a warning has named an edit to an organizer, every program that they're shown has that edit
   or a later one, and each edit that they make of that talk replaces it. Each also clears it, unless
   an edit that their token counts has done so already.
@@ -199,16 +226,18 @@ of messages.
 - That a replica which gets an edit from a peer also has all that its organizer's token counted. An
   edit relies on that when it leaves out what was cleared already.
 - That a warning lists each edit only once.
+- That a lookup takes the same time and the same messages as a read.
 - That comments change nothing, that `--steps` is limited, and that each limit can be reached.
 - Reading scripts, and printing. One test checks the promises again from a run's printed words, and
   another checks each printed confirmation against the replicas' logs. A third works out every
-  printed warning again, with a slow model of the rules.
+  printed warning and lookup again, with a slow model of the rules.
 - The audit, which checks every run as it's played. Tests break each promise on purpose, and expect
-  the run to print it and count it (src/simulation.tests). It checks an answer's warnings as the
-  replica sends it. If a confirmation's double booking has over 100 talks, it checks their number
-  and the ones that are new. Reads and `settle` are always checked in full.
+  the run to print it and count it (src/simulation.tests). It checks an answer's warnings, and the
+  edit that a lookup gives, as the replica sends it. If the double booking in a confirmation or a
+  lookup has over 100 talks, it checks their number and the ones that are new. Reads and `settle`
+  are always checked in full.
 
 The tests play random scripts on up to 40 replicas, one of a million steps, and scripts of 100,000
-edits, each of which takes a few seconds. Logs are never trimmed, so memory grows with the number of
-edits. It also grows with the square of the number of replicas: a random run on 1,000 takes about
-160 MB and up to half a minute.
+edits and as many lookups, each of which takes a few seconds. Logs are never trimmed, so memory
+grows with the number of edits. It also grows with the square of the number of replicas: a random
+run on 1,000 takes about 160 MB and up to half a minute.

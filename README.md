@@ -143,64 +143,59 @@ src/cluster.stet joins those to the network, and has the proofs about the whole 
 ## What's proved
 
 These hold for any number of replicas and organizers, any crashes, and any loss, delay or repeating
-of messages.
+of messages. An organizer has *seen* an edit once an answer to them has named it, even in a warning.
+
+**Edits**
+- An edit has the talk, the slot and the organizer that were asked for, and it's the one that's
+  confirmed. No replica holds or shows an edit that nobody asked for.
+- Of two edits of a talk, the one with the later date stands. On a tie, the organizers' names
+  decide. No replica ever goes back to an older edit.
+- An edit is dated by its device's clock. If its organizer has made or seen an edit with that date
+  or a later one, it's dated just after the newest of those instead. So it replaces all that they
+  had made or seen of that talk, even if their clock is wrong.
+- A replica that's asked for an edit that it already has doesn't count it again.
 
 **What organizers are told**
-- The edit that's sent has the talk, the slot and the organizer that were asked for, and it's the
-  one that's confirmed. No replica holds or shows an edit that nobody asked for.
-- A confirmation has the talk as the replica's program did when it answered. It names the edit that
-  stood there if that has the talk otherwise than was asked, and only then. It never tells of an
-  edit that's older than one the organizer had seen.
-- A program that an organizer is shown has every edit that was confirmed to them, and every edit
-  that they were shown or told of before, or a later edit of that talk. On a tie in time, names
-  decide.
-- A new edit outranks all that its organizer had made or seen, even if their clock is wrong, and
-  no replica ever goes back to an edit that's outranked.
-- An edit is dated by the clock, or just after the newest that its organizer had made or seen if
-  that's later. It's never dated further ahead, where it could outrank a newer edit.
-
-**Lookups**
-- A lookup is answered about the talk that was asked for. It gives the edit that stood at that
-  replica when it answered, and says that there's no such talk only if the replica held no edit of
-  it.
-- It never gives an older edit of the talk than one that was confirmed or shown to that organizer,
-  and never says that there's none after that. No later program, lookup, confirmation or double
-  booking has an older edit standing.
-- The organizer has then seen just that edit and those that the warnings name. Each edit that they
-  make of the talk replaces it. Each also clears it, unless an edit that their token counts has done
-  so already.
+- A program has every edit that was confirmed to that organizer or that they had seen, or else a
+  later edit of that talk.
+- A lookup gives the edit of the asked talk that stood at that replica when it answered. It says
+  that there's no such talk only if the replica held no edit of it.
+- A confirmation has the talk as the replica's program did when it answered. It names a later edit
+  if that program had the talk otherwise than was asked, and only then.
+- Once an edit has been confirmed to an organizer or seen by them, no lookup, confirmation or double
+  booking tells them that an older one stands, and no lookup says that there's no such talk. An
+  "overruled unseen" warning can still name an older edit.
 
 **Warnings**
 - Each edit that a replica holds stands there, has been cleared, or is warned of, and only one of
   these.
-- An answer warns of just the overruled edits and the double bookings that its replica had when it
-  answered, and a confirmation or a lookup of just those about its own talk. A double booking names
-  every talk that stood in that slot, and no other.
-- Once a warning has named an edit to an organizer, every program that they're shown has that edit
-  or a later one, and each edit that they make of that talk replaces it. Each also clears it, unless
-  an edit that their token counts has done so already.
-- An edit never says that its organizer had seen one that no answer to them had named.
+- A read has just the warnings that its replica had when it answered. A confirmation or a lookup has
+  just those about its own talk. A double booking names every talk that stood in that slot, and no
+  other.
+- Once an organizer has seen an edit, their next edit of that talk clears it, unless it had been
+  cleared already. That the earlier clearing reaches every replica that gets their edit is only
+  tested.
+- An edit never counts as seen by an organizer unless an answer to them has named it.
 
 **When a replica answers**
 - A replica that's up and isn't behind a request's token answers as soon as the request arrives.
 - One that's behind asks all of its peers, and neither answers nor makes the edit meanwhile. Unless
-  it crashes, it answers as soon as it has caught up, or else refuses when its timers next run
-  after the wait is over. It never refuses sooner.
+  it crashes, it answers as soon as it has caught up. If its wait ends first, it refuses when its
+  timers next run, and never sooner.
 - An organizer is only turned away by a refusal of their latest attempt, and not of an earlier one.
-- A replica that's asked for an edit that it already has doesn't count it again.
 
 **Crashes**
 - A replica that's down sends nothing, and doesn't change.
 - A confirmed edit is on some replica's disk, and stays there.
 
 **Catching up**
-- A replica that's up sends a pull whenever its timers run and one is due. Peers take turns, so each
-  is asked within as many pulls as there are peers, unless a restart begins the turns again.
-- A peer that gets a pull sends every edit that it has and the asker lacked. When those arrive, the
+- A replica that's up asks a peer for news whenever its timers run and that's due. Peers take
+  turns, and none is skipped, unless a restart begins the turns again.
+- A peer that's asked sends every edit that it has and the asker lacked. When those arrive, the
   asker takes them all in, however late they are.
-- Settling restarts every replica. Those that have caught up with all the others show the same
-  program, which has every confirmed edit or a later one. They have the same warnings, and are
-  behind nobody's token.
+- `settle` restarts every replica that's down.
+- Replicas that have caught up with all the others show the same program, which has every confirmed
+  edit or a later one. They have the same warnings, and are behind nobody's token.
 
 **Limits**
 - No script is played that has more than 1,000 replicas, or a `wait` or a `delay` of over 7 days.
@@ -209,8 +204,11 @@ of messages.
 
 - They cover each step of catching up, but not that the steps are all done by the time that `settle`
   ends. So "once the network settles, all replicas agree" is only tested as a whole.
-- Apart from those limits, they're about the cluster's calls and events, and not about the script or
-  the printed words.
+- They don't say that any message arrives, or how long a replica's waits are.
+- They assume that a disk never fails, that a replica never crashes partway through handling a
+  message, that no message is altered, and that no organizer loses their token.
+- They don't cover reading a script, apart from its limits, or playing its lines, or printing the
+  answers.
 - They say nothing of a call that panics. Indexes, arithmetic and a few assumptions, such as that a
   replica's number exists, are checked at run time.
 
@@ -223,8 +221,8 @@ of messages.
   and gives up on time.
 - That a healthy network delivers every message and serves every request, that faults happen as
   often as asked, and that random scripts have every kind.
-- That a replica which gets an edit from a peer also has all that its organizer's token counted. An
-  edit relies on that when it leaves out what was cleared already.
+- That a replica which gets an edit from a peer also has all that its organizer's token counted.
+  Otherwise it could warn of an edit that the organizer had seen, and that had been cleared.
 - That a warning lists each edit only once.
 - That a lookup takes the same time and the same messages as a read.
 - That comments change nothing, that `--steps` is limited, and that each limit can be reached.

@@ -1050,6 +1050,70 @@ test "a replica's name can't begin with #" with scenarios {
   )
 }
 
+test "an invisible character doesn't make an organizer a stranger" with scenarios {
+  input = """
+    replicas hall annex
+    cut hall annex
+    ann at hall schedules keynote 09:00
+    \u{feff}ann at annex reads
+    \u{a0}\u{a0}ann at annex looks up keynote
+    mend hall annex
+    a\u{200b}nn at annex retries
+    """
+  output = """
+       0.000s  cut hall annex
+       0.001s  ann at hall schedules keynote 09:00
+       0.021s    hall confirms to ann that keynote is at 09:00, token [hall:1]
+       0.022s  ann at annex reads
+       0.910s    annex is behind, and can't serve ann yet
+       0.911s  ann at annex looks up keynote
+       1.810s    annex is behind, and can't serve ann yet
+       1.810s  mend hall annex
+       1.811s  ann at annex retries
+       1.851s    annex tells ann that keynote is at 09:00 (by ann), token [hall:1]
+       1.851s  settle
+       7.651s    every replica agrees on the program
+                   09:00: keynote (by ann)
+    Requests: 1 confirmed, 1 read, 2 turned away, 0 unanswered.
+    Messages: 24 delivered, 6 lost. Crashes: 0.
+    Every promise was kept.
+    """
+  expect_run(input, output)
+}
+
+test "the kind of space hides no double booking, and no comment" with scenarios {
+  input = """
+    replicas\u{a0}hall
+    \u{feff}# pasted from a mail
+    ann at hall schedules keynote 09:00 Room A
+    zoë at hall schedules panel 09:00\u{202f}Room\u{a0} A\u{3000}#\u{a0}taken?
+    ann at hall cancels key\u{ad}note\u{200e}
+    """
+  output = """
+       0.001s  ann at hall schedules keynote 09:00 Room A
+       0.021s    hall confirms to ann that keynote is at 09:00 Room A, token [hall:1]
+       0.022s  zoë at hall schedules panel 09:00 Room A
+       0.042s    hall confirms to zoë that panel is at 09:00 Room A, token [hall:2]
+                   ! double-booked: 09:00 Room A has keynote (by ann), panel (by zoë)
+       0.043s  ann at hall cancels keynote
+       0.063s    hall confirms to ann that keynote is canceled, token [hall:3]
+       0.063s  settle
+       4.863s    every replica agrees on the program
+                   09:00 Room A: panel (by zoë)
+    Requests: 3 confirmed, 0 read, 0 turned away, 0 unanswered.
+    Messages: 6 delivered, 0 lost. Crashes: 0.
+    Every promise was kept.
+    """
+  expect_run(input, output)
+}
+
+test "replicas' names have to differ by more than an invisible character" with scenarios {
+  expect_refusal(
+    "# two venues\nreplicas hall hall\u{2060}\n",
+    "line 2: two replicas are named `hall`",
+  )
+}
+
 test "a wait of more than 7 days is refused" with scenarios {
   expect_refusal(
     "replicas hall annex\nwait 7d\ndelay 1s to 7d\nwait 604801s\n",

@@ -133,3 +133,46 @@ test "a longer word with a # in it is ordinary, unless it would name a replica" 
   expect parse(lines.join("\n")).lines() == lines
   expect (mistake_in("replicas {word}") == "none") == (word == "C#")
 }
+
+const invisible = "\u{ad}\u{200b}\u{200e}\u{200f}\u{2060}\u{feff}"
+
+// All of Unicode's white space, apart from the line feed.
+const spaces = " \t\u{b}\u{c}\r\u{85}\u{a0}\u{1680}\u{2028}\u{2029}\u{202f}\u{205f}\u{3000}"
+  + "\u{2000}\u{2001}\u{2002}\u{2003}\u{2004}\u{2005}\u{2006}\u{2007}\u{2008}\u{2009}\u{200a}"
+
+fn pick(choices: Str, drawn: u8) -> Char { choices.char_list()[Int(drawn) % choices.char_count()] }
+
+test "invisible characters and the kind of space change neither a script nor its mistake" (
+  drawn: [u8],
+  disguises: List<(u16, u8)>,
+) {
+  plain = " # A note\r\n \n{every_line} # Another\r\n {line_of(drawn.first_items(each(0, 3)))}"
+  var chars = plain.char_list(), disguised = ""
+  for (position, kind) in disguises {
+    at = Int(position) % (chars.size + 1)
+    if chars[at..].find(' ') is some(further) { chars[at + further] = pick(spaces, kind) }
+    chars.insert(at, pick(invisible, kind))
+  }
+
+  for char in chars { disguised.push_char(char) }
+  expect reading_of([disguised]) == reading_of([plain])
+}
+
+test "each character is dropped, read as a space or kept" {
+  for (first, last) in [(0, 0x3100), (0xfe00, 0x10100)] {
+    for code in first..last {
+      char = Char.of(u32(code)) else panic("these ranges have no surrogates")
+      if char == '\n' { continue }
+      read_as = if invisible.chars.has(char) {
+        ""
+      } else if spaces.chars.has(char) {
+        " "
+      } else {
+        "{char}"
+      }
+
+      expect parse("replicas a\nann at a schedules keynote Room{char}A").lines()
+        == ["replicas a", "ann at a schedules keynote Room{read_as}A"]
+    }
+  }
+}

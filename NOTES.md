@@ -29,6 +29,8 @@ None.
     warnings.
 16. A lookup never gives me an older edit of the talk than one that was confirmed or shown to me,
     and nothing that I'm shown afterwards has an older one.
+17. The invisible characters that README.md lists, and the kind of space between words, never change
+    a run.
 
 ## Other rules that a user would notice
 - The later of two edits is the one that was made later, by its device's clock, whichever reaches a
@@ -63,6 +65,7 @@ None.
 - Organizers don't crash or lose their tokens. Cut links are only between replicas.
 - A cut link or a crashed replica loses what arrives meanwhile, whenever it was sent.
 - A script has to be UTF-8 throughout, even in its comments.
+- The joiners U+200C and U+200D are kept in a word, but a line with nothing else on it is blank.
 - Each request line takes 1ms before it's sent, so two edits in a script never tie.
 - Canceling a talk that doesn't exist is an edit like any other. Crashing a replica that's down, or
   restarting one that's up, does nothing.

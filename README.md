@@ -34,6 +34,11 @@ Names are single words. A line that begins with `#` is a comment. So is the rest
 `#` that stands alone as a word. A longer word is ordinary, so `Room #3` is a slot, but a replica's
 name can't begin with `#`.
 
+A script is read as if the invisible characters U+00AD, U+200B, U+200E, U+200F, U+2060 and U+FEFF
+weren't there, and as if any Unicode white space within a line were a plain space. Only LF or CR LF
+ends a line. Every other character is kept, so names that merely look alike are still different,
+such as `ann` with a Latin `a` and with a Cyrillic one.
+
 | Line | What it does |
 |-|-|
 | `replicas hall annex` | Names the replicas. It comes first. |

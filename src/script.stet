@@ -50,7 +50,8 @@ pub fn parse(text: Str) -> Script {
 
   var script = Script { replicas: [], steps: [] }
   for index, line in text.lines() {
-    words = words_before_comment(line)
+    visible = as_it_looks(line)
+    words = words_before_comment(visible)
     if words.all(word => word.is_blank()) { continue }
     script.add_line(words) catch problem {
       fail Mistake { line_number: index + 1, message: problem.message }
@@ -59,6 +60,20 @@ pub fn parse(text: Str) -> Script {
 
   if script.replicas.is_empty() { fail Mistake { line_number: 1, message: no_replicas } }
   script
+}
+
+// Pasted or joined text can have invisible characters, and other kinds of space.
+fn as_it_looks(line: Str) -> Text {
+  var visible = ""
+  for char in line.chars {
+    if char is '\u{ad}' | '\u{200b}' | '\u{200e}' | '\u{200f}' | '\u{2060}' | '\u{feff}' {
+      continue
+    }
+
+    visible.push_char(if char.is_space() { ' ' } else { char })
+  }
+
+  visible
 }
 
 // A comment begins at a `#` that starts the line, or that's a word by itself.

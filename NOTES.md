@@ -31,6 +31,8 @@ None.
     and nothing that I'm shown afterwards has an older one.
 17. The invisible characters that README.md lists, and the kind of space between words, never change
     a run.
+18. Unless the run is quiet, I'm told of each edit that I ask for that it was confirmed, turned away,
+    unanswered or abandoned. One that was confirmed to me is never called abandoned.
 
 ## Other rules that a user would notice
 - The later of two edits is the one that was made later, by its device's clock, whichever reaches a
@@ -60,8 +62,8 @@ None.
 - A request is sent again about every half second, and the organizer gives up after 3 seconds. An
   answer that comes after that is ignored, unless they're retrying the request.
 - A retry gives the replica its full time to catch up.
-- An organizer has one request out at a time. A new one abandons the last, and nothing more is
-  printed about that one or counted, though its edit may still take effect.
+- An abandoned read or lookup gets no line. Abandoning adds nothing to the totals of requests, and a
+  late answer to an abandoned request is ignored.
 - Organizers don't crash or lose their tokens. Cut links are only between replicas.
 - A cut link or a crashed replica loses what arrives meanwhile, whenever it was sent.
 - A script has to be UTF-8 throughout, even in its comments.

@@ -55,6 +55,17 @@ such as `ann` with a Latin `a` and with a Cyrillic one.
 | `wait 2s` | Lets time pass. |
 | `settle` | Ends every fault, restarts every replica, waits, and checks that they agree. |
 
+## Abandoned edits
+
+An organizer has one request at a time. If a new read, lookup or edit takes the place of an edit
+that's still out, was turned away or went unanswered, the run says so, unless it's quiet:
+
+       0.001s  ann at hall schedules keynote 09:00 &
+       0.002s  ann at annex schedules panel 10:00
+       0.002s    ann abandons an unconfirmed edit: keynote at 09:00
+
+That edit can't be retried afterwards, and may still take effect. `retries` abandons nothing.
+
 ## Lookups
 
 `cy at hall looks up keynote` takes exactly one talk, whose name has to match exactly. It gets one

@@ -79,6 +79,19 @@ pub spec fn clears_what_was_seen(made: Edit, sightings: Sightings) -> Bool {
     }
 }
 
+// The edit that a new request would abandon, whether it's still out, turned away or unanswered.
+pub fn Session.unconfirmed_edit(self) -> Edit? {
+  claim every made: Edit {
+    (result == made) == (@unserved is some(request) and request.action == :change(made))
+  }
+
+  // It's never one that was confirmed, or that any answer has named.
+  claim if result is some(made) { not @known.has(made) }
+
+  :change(made) = (try @unserved).action else return none
+  made
+}
+
 // Starts a request, and stops waiting for any earlier one.
 pub fn Session.view(edit self, replica: Size, now: Duration) -> Request {
   claim result.action is :view and @unserved == result

@@ -7,7 +7,7 @@ import ./program { Program }
 import ./script { Ask, Script, Step, is_within_limits }
 import ./warnings { Warnings }
 import ./wording {
-  confirmation_text, lookup_text, message_text, program_lines, time_column, token_text,
+  confirmation_text, edit_text, lookup_text, message_text, program_lines, time_column, token_text,
   warning_lines,
 }
 
@@ -78,6 +78,10 @@ fn Simulation.ask(edit self, ask: Ask) {
   }
 
   visit = Visit { session: @session_ids[ask.organizer], replica: ask.replica }
+  if ask.deed is not :retry and @cluster.sessions[visit.session].unconfirmed_edit() is some(last) {
+    @say("  {ask.organizer} abandons an unconfirmed edit: {edit_text(last)}")
+  }
+
   match ask.deed {
     :view => @cluster.view(visit)
     :look_up(talk) => @cluster.look_up(visit, talk)

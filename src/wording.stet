@@ -20,6 +20,8 @@ pub fn token_text(token: Token, replicas: [Text]) -> Text {
 
 fn place_text(change: Edit) -> Text { change.slot.map(slot => "at {slot}") else "canceled" }
 
+pub fn edit_text(change: Edit) -> Text { "{change.talk} {place_text(change)}" }
+
 pub fn confirmation_text(change: Edit, later: Edit?) -> Text {
   standing = later else return "{change.talk} is {place_text(change)}"
   news = "it's now {place_text(standing)} (by {standing.organizer})"
@@ -48,7 +50,7 @@ pub fn warning_lines(warnings: Warnings) -> List<Text> {
   })
 
   overruled = warnings.overruled.map(change => {
-    "! overruled unseen: {change.talk} {place_text(change)} (by {change.organizer})"
+    "! overruled unseen: {edit_text(change)} (by {change.organizer})"
   })
 
   (double_booked + overruled).sorted()

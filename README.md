@@ -55,6 +55,16 @@ such as `ann` with a Latin `a` and with a Cyrillic one.
 | `wait 2s` | Lets time pass. |
 | `settle` | Ends every fault, restarts every replica, waits, and checks that they agree. |
 
+## The order of a program
+
+A program's lines are sorted as text, except that where two lines both come to a run of the digits 0
+to 9, the runs compare as numbers. So `9:00` is before `10:00`, and `Room 2` before `Room 10`. Lines
+that then tie are sorted as text. Warnings are sorted in the same way, but the talks within one are
+sorted as text.
+
+Slots are still just text. `9:00` and `09:00` are different slots, and `2pm` or `Tuesday` isn't
+understood.
+
 ## Abandoned edits
 
 An organizer has one request at a time. If a new read, lookup or edit takes the place of an edit

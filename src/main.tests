@@ -541,12 +541,12 @@ test "a slot's talks are sorted by name, and slots by their lines" with scenario
         "hall confirms to bob that a is at 10:00, token [hall:4]",
         ten,
         "every replica agrees on the program",
-        "10:00: a (by bob)",
-        "10:00: a! (by ann)",
         "9:00: b (by ann)",
         "9:00: c (by ann)",
-        ten,
+        "10:00: a (by bob)",
+        "10:00: a! (by ann)",
         nine,
+        ten,
       ]
   })
 }

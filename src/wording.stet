@@ -4,6 +4,8 @@ import ./program { Edit, Program }
 import ./token { Token }
 import ./warnings { Warnings }
 
+const digits = ascii_set_where(byte => byte is '0'..='9')
+
 // The time at the start of a line, as in "   1.250s".
 pub fn time_column(now: Duration) -> Text {
   "{now.seconds()}.{(now.ms() % 1000).zero_pad(3)}s".pad_start(9)
@@ -39,7 +41,7 @@ pub fn program_lines(program: Program) -> List<Text> {
     "{try winner.slot}: {talk} (by {winner.organizer})"
   })
 
-  if lines.is_empty() { ["no talks"] } else { lines.sorted() }
+  if lines.is_empty() { ["no talks"] } else { in_reading_order(lines) }
 }
 
 pub fn warning_lines(warnings: Warnings) -> List<Text> {
@@ -53,7 +55,31 @@ pub fn warning_lines(warnings: Warnings) -> List<Text> {
     "! overruled unseen: {edit_text(change)} (by {change.organizer})"
   })
 
-  (double_booked + overruled).sorted()
+  in_reading_order(double_booked + overruled)
+}
+
+// Sorts as text, except that runs of digits compare as numbers. Lines that then tie go by text.
+fn in_reading_order(take lines: List<Text>) -> List<Text> {
+  lines.sort_by(line => (order_key(line), line[..]))
+  lines
+}
+
+// Each number loses its leading zeros and gets its length in front, so a longer one sorts later.
+// Before that goes a `0`, which compares with any other character as every digit does.
+fn order_key(line: [u8]) -> List<u8> {
+  var key = List<u8>(), rest = line
+  while rest.find_in(digits) is some(start) {
+    end = rest.skip(start, digits)
+    number = rest[rest.skip(start, "0")..end]
+    key.extend(rest[..start])
+    key.push('0')
+    key.put_be64(u64(number.size))
+    key.extend(number)
+    rest = rest[end..]
+  }
+
+  key.extend(rest)
+  key
 }
 
 fn request_text(request: Request) -> Text {

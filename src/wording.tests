@@ -11,18 +11,18 @@ fn text_of(drawn: [u8]) -> Text {
 
 // Once all numbers are equally wide, they compare as text just as they do as numbers.
 fn with_wide_numbers(line: Str) -> Text {
-  var wide = "", digits = ""
+  var wide = "", number = ""
   for char in line.chars {
     if char is '0'..='9' {
-      digits.push_char(char)
+      number.push_char(char)
       continue
     }
 
-    if not digits.is_empty() { wide.add(replace(edit digits, "").pad_start(100, '0')) }
+    if not number.is_empty() { wide.add(replace(edit number, "").pad_start(100, '0')) }
     wide.push_char(char)
   }
 
-  expect digits.is_empty()
+  expect number.is_empty()
   wide
 }
 
@@ -33,10 +33,11 @@ fn expect_in_order(lines: [Text]) {
 test "lines are sorted with their numbers as numbers, and then as text" (
   drawn: List<(List<u8>, List<u8>)>,
 ) {
+  // A zero in front makes lines that tie.
+  zeros = each(["", "0"], ["0", ""])
   var program = Program(), warnings = Warnings {}
   for (talk_pieces, slot_pieces) in drawn {
-    // A zero in front makes lines that tie.
-    for zero in each(["", "0"], ["0", ""]) {
+    for zero in zeros {
       slot = zero + text_of(slot_pieces)
       change = Edit { time: 1, organizer: "ann", talk: zero + text_of(talk_pieces), slot }
       program.apply(change)
@@ -48,3 +49,5 @@ test "lines are sorted with their numbers as numbers, and then as text" (
   expect_in_order(program_lines(program))
   expect_in_order(warning_lines(warnings))
 }
+
+expect in_reading_order(["é10", "é9", "0é"]) == ["0é", "é9", "é10"]

@@ -78,8 +78,11 @@ fn Ledger.take_in(edit self, position: Int, record: Record) {
   @overrule(rival, position, record)
 }
 
+// An empty slot is forgotten, since each read's check goes through them all.
 fn Ledger.count_in(edit self, slot: Text?, talks: Int) {
-  if slot is some(text) { @slot_sizes.get_or_insert(text, 0) += talks }
+  text = slot else return
+  @slot_sizes.get_or_insert(text, 0) += talks
+  if @slot_sizes[text] == 0 { @slot_sizes.swap_remove(text) }
 }
 
 // Lists an edit that doesn't stand, unless it's cleared, and drops those that the new one clears.

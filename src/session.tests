@@ -176,3 +176,14 @@ test "an edit that was looked up has been seen, and is replaced whatever the clo
   made = session.next_edit("keynote")
   expect made.seen == [cys.stamp(), bobs.stamp()] and made.replaces(standing)
 }
+
+test "of the edits seen in double bookings, only each organizer's latest is carried" {
+  var session = Session(0, "ann")
+  for at, organizer in ["dee", "bob", "cy", "bob", "cy"] {
+    var booking = Booking()
+    booking.add(Place { origin: 2, at }, Edit { ..bobs, time: at, organizer })
+    session.be_told("panel", none, Warnings { double_booked: Map.of_pairs([("10:00", booking)]) })
+  }
+
+  expect session.next_edit("keynote").seen == [(0, "dee"), (3, "bob"), (4, "cy")]
+}

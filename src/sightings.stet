@@ -108,6 +108,7 @@ pub fn Sightings.note(
     :looked_up(talk, given, warnings) | :confirmed(Edit { talk, .. }, given, warnings) => {
       @stamps.swap_remove(talk)
       named = warnings.news(@told)
+      forget_superseded(edit @stamps, named)
       if given is some(standing) { named.push(standing) }
       warnings.tell(edit @told, token)
     }
@@ -142,6 +143,24 @@ pub fn Sightings.note(
   @edits = proof_only(@edits + named)
   @logs = logs
   named
+}
+
+// A double booking doesn't say which older edits of its talks have been cleared. But each of these
+// clears its own organizer's, so what's carried for a talk doesn't grow with every edit of it.
+fn forget_superseded(edit stamps: Map<Text, List<Stamp>>, edits: [Edit]) {
+  claim every talk: Text {
+    every stamp: Stamp {
+      has_stamp(stamps, talk, stamp)
+        == (has_stamp(old stamps, talk, stamp) and not any change in edits {
+          change.talk == talk and change.organizer == stamp.1 and change.time > stamp.0
+        })
+    }
+  }
+
+  for change in edits {
+    edit earlier = stamps.get(change.talk) else continue
+    earlier.retain(((time, organizer)) => organizer != change.organizer or time >= change.time)
+  }
 }
 
 fn add_stamps(edit stamps: Map<Text, List<Stamp>>, edits: [Edit]) {

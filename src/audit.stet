@@ -25,7 +25,10 @@ pub data Violation { who: Text, promise: Promise, subject: Text }
 type Versions = Map<Text, Int>
 
 type Record {
-  positions: Map<Edit, Int> = Map(),
+  edits: List<Edit> = [],
+
+  // The positions of the edits with each time. Hashing a whole edit would read all of its `seen`.
+  positions: Map<Int, List<Int>> = Map(),
 
   // For each edit, who has seen it, and the position of the first edit that anyone made after that.
   seen_since: List<Map<Text, Int>> = [],
@@ -43,16 +46,27 @@ pub type Audit {
 pub fn Audit.new() -> Audit { Audit {} }
 
 pub fn Audit.made(edit self, change: Edit) {
-  _ = @record.positions.get_or_insert(change, @record.positions.size)
-  @record.seen_since.grow_to(@record.positions.size, Map())
+  if @record.position_of(change) is not none { return }
+  @record.positions.get_or_insert(change.time, []).push(@record.edits.size)
+  @record.edits.push(change)
+  @record.seen_since.push(Map())
+}
+
+// Returns none for an edit that nobody made.
+fn Record.position_of(self, change: Edit) -> Int? {
+  for position in try @positions.get(change.time) {
+    if @edits[position] == change { return position }
+  }
+
+  none
 }
 
 fn Record.see(edit self, organizer: Str, position: Int) {
-  _ = @seen_since[position].get_or_insert(organizer, @positions.size)
+  _ = @seen_since[position].get_or_insert(organizer, @edits.size)
 }
 
 pub fn Audit.confirmed(edit self, organizer: Str, change: Edit) {
-  position = @record.positions.get(change) else panic("an edit is made before it's confirmed")
+  position = @record.position_of(change) else panic("an edit is made before it's confirmed")
   raise(edit @confirmed_to_anyone, change.talk, position)
   raise(edit @confirmed_to.get_or_insert(organizer, Map()), change.talk, position)
 }
@@ -60,8 +74,7 @@ pub fn Audit.confirmed(edit self, organizer: Str, change: Edit) {
 // Being told of a later edit is like reading that one talk.
 pub fn Audit.told_of(edit self, organizer: Str, later: Edit) -> List<Violation> {
   talk = later.talk
-  position =
-    @record.positions.get(later) else return violations(organizer, :nothing_made_up, [talk])
+  position = @record.position_of(later) else return violations(organizer, :nothing_made_up, [talk])
 
   @record.see(organizer, position)
   var found = List<Violation>()
@@ -104,7 +117,7 @@ pub fn Audit.named(edit self, organizer: Str, edits: [Edit]) {
   edit already_read = @read_by.get_or_insert(organizer, Map())
   for change in edits {
     // That's a false warning, and was reported.
-    position = @record.positions.get(change) else continue
+    position = @record.position_of(change) else continue
     raise(edit already_read, change.talk, position)
     @record.see(organizer, position)
   }
@@ -140,7 +153,7 @@ pub fn Audit.settled(self, replica: Str, program: Program, first: Program) -> Li
 fn Audit.versions_in(self, program: Program) -> Versions {
   var versions = Versions()
   for talk, change in program.latest {
-    if @record.positions.get(change) is some(position) { versions[talk] = position }
+    if @record.position_of(change) is some(position) { versions[talk] = position }
   }
 
   versions

@@ -105,6 +105,18 @@ test "an edit that nobody made is caught" {
   expect audit.shown("ann", showing(second)) == broke("ann", :nothing_made_up)
 }
 
+test "an edit that's altered in any way is caught, even after the real one was read" {
+  var audit = audit_of([first])
+  expect audit.shown("ann", showing(first)) == []
+  altered = each(
+    Edit { ..first, organizer: "cy" },
+    Edit { ..first, slot: none },
+    Edit { ..first, seen: [second.stamp()] },
+  )
+  expect audit.shown("ann", showing(altered))
+    == broke("ann", :nothing_made_up) + broke("ann", :never_older)
+}
+
 test "settled replicas have to agree, and to have every confirmed edit" {
   var audit = audit_of([first, second, third])
   expect audit.settled("annex", showing(none), showing(first)) == broke("annex", :agreement)

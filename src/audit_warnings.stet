@@ -53,7 +53,7 @@ fn Ledger.follow(edit self, logs: [List<Edit>], token: Token, record: Record) {
   for origin, log in logs {
     for at in @followed.count(origin)..token.count(origin) {
       // An edit that nobody made is reported when it's shown.
-      position = record.positions.get(log[at]) else continue
+      position = record.position_of(log[at]) else continue
       if @held.add(position) { @take_in(position, record) }
     }
   }
@@ -99,7 +99,7 @@ fn Ledger.overrule(edit self, loser: Int, newcomer: Int, record: Record) {
   if not is_cleared { overruled.push(loser) }
 }
 
-fn Record.edit_at(self, position: Int) -> read Edit { @positions.key_at(position) }
+fn Record.edit_at(self, position: Int) -> read Edit { @edits[position] }
 
 fn Record.clears(self, later: Int, earlier: Int) -> Bool {
   later > earlier
@@ -123,7 +123,7 @@ fn Ledger.check_overruled(
   }
 
   for change in warnings.overruled {
-    is_due = record.positions.get(change) is some(position) and due.swap_remove(position)
+    is_due = record.position_of(change) is some(position) and due.swap_remove(position)
     if not is_due { untrue.push(change.talk) }
   }
 
@@ -169,7 +169,7 @@ fn Ledger.check_double_booked(
 fn Ledger.all_stand_in(self, slot: Str, edits: [Edit], record: Record) -> Bool {
   var listed = Set<Int>()
   edits.all(change => {
-    record.positions.get(change) is some(position)
+    record.position_of(change) is some(position)
       and @standing.get(change.talk) == position
       and change.slot == slot
       and listed.add(position)

@@ -1,8 +1,16 @@
 import ./booking { Booking, Place }
 
-const first = Edit { time: 1, organizer: "bob", talk: "keynote", slot: "09:00" }
-const second = Edit { time: 2, organizer: "ann", talk: "keynote", slot: "10:00" }
-const third = Edit { time: 3, organizer: "bob", talk: "keynote", slot: none }
+fn first() -> Edit {
+  Edit { time: 1, organizer: "bob", talk: "keynote", slot: "09:00" }
+}
+
+fn second() -> Edit {
+  Edit { time: 2, organizer: "ann", talk: "keynote", slot: "10:00" }
+}
+
+fn third() -> Edit {
+  Edit { time: 3, organizer: "bob", talk: "keynote", slot: none }
+}
 
 fn audit_of(edits: [Edit]) -> Audit {
   var audit = Audit()
@@ -21,52 +29,52 @@ fn broke(who: Str, promise: Promise) -> List<Violation> {
 }
 
 test "an organizer has to see their confirmed edit or a later one, and others needn't" {
-  var audit = audit_of([first, second, third])
-  audit.confirmed("ann", second)
+  var audit = audit_of([first(), second(), third()])
+  audit.confirmed("ann", second())
   expect audit.shown("bob", showing(none)) == []
   expect audit.shown("ann", showing(none)) == broke("ann", :own_edits)
-  expect audit.shown("ann", showing(first)) == broke("ann", :own_edits)
-  expect audit.shown("ann", showing(second)) == []
-  expect audit.shown("ann", showing(third)) == []
+  expect audit.shown("ann", showing(first())) == broke("ann", :own_edits)
+  expect audit.shown("ann", showing(second())) == []
+  expect audit.shown("ann", showing(third())) == []
 }
 
 test "a program that goes back is caught, each time" {
-  var audit = audit_of([first, second])
-  expect audit.shown("cy", showing(second)) == []
-  for older in [showing(first), showing(first), showing(none)] {
+  var audit = audit_of([first(), second()])
+  expect audit.shown("cy", showing(second())) == []
+  for older in [showing(first()), showing(first()), showing(none)] {
     expect audit.shown("cy", older) == broke("cy", :never_older)
   }
 }
 
 test "a later edit that an organizer is told of counts as read, by them alone" {
-  var audit = audit_of([first, second, third])
-  expect audit.told_of("cy", third) == []
-  expect audit.shown("cy", showing(second)) == broke("cy", :never_older)
-  expect audit.told_of("cy", second) == broke("cy", :never_older)
-  expect audit.shown("cy", showing(third)) == []
-  expect audit.shown("dee", showing(second)) == []
+  var audit = audit_of([first(), second(), third()])
+  expect audit.told_of("cy", third()) == []
+  expect audit.shown("cy", showing(second())) == broke("cy", :never_older)
+  expect audit.told_of("cy", second()) == broke("cy", :never_older)
+  expect audit.shown("cy", showing(third())) == []
+  expect audit.shown("dee", showing(second())) == []
 }
 
 test "an edit that an organizer is told of has to be real, and no older than their own" {
-  var audit = audit_of([first, second])
-  audit.confirmed("ann", second)
-  expect audit.told_of("ann", first) == broke("ann", :own_edits)
-  expect audit.told_of("ann", third) == broke("ann", :nothing_made_up)
+  var audit = audit_of([first(), second()])
+  audit.confirmed("ann", second())
+  expect audit.told_of("ann", first()) == broke("ann", :own_edits)
+  expect audit.told_of("ann", third()) == broke("ann", :nothing_made_up)
 }
 
 test "a lookup may not go back on what was confirmed or shown, even by finding nothing" {
-  var audit = audit_of([first, second, third])
-  audit.confirmed("ann", second)
-  expect audit.shown("bob", showing(second)) == []
-  expect audit.looked_up("cy", "keynote", second) == []
+  var audit = audit_of([first(), second(), third()])
+  audit.confirmed("ann", second())
+  expect audit.shown("bob", showing(second())) == []
+  expect audit.looked_up("cy", "keynote", second()) == []
 
-  older = each(none, some(first))
+  older = each(none, some(first()))
   expect audit.looked_up("ann", "keynote", older) == broke("ann", :own_edits)
   expect audit.looked_up("dee", "keynote", older) == []
   for who in ["bob", "cy"] {
     expect audit.looked_up(who, "keynote", older) == broke(who, :never_older)
     expect audit.shown(who, showing(older)) == broke(who, :never_older)
-    expect audit.looked_up(who, "keynote", third) == []
+    expect audit.looked_up(who, "keynote", third()) == []
     expect audit.looked_up(who, "panel", none) == []
   }
 }
@@ -82,57 +90,59 @@ fn double_booked(slot: Str, edits: [Edit]) -> Warnings {
 }
 
 test "a program that's older than an edit in either kind of warning is caught" {
-  var audit = audit_of([first, second, third])
+  var audit = audit_of([first(), second(), third()])
   warnings = if each(true, false) {
-    Warnings { overruled: [second] }
+    Warnings { overruled: [second()] }
   } else {
-    double_booked("10:00", [second])
+    double_booked("10:00", [second()])
   }
 
   audit.heeded("cy", warnings, Token { counts: [3] })
-  expect audit.shown("cy", showing(first)) == broke("cy", :never_older)
-  expect audit.shown("dee", showing(first)) == []
+  expect audit.shown("cy", showing(first())) == broke("cy", :never_older)
+  expect audit.shown("dee", showing(first())) == []
 }
 
 test "later means made later, whatever time an edit carries" {
-  var audit = audit_of([third, second])
-  audit.confirmed("ann", second)
-  expect audit.shown("ann", showing(third)) == broke("ann", :own_edits)
+  var audit = audit_of([third(), second()])
+  audit.confirmed("ann", second())
+  expect audit.shown("ann", showing(third())) == broke("ann", :own_edits)
 }
 
 test "an edit that nobody made is caught" {
-  var audit = audit_of([first])
-  expect audit.shown("ann", showing(second)) == broke("ann", :nothing_made_up)
+  var audit = audit_of([first()])
+  expect audit.shown("ann", showing(second())) == broke("ann", :nothing_made_up)
 }
 
 test "an edit that's altered in any way is caught, even after the real one was read" {
-  var audit = audit_of([first])
-  expect audit.shown("ann", showing(first)) == []
+  var audit = audit_of([first()])
+  expect audit.shown("ann", showing(first())) == []
   altered = each(
-    Edit { ..first, organizer: "cy" },
-    Edit { ..first, slot: none },
-    Edit { ..first, seen: [second.stamp()] },
+    Edit { ..first(), organizer: "cy" },
+    Edit { ..first(), slot: none },
+    Edit { ..first(), seen: Frozen.of([second().stamp()]) },
   )
   expect audit.shown("ann", showing(altered))
     == broke("ann", :nothing_made_up) + broke("ann", :never_older)
 }
 
 test "settled replicas have to agree, and to have every confirmed edit" {
-  var audit = audit_of([first, second, third])
-  expect audit.settled("annex", showing(none), showing(first)) == broke("annex", :agreement)
-  expect audit.settled("annex", showing(first), showing(each(none, some(second))))
+  var audit = audit_of([first(), second(), third()])
+  expect audit.settled("annex", showing(none), showing(first())) == broke("annex", :agreement)
+  expect audit.settled("annex", showing(first()), showing(each(none, some(second()))))
     == broke("annex", :agreement)
 
-  audit.confirmed("ann", second)
-  expect audit.settled("annex", showing(first), showing(first)) == broke("annex", :not_forgotten)
-  expect audit.settled("annex", showing(third), showing(third)) == []
+  audit.confirmed("ann", second())
+  expect audit.settled("annex", showing(first()), showing(first()))
+    == broke("annex", :not_forgotten)
+  expect audit.settled("annex", showing(third()), showing(third())) == []
 }
 
 test "an old edit that's confirmed late doesn't excuse forgetting a newer one" {
-  var audit = audit_of([first, second])
-  audit.confirmed("ann", second)
-  audit.confirmed("bob", first)
-  expect audit.settled("annex", showing(first), showing(first)) == broke("annex", :not_forgotten)
+  var audit = audit_of([first(), second()])
+  audit.confirmed("ann", second())
+  audit.confirmed("bob", first())
+  expect audit.settled("annex", showing(first()), showing(first()))
+    == broke("annex", :not_forgotten)
 }
 
 // Checks the warnings of a replica that holds these edits.
@@ -143,31 +153,31 @@ fn Audit.check(edit self, held: [Edit], warnings: Warnings, about: Str? = none) 
 
 test "an overruled edit has to be warned of once, and no other edit may be" {
   about: Str? = each(none, some("keynote"))
-  var audit = audit_of([first, second, third])
-  expect audit.check([second], Warnings {}, about) == []
+  var audit = audit_of([first(), second(), third()])
+  expect audit.check([second()], Warnings {}, about) == []
 
-  held = [second, first, first]
-  expect audit.check(held, Warnings { overruled: [first] }, about) == []
+  held = [second(), first(), first()]
+  expect audit.check(held, Warnings { overruled: [first()] }, about) == []
   expect audit.check(held, Warnings {}, about) == broke("hall", :every_warning)
-  extra = each(first, second, third, Edit { ..first, time: 9 })
-  expect audit.check(held, Warnings { overruled: [first, extra] }, about)
+  extra = each(first(), second(), third(), Edit { ..first(), time: 9 })
+  expect audit.check(held, Warnings { overruled: [first(), extra] }, about)
     == broke("hall", :true_warnings)
 }
 
 test "an edit is only cleared if it was seen before the later one was made" {
-  var audit = audit_of([first])
+  var audit = audit_of([first()])
   is_in_time = each(true, false)
-  if not is_in_time { audit.made(second) }
-  _ = audit.told_of("ann", first)
-  audit.made(second)
+  if not is_in_time { audit.made(second()) }
+  _ = audit.told_of("ann", first())
+  audit.made(second())
 
-  held = each([first, second], [second, first])
+  held = each([first(), second()], [second(), first()])
   expect audit.check(held, Warnings {}).is_empty() == is_in_time
-  expect audit.check(held, Warnings { overruled: [first] }).is_empty() != is_in_time
+  expect audit.check(held, Warnings { overruled: [first()] }).is_empty() != is_in_time
 }
 
 fn talks_at_nine(count: Int) -> List<Edit> {
-  List.filled_by(count, at => Edit { ..first, time: at + 1, talk: "talk{at}" })
+  List.filled_by(count, at => Edit { ..first(), time: at + 1, talk: "talk{at}" })
 }
 
 test "a double booking has to name just the edits that stand in its slot, however many" {
@@ -188,20 +198,20 @@ test "a double booking has to name just the edits that stand in its slot, howeve
 
 test "a confirmation may not warn of another talk" {
   lunch = Edit { time: 3, organizer: "cy", talk: "lunch", slot: "12:00" }
-  var audit = audit_of([first, second, lunch])
-  expect audit.check([first, second, lunch], Warnings { overruled: [first] }, "lunch")
+  var audit = audit_of([first(), second(), lunch])
+  expect audit.check([first(), second(), lunch], Warnings { overruled: [first()] }, "lunch")
     == broke("hall", :true_warnings)
 }
 
 test "a lookup has to give the edit of its talk that stands at that replica" {
   lunch = Edit { time: 4, organizer: "cy", talk: "lunch", slot: "12:00" }
-  var audit = audit_of([first, second, third, lunch])
-  audit.follow(0, [[second, first, lunch]], Token { counts: [3] })
+  var audit = audit_of([first(), second(), third(), lunch])
+  audit.follow(0, [[second(), first(), lunch]], Token { counts: [3] })
   audit.follow(1, [[]], Token { counts: [0] })
-  expect audit.gave(0, "hall", "keynote", second) == []
+  expect audit.gave(0, "hall", "keynote", second()) == []
   expect audit.gave(1, "annex", "keynote", none) == []
 
-  wrong = each(first, third, lunch, Edit { ..second, time: 9 })
+  wrong = each(first(), third(), lunch, Edit { ..second(), time: 9 })
   expect audit.gave(0, "hall", "keynote", each(none, some(wrong))) == broke("hall", :true_lookups)
   expect audit.gave(1, "annex", "keynote", wrong) == broke("annex", :true_lookups)
 }

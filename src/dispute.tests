@@ -1,5 +1,10 @@
-const anns = Edit { time: 1, organizer: "ann", talk: "keynote", slot: "09:00" }
-const bobs = Edit { time: 2, organizer: "bob", talk: "keynote", slot: "10:00" }
+fn anns() -> Edit {
+  Edit { time: 1, organizer: "ann", talk: "keynote", slot: "09:00" }
+}
+
+fn bobs() -> Edit {
+  Edit { time: 2, organizer: "bob", talk: "keynote", slot: "10:00" }
+}
 
 // The edits that are left, which have to be the same whichever end they arrive from.
 fn uncleared(edits: [Edit]) -> List<Edit> {
@@ -12,26 +17,26 @@ fn uncleared(edits: [Edit]) -> List<Edit> {
 
 test "an edit is cleared by its organizer, by the same wish, or by someone who had seen it" {
   later = each(
-    Edit { ..bobs, organizer: "ann" },
-    Edit { ..bobs, slot: "09:00" },
-    Edit { ..bobs, seen: [anns.stamp()] },
+    Edit { ..bobs(), organizer: "ann" },
+    Edit { ..bobs(), slot: "09:00" },
+    Edit { ..bobs(), seen: Frozen.of([anns().stamp()]) },
   )
-  expect uncleared([anns, later]) == [later]
+  expect uncleared([anns(), later]) == [later]
 }
 
 test "two cancellations agree" {
-  expect uncleared([Edit { ..anns, slot: none }, Edit { ..bobs, slot: none }]).size == 1
+  expect uncleared([Edit { ..anns(), slot: none }, Edit { ..bobs(), slot: none }]).size == 1
 }
 
 test "seeing one edit doesn't clear another that was made at the same instant" {
-  cys = Edit { ..anns, organizer: "cy", slot: none }
-  later = Edit { ..bobs, seen: [cys.stamp()] }
-  expect uncleared([anns, cys, later]) == [anns, later]
+  cys = Edit { ..anns(), organizer: "cy", slot: none }
+  later = Edit { ..bobs(), seen: Frozen.of([cys.stamp()]) }
+  expect uncleared([anns(), cys, later]) == [anns(), later]
 }
 
 test "an edit stays cleared when the one that cleared it is overruled or cleared" {
-  clearing = Edit { ..bobs, seen: [anns.stamp()] }
-  cys = Edit { ..bobs, time: 3, organizer: "cy", slot: none }
-  expect uncleared([anns, clearing, cys]) == [clearing, cys]
-  expect uncleared([anns, clearing, Edit { ..cys, organizer: "bob" }]).size == 1
+  clearing = Edit { ..bobs(), seen: Frozen.of([anns().stamp()]) }
+  cys = Edit { ..bobs(), time: 3, organizer: "cy", slot: none }
+  expect uncleared([anns(), clearing, cys]) == [clearing, cys]
+  expect uncleared([anns(), clearing, Edit { ..cys, organizer: "bob" }]).size == 1
 }

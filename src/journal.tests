@@ -6,33 +6,33 @@ fn journal_of(logs: Logs) -> Journal {
   journal
 }
 
-const a = talk("a", 1)
-const b = talk("b", 2)
-const c = talk("c", 3)
+fn a() -> Edit { talk("a", 1) }
+fn b() -> Edit { talk("b", 2) }
+fn c() -> Edit { talk("c", 3) }
 
 test "a journal shows the latest edit of each talk" {
-  journal = journal_of([[talk("a", 5), b], [a]])
-  expect journal.program.latest.values() == [talk("a", 5), b]
+  journal = journal_of([[talk("a", 5), b()], [a()]])
+  expect journal.program.latest.values() == [talk("a", 5), b()]
   expect journal.token().counts == [2, 1]
 }
 
 test "a batch holds just what the other replica lacks" {
-  journal = journal_of([[a, b], [c]])
-  expect journal.batch_after(Token { counts: [1, 4] }).logs == [[b], []]
+  journal = journal_of([[a(), b()], [c()]])
+  expect journal.batch_after(Token { counts: [1, 4] }).logs == [[b()], []]
   expect journal.batch_after(Token {}).logs == journal.logs
 }
 
 test "batches that repeat, overlap or come late add each edit once" {
-  early = journal_of([[a], []]).batch_after(Token {})
-  late = journal_of([[a, b], [c]]).batch_after(Token {})
+  early = journal_of([[a()], []]).batch_after(Token {})
+  late = journal_of([[a(), b()], [c()]]).batch_after(Token {})
   var journal = journal_of([[], []])
   for batch in [each(early, late), late, each(early, late)] { journal.merge(batch) }
-  expect journal == journal_of([[a, b], [c]])
+  expect journal == journal_of([[a(), b()], [c()]])
 }
 
 test "a batch that would leave a gap is ignored" {
   var journal = journal_of([[], []])
-  journal.merge(journal_of([[a, b], [c]]).batch_after(Token { counts: [1, 0] }))
+  journal.merge(journal_of([[a(), b()], [c()]]).batch_after(Token { counts: [1, 0] }))
   expect journal.logs == [[], []]
 }
 
@@ -41,27 +41,27 @@ fn double_bookings(warnings: Warnings) -> List<(Text, Set<Edit>)> {
 }
 
 test "a slot is double-booked while two talks stand in it, whichever logs have them" {
-  var journal = journal_of([[a, b], [b]])
-  expect double_bookings(journal.warnings()) == [("09:00", Set.of([a, b]))]
+  var journal = journal_of([[a(), b()], [b()]])
+  expect double_bookings(journal.warnings()) == [("09:00", Set.of([a(), b()]))]
   expect journal.warnings_about(each("a", "b")) == journal.warnings()
 
-  journal.append(1, [Edit { ..b, time: 5, slot: each(none, some("10:00")) }])
+  journal.append(1, [Edit { ..b(), time: 5, slot: each(none, some("10:00")) }])
   expect double_bookings(journal.warnings()) == []
 }
 
 test "an edit that comes too late to stand books nothing, and canceled talks share no slot" {
-  canceled = [Edit { ..b, time: 5, slot: none }, Edit { ..c, slot: none }]
-  expect double_bookings(journal_of([[a], canceled, [b]]).warnings()) == []
+  canceled = [Edit { ..b(), time: 5, slot: none }, Edit { ..c(), slot: none }]
+  expect double_bookings(journal_of([[a()], canceled, [b()]]).warnings()) == []
 }
 
 test "a talk's warnings leave out the other slots" {
-  journal = journal_of([[a, b, Edit { ..c, slot: "10:00" }]])
+  journal = journal_of([[a(), b(), Edit { ..c(), slot: "10:00" }]])
   expect journal.warnings_about("c") == Warnings {}
 }
 
 test "an overruled edit that two replicas accepted is listed once, and only for its own talk" {
-  bobs = Edit { ..a, time: 5, organizer: "bob", slot: none }
-  journal = journal_of([[a, b], [bobs, a]])
-  expect journal.warnings() == Warnings { overruled: [a] } == journal.warnings_about("a")
+  bobs = Edit { ..a(), time: 5, organizer: "bob", slot: none }
+  journal = journal_of([[a(), b()], [bobs, a()]])
+  expect journal.warnings() == Warnings { overruled: [a()] } == journal.warnings_about("a")
   expect journal.warnings_about("b") == Warnings {}
 }

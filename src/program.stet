@@ -6,8 +6,15 @@
 // of an edit ranks the same, however late it arrives and however many replicas accept it.
 //
 // `seen` has the edits of this talk that its organizer had seen when they first asked for it. It
-// can leave out any that were cleared already.
-pub data Edit { time: Int, organizer: Text, talk: Text, slot: Text?, seen: List<Stamp> = [] }
+// can leave out any that were cleared already. There can be thousands, so the copies of an edit
+// share them.
+pub data Edit {
+  time: Int,
+  organizer: Text,
+  talk: Text,
+  slot: Text?,
+  seen: Frozen<List<Stamp>> = Frozen.of([]),
+}
 
 // An edit's time and organizer. That names it, since a device never gives two edits the same time.
 pub type Stamp = (Int, Text)
@@ -23,7 +30,7 @@ pub fn Edit.replaces(self, other: Edit) -> Bool {
 
   if @time != other.time { return @time > other.time }
   if @organizer != other.organizer { return @organizer > other.organizer }
-  if @slot == other.slot { return @seen > other.seen }
+  if @slot == other.slot { return @seen.value > other.seen.value }
   slot = @slot else return false
   other_slot = other.slot else return true
   slot > other_slot

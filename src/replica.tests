@@ -2,8 +2,11 @@ import ./message { Action, Outcome }
 import ./program { Edit }
 import ./warnings { Warnings }
 
-const keynote = Edit { time: 1, organizer: "ann", talk: "keynote", slot: "09:00" }
-const moved = Edit { ..keynote, time: 2, slot: "10:00" }
+fn keynote() -> Edit {
+  Edit { time: 1, organizer: "ann", talk: "keynote", slot: "09:00" }
+}
+
+fn moved() -> Edit { Edit { ..keynote(), time: 2, slot: "10:00" } }
 
 fn replica_with(id: Size, logs: [List<Edit>]) -> Replica {
   var journal = Journal(logs.size)
@@ -27,37 +30,37 @@ fn reply(from: Size, request: Request, outcome: Outcome) -> Message {
 
 test "an edit is on disk when it's confirmed, and is logged once if it comes twice" {
   var replica = empty_replica(1)
-  request = asking(:change(keynote), [])
+  request = asking(:change(keynote()), [])
   for _ in 0..2 {
     expect replica.receive_request(request, 0s)
-      == [reply(1, request, served(:confirmed(keynote, none, Warnings {}), [0, 1, 0]))]
-    expect replica.journal.logs == [[], [keynote], []]
+      == [reply(1, request, served(:confirmed(keynote(), none, Warnings {}), [0, 1, 0]))]
+    expect replica.journal.logs == [[], [keynote()], []]
   }
 }
 
 test "a late copy of an old edit doesn't undo a newer one" {
-  var replica = replica_with(1, [[keynote, moved], [], []])
-  _ = replica.receive_request(asking(:change(keynote), []), 0s)
-  expect replica.journal.program.latest.values() == [moved]
+  var replica = replica_with(1, [[keynote(), moved()], [], []])
+  _ = replica.receive_request(asking(:change(keynote()), []), 0s)
+  expect replica.journal.program.latest.values() == [moved()]
 }
 
 test "a confirmation names an edit that came in while its request was waiting" {
   var replica = empty_replica(1)
-  request = asking(:change(keynote), [1, 0, 0])
-  bobs = Edit { ..moved, organizer: "bob" }
-  warnings = Warnings { overruled: [keynote] }
+  request = asking(:change(keynote()), [1, 0, 0])
+  bobs = Edit { ..moved(), organizer: "bob" }
+  warnings = Warnings { overruled: [keynote()] }
   _ = replica.receive_request(request, 0s)
   expect replica.receive_batch(Batch { after: Token {}, logs: [[bobs], [], []] })
-    == [reply(1, request, served(:confirmed(keynote, bobs, warnings), [1, 1, 0]))]
+    == [reply(1, request, served(:confirmed(keynote(), bobs, warnings), [1, 1, 0]))]
 }
 
 test "a replica that's behind asks its peers, and answers once it has all that the token names" {
-  peer = replica_with(2, [[keynote, moved], [], []])
+  peer = replica_with(2, [[keynote(), moved()], [], []])
   var replica = empty_replica(1)
   request = asking(:view, [2, 0, 0])
   nothing = Token { counts: [0, 0, 0] }
   expect replica.receive_request(request, 0s) == [:pull(1, 0, nothing), :pull(1, 2, nothing)]
-  expect replica.receive_batch(Batch { after: nothing, logs: [[keynote], [], []] }) == []
+  expect replica.receive_batch(Batch { after: nothing, logs: [[keynote()], [], []] }) == []
 
   [:batch(2, 1, batch)] = peer.receive_pull(1, nothing) else panic("the peer sent no batch")
   expect replica.receive_batch(batch)
@@ -66,11 +69,11 @@ test "a replica that's behind asks its peers, and answers once it has all that t
 }
 
 test "a lookup has just its talk and its warnings, and a token for all that the replica holds" {
-  bobs = Edit { ..moved, organizer: "bob", slot: each(none, some("10:00")) }
+  bobs = Edit { ..moved(), organizer: "bob", slot: each(none, some("10:00")) }
   lunch = Edit { time: 3, organizer: "cy", talk: "lunch", slot: "12:00" }
-  var replica = replica_with(1, [[keynote], [bobs], [lunch]])
+  var replica = replica_with(1, [[keynote()], [bobs], [lunch]])
   for answer in [
-    Answer.looked_up("keynote", bobs, Warnings { overruled: [keynote] }),
+    Answer.looked_up("keynote", bobs, Warnings { overruled: [keynote()] }),
     Answer.looked_up("lunch", lunch, Warnings {}),
     Answer.looked_up("Keynote", none, Warnings {}),
   ] {
@@ -82,20 +85,20 @@ test "a lookup has just its talk and its warnings, and a token for all that the 
 
 test "a replica that can't catch up says so once, and doesn't make the edit afterward" {
   var replica = empty_replica(1)
-  request = asking(:change(moved), [1, 0, 0])
+  request = asking(:change(moved()), [1, 0, 0])
   for now in [0s, 500ms] { _ = replica.receive_request(request, now) }
   expect replica.tick(799ms) == []
   expect replica.tick(800ms) == [reply(1, request, :not_yet)]
 
-  expect replica.receive_batch(Batch { after: Token {}, logs: [[keynote], [], []] }) == []
-  expect replica.journal.logs == [[keynote], [], []]
+  expect replica.receive_batch(Batch { after: Token {}, logs: [[keynote()], [], []] }) == []
+  expect replica.journal.logs == [[keynote()], [], []]
 }
 
 test "a restart keeps the journal, and forgets who was waiting" {
-  var replica = replica_with(0, [[keynote], []])
+  var replica = replica_with(0, [[keynote()], []])
   _ = replica.receive_request(asking(:view, [1, 1]), 0s)
   replica.restart(5s)
-  expect replica.journal.program.latest.values() == [keynote]
+  expect replica.journal.program.latest.values() == [keynote()]
   expect replica.tick(5.9s) == []
 }
 
@@ -106,7 +109,7 @@ test "a token that names a replica outside the cluster is never served" {
 }
 
 test "a peer that lacks nothing is sent nothing" {
-  expect replica_with(0, [[keynote], []]).receive_pull(1, Token { counts: [1, 5] }) == []
+  expect replica_with(0, [[keynote()], []]).receive_pull(1, Token { counts: [1, 5] }) == []
 }
 
 test "a replica asks each of its peers in turn" {

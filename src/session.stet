@@ -123,7 +123,7 @@ pub fn Session.change(edit self, talk: Str, slot: Text?, replica: Size, now: Dur
   claim result.action is :change(made) and clears_what_was_seen(made, @sightings)
 
   @newest_time = max(now.ms(), @newest_time + 1)
-  seen = @sightings.of_talk(talk)
+  seen = Frozen.of(@sightings.of_talk(talk))
   made = Edit { time: @newest_time, organizer: @organizer, talk, slot, seen }
   @start(:change(made), replica, now)
 }

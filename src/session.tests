@@ -98,7 +98,9 @@ test "a request that was served can't be retried" {
   expect session.retry(1, 1s) is none
 }
 
-const bobs = Edit { time: 900_000, organizer: "bob", talk: "keynote", slot: "10:00" }
+fn bobs() -> Edit {
+  Edit { time: 900_000, organizer: "bob", talk: "keynote", slot: "10:00" }
+}
 
 fn edit_in(request: Request) -> Edit {
   :change(made) = request.action else panic("a change carries its edit")
@@ -118,41 +120,44 @@ fn Session.confirm(edit self, talk: Str, later: Edit?, warnings: Warnings = Warn
 test "edits say what their organizer had read of that talk, until one is confirmed" {
   var session = Session(0, "ann")
   request = session.view(0, 0s)
-  expect session.hear(showing(request, [Edit { ..bobs, slot: each(none, some("10:00")) }]))
-  expect session.next_edit("panel").seen == []
-  for _ in 0..2 { expect session.next_edit("keynote").seen == [bobs.stamp()] }
+  expect session.hear(showing(request, [Edit { ..bobs(), slot: each(none, some("10:00")) }]))
+  expect session.next_edit("panel").seen.value == []
+  for _ in 0..2 {
+    expect session.next_edit("keynote").seen.value == [bobs().stamp()]
+  }
+
   session.confirm("keynote", none)
-  expect session.next_edit("keynote").seen == []
+  expect session.next_edit("keynote").seen.value == []
 }
 
 test "an answer that's ignored shows the organizer nothing" {
   var session = Session(0, "ann")
   abandoned = session.view(0, 0s)
   _ = session.view(0, 0s)
-  expect not session.hear(showing(abandoned, [bobs]))
-  expect session.next_edit("keynote").seen == []
+  expect not session.hear(showing(abandoned, [bobs()]))
+  expect session.next_edit("keynote").seen.value == []
 }
 
 test "the later edit in a confirmation has been seen" {
   var session = Session(0, "ann")
-  session.confirm("keynote", bobs)
-  expect session.next_edit("keynote").seen == [bobs.stamp()]
+  session.confirm("keynote", bobs())
+  expect session.next_edit("keynote").seen.value == [bobs().stamp()]
 }
 
 test "an edit in a double booking has been seen, and is replaced whatever the clock says" {
   var session = Session(0, "ann"), booking = Booking()
-  booking.add(Place { origin: 0, at: 0 }, bobs)
+  booking.add(Place { origin: 0, at: 0 }, bobs())
   warnings = Warnings { double_booked: Map.of_pairs([("10:00", booking)]) }
   for talk in ["panel", "demos"] { session.confirm(talk, none, warnings) }
   made = session.next_edit("keynote")
-  expect made.seen == [bobs.stamp()] and made.replaces(bobs)
+  expect made.seen.value == [bobs().stamp()] and made.replaces(bobs())
 }
 
 test "an overruled edit has been seen, and is replaced whatever the clock says" {
   var session = Session(0, "ann")
-  session.confirm("keynote", none, Warnings { overruled: [bobs] })
+  session.confirm("keynote", none, Warnings { overruled: [bobs()] })
   made = session.next_edit("keynote")
-  expect made.seen == [bobs.stamp()] and made.replaces(bobs)
+  expect made.seen.value == [bobs().stamp()] and made.replaces(bobs())
 }
 
 fn Session.be_told(edit self, talk: Str, standing: Edit?, warnings: Warnings = Warnings {}) {
@@ -163,8 +168,8 @@ fn Session.be_told(edit self, talk: Str, standing: Edit?, warnings: Warnings = W
 
 test "an edit that was looked up has been seen, and is replaced whatever the clock says" {
   var session = Session(0, "ann")
-  cys = Edit { ..bobs, time: 5, organizer: "cy" }
-  standing = Edit { ..bobs, slot: each(none, some("11:00")) }
+  cys = Edit { ..bobs(), time: 5, organizer: "cy" }
+  standing = Edit { ..bobs(), slot: each(none, some("11:00")) }
 
   // Looking again doesn't make the next edit carry more, and looking elsewhere forgets nothing.
   for _ in 0..3 {
@@ -174,16 +179,16 @@ test "an edit that was looked up has been seen, and is replaced whatever the clo
   session.be_told("panel", none)
 
   made = session.next_edit("keynote")
-  expect made.seen == [cys.stamp(), bobs.stamp()] and made.replaces(standing)
+  expect made.seen.value == [cys.stamp(), bobs().stamp()] and made.replaces(standing)
 }
 
 test "of the edits seen in double bookings, only each organizer's latest is carried" {
   var session = Session(0, "ann")
   for at, organizer in ["dee", "bob", "cy", "bob", "cy"] {
     var booking = Booking()
-    booking.add(Place { origin: 2, at }, Edit { ..bobs, time: at, organizer })
+    booking.add(Place { origin: 2, at }, Edit { ..bobs(), time: at, organizer })
     session.be_told("panel", none, Warnings { double_booked: Map.of_pairs([("10:00", booking)]) })
   }
 
-  expect session.next_edit("keynote").seen == [(0, "dee"), (3, "bob"), (4, "cy")]
+  expect session.next_edit("keynote").seen.value == [(0, "dee"), (3, "bob"), (4, "cy")]
 }

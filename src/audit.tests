@@ -1,15 +1,16 @@
 import ./booking { Booking, Place }
+import ./program { Details }
 
 fn first() -> Edit {
-  Edit { time: 1, organizer: "bob", talk: "keynote", slot: "09:00" }
+  Frozen.of(Details { time: 1, organizer: "bob", talk: "keynote", slot: "09:00" })
 }
 
 fn second() -> Edit {
-  Edit { time: 2, organizer: "ann", talk: "keynote", slot: "10:00" }
+  Frozen.of(Details { time: 2, organizer: "ann", talk: "keynote", slot: "10:00" })
 }
 
 fn third() -> Edit {
-  Edit { time: 3, organizer: "bob", talk: "keynote", slot: none }
+  Frozen.of(Details { time: 3, organizer: "bob", talk: "keynote", slot: none })
 }
 
 fn audit_of(edits: [Edit]) -> Audit {
@@ -117,9 +118,9 @@ test "an edit that's altered in any way is caught, even after the real one was r
   var audit = audit_of([first()])
   expect audit.shown("ann", showing(first())) == []
   altered = each(
-    Edit { ..first(), organizer: "cy" },
-    Edit { ..first(), slot: none },
-    Edit { ..first(), seen: Frozen.of([second().stamp()]) },
+    Frozen.of(Details { ..first().value, organizer: "cy" }),
+    Frozen.of(Details { ..first().value, slot: none }),
+    Frozen.of(Details { ..first().value, seen: Frozen.of([second().stamp()]) }),
   )
   expect audit.shown("ann", showing(altered))
     == broke("ann", :nothing_made_up) + broke("ann", :never_older)
@@ -159,7 +160,7 @@ test "an overruled edit has to be warned of once, and no other edit may be" {
   held = [second(), first(), first()]
   expect audit.check(held, Warnings { overruled: [first()] }, about) == []
   expect audit.check(held, Warnings {}, about) == broke("hall", :every_warning)
-  extra = each(first(), second(), third(), Edit { ..first(), time: 9 })
+  extra = each(first(), second(), third(), Frozen.of(Details { ..first().value, time: 9 }))
   expect audit.check(held, Warnings { overruled: [first(), extra] }, about)
     == broke("hall", :true_warnings)
 }
@@ -177,7 +178,11 @@ test "an edit is only cleared if it was seen before the later one was made" {
 }
 
 fn talks_at_nine(count: Int) -> List<Edit> {
-  List.filled_by(count, at => Edit { ..first(), time: at + 1, talk: "talk{at}" })
+  List.filled_by(count, at => Frozen.of(Details {
+    ..first().value,
+    time: at + 1,
+    talk: "talk{at}",
+  }))
 }
 
 test "a double booking has to name just the edits that stand in its slot, however many" {
@@ -197,21 +202,21 @@ test "a double booking has to name just the edits that stand in its slot, howeve
 }
 
 test "a confirmation may not warn of another talk" {
-  lunch = Edit { time: 3, organizer: "cy", talk: "lunch", slot: "12:00" }
+  lunch = Frozen.of(Details { time: 3, organizer: "cy", talk: "lunch", slot: "12:00" })
   var audit = audit_of([first(), second(), lunch])
   expect audit.check([first(), second(), lunch], Warnings { overruled: [first()] }, "lunch")
     == broke("hall", :true_warnings)
 }
 
 test "a lookup has to give the edit of its talk that stands at that replica" {
-  lunch = Edit { time: 4, organizer: "cy", talk: "lunch", slot: "12:00" }
+  lunch = Frozen.of(Details { time: 4, organizer: "cy", talk: "lunch", slot: "12:00" })
   var audit = audit_of([first(), second(), third(), lunch])
   audit.follow(0, [[second(), first(), lunch]], Token { counts: [3] })
   audit.follow(1, [[]], Token { counts: [0] })
   expect audit.gave(0, "hall", "keynote", second()) == []
   expect audit.gave(1, "annex", "keynote", none) == []
 
-  wrong = each(first(), third(), lunch, Edit { ..second(), time: 9 })
+  wrong = each(first(), third(), lunch, Frozen.of(Details { ..second().value, time: 9 }))
   expect audit.gave(0, "hall", "keynote", each(none, some(wrong))) == broke("hall", :true_lookups)
   expect audit.gave(1, "annex", "keynote", wrong) == broke("annex", :true_lookups)
 }

@@ -1,5 +1,12 @@
+import ./program { Details }
+
 fn talk_at(place: Place) -> Edit {
-  Edit { time: place.at, organizer: "ann", talk: "{place.origin}/{place.at}", slot: "09:00" }
+  Frozen.of(Details {
+    time: place.at,
+    organizer: "ann",
+    talk: "{place.origin}/{place.at}",
+    slot: "09:00",
+  })
 }
 
 // These are on both sides of the edges of pages.

@@ -6,9 +6,9 @@
 // of an edit ranks the same, however late it arrives and however many replicas accept it.
 //
 // `seen` has the edits of this talk that its organizer had seen when they first asked for it. It
-// can leave out any that were cleared already. There can be thousands, so the copies of an edit
-// share them.
-pub data Edit {
+// can leave out any that were cleared already. There can be thousands, and because they're frozen,
+// comparing an edit with itself doesn't go through them.
+pub data Details {
   time: Int,
   organizer: Text,
   talk: Text,
@@ -16,13 +16,16 @@ pub data Edit {
   seen: Frozen<List<Stamp>> = Frozen.of([]),
 }
 
+// An edit never changes once it's made, so logs, programs and answers all share one copy of it.
+pub type Edit = Frozen<Details>
+
 // An edit's time and organizer. That names it, since a device never gives two edits the same time.
 pub type Stamp = (Int, Text)
 
-pub fn Edit.stamp(self) -> Stamp { (@time, @organizer) }
+pub fn Details.stamp(self) -> Stamp { (@time, @organizer) }
 
 // The later edit of a talk wins. The other fields break ties, the same way on every replica.
-pub fn Edit.replaces(self, other: Edit) -> Bool {
+pub fn Details.replaces(self, other: Edit) -> Bool {
   claim if @time != other.time { result == (@time > other.time) }
   claim if @time == other.time and @organizer != other.organizer {
     result == (@organizer > other.organizer)

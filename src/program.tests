@@ -5,7 +5,7 @@ fn program_of(edits: [Edit]) -> Program {
 }
 
 fn keynote(time: Int, organizer: Str, slot: Text?) -> Edit {
-  Edit { time, organizer, talk: "keynote", slot }
+  Frozen.of(Details { time, organizer, talk: "keynote", slot })
 }
 
 fn expect_winner(winner: Edit, loser: Edit) {
@@ -30,12 +30,12 @@ test "an older edit doesn't bring a canceled talk back, but a newer one does" {
 type Word = one | two
 
 test "neither order nor repeats change the program" (drawn: List<(Word, Word, Word, Word?)>) {
-  edits = drawn.map(((time, organizer, talk, slot)) => Edit {
+  edits = drawn.map(((time, organizer, talk, slot)) => Frozen.of(Details {
     time: Int(time),
     organizer: organizer.name,
     talk: talk.name,
     slot: slot.map(word => "{word.name}"),
-  })
+  }))
 
   expect program_of(edits) == program_of(edits.reversed() + edits)
 }

@@ -1,12 +1,14 @@
 import ./message { Action, Outcome }
-import ./program { Edit }
+import ./program { Details, Edit }
 import ./warnings { Warnings }
 
 fn keynote() -> Edit {
-  Edit { time: 1, organizer: "ann", talk: "keynote", slot: "09:00" }
+  Frozen.of(Details { time: 1, organizer: "ann", talk: "keynote", slot: "09:00" })
 }
 
-fn moved() -> Edit { Edit { ..keynote(), time: 2, slot: "10:00" } }
+fn moved() -> Edit {
+  Frozen.of(Details { ..keynote().value, time: 2, slot: "10:00" })
+}
 
 fn replica_with(id: Size, logs: [List<Edit>]) -> Replica {
   var journal = Journal(logs.size)
@@ -47,7 +49,7 @@ test "a late copy of an old edit doesn't undo a newer one" {
 test "a confirmation names an edit that came in while its request was waiting" {
   var replica = empty_replica(1)
   request = asking(:change(keynote()), [1, 0, 0])
-  bobs = Edit { ..moved(), organizer: "bob" }
+  bobs = Frozen.of(Details { ..moved().value, organizer: "bob" })
   warnings = Warnings { overruled: [keynote()] }
   _ = replica.receive_request(request, 0s)
   expect replica.receive_batch(Batch { after: Token {}, logs: [[bobs], [], []] })
@@ -69,8 +71,8 @@ test "a replica that's behind asks its peers, and answers once it has all that t
 }
 
 test "a lookup has just its talk and its warnings, and a token for all that the replica holds" {
-  bobs = Edit { ..moved(), organizer: "bob", slot: each(none, some("10:00")) }
-  lunch = Edit { time: 3, organizer: "cy", talk: "lunch", slot: "12:00" }
+  bobs = Frozen.of(Details { ..moved().value, organizer: "bob", slot: each(none, some("10:00")) })
+  lunch = Frozen.of(Details { time: 3, organizer: "cy", talk: "lunch", slot: "12:00" })
   var replica = replica_with(1, [[keynote()], [bobs], [lunch]])
   for answer in [
     Answer.looked_up("keynote", bobs, Warnings { overruled: [keynote()] }),

@@ -2,7 +2,7 @@
 import ./booking { Place }
 import ./journal { Logs, extends, has_edit, holds, is_at }
 import ./message { Answer, answers_name_only_what_is_held, is_answer_from, names }
-import ./program { Edit, Stamp }
+import ./program { Details, Edit, Stamp }
 import ./token { Token }
 import ./warnings { Told, are_due, is_booking_of, is_cleared, stands }
 
@@ -105,7 +105,7 @@ pub fn Sightings.note(
 
   var named = List<Edit>()
   match answer {
-    :looked_up(talk, given, warnings) | :confirmed(Edit { talk, .. }, given, warnings) => {
+    :looked_up(talk, given, warnings) | :confirmed(Details { talk, .. }, given, warnings) => {
       @stamps.swap_remove(talk)
       named = warnings.news(@told)
       forget_superseded(edit @stamps, named)

@@ -50,8 +50,8 @@ pub spec fn clears(later: Edit, earlier: Edit) -> Bool {
 }
 
 // The winning edit of each talk. A cancellation is kept, or an older edit could bring its talk
-// back.
-pub type Program { pub readonly latest: Map<Text, Edit> }
+// back. Answers share these with their replica, until its program changes.
+pub type Program { pub readonly latest: Frozen<Map<Text, Edit>> }
   claim every talk, winner in @latest { winner.talk == talk }
 
 // Whether the program has this edit, or a later one that replaced it.
@@ -59,7 +59,7 @@ pub spec fn shows(program: Program, change: Edit) -> Bool {
   program.latest.get(change.talk) is some(winner) and (winner == change or winner.replaces(change))
 }
 
-pub fn Program.new() -> Program { Program { latest: Map() } }
+pub fn Program.new() -> Program { Program { latest: Frozen.of(Map<Text, Edit>()) } }
 
 pub fn Program.apply(edit self, change: Edit) {
   claim shows(self, change)
@@ -72,5 +72,5 @@ pub fn Program.apply(edit self, change: Edit) {
   claim every talk, winner in @latest { winner == change or (old @latest).get(talk) == winner }
 
   if @latest.get(change.talk) is some(winner) and not change.replaces(winner) { return }
-  @latest[change.talk] = change
+  @latest.edit_value(latest => { latest[change.talk] = change })
 }

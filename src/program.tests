@@ -39,3 +39,11 @@ test "neither order nor repeats change the program" (drawn: List<(Word, Word, Wo
 
   expect program_of(edits) == program_of(edits.reversed() + edits)
 }
+
+test "a copy of a program doesn't change with it" {
+  first = keynote(1, "ann", "09:00")
+  var program = program_of([first])
+  snapshot = copy program
+  program.apply(keynote(2, "bob", none))
+  expect snapshot.latest.values() == [first] and program != snapshot
+}

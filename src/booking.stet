@@ -36,6 +36,8 @@ pub fn Booking.new() -> Booking {
 
 pub fn Booking.size(self) -> Int { @pages.map((_, page) => page.size).sum() }
 
+pub fn Booking.is_empty(self) -> Bool { @pages.is_empty() }
+
 pub fn Booking.add(edit self, place: Place, change: Edit) {
   claim has_at(self, place, change)
   claim every other: Place {
@@ -69,6 +71,25 @@ pub fn Booking.has_other_than(self, talk: Str) -> Bool {
   }
 
   @pages.any((_, page) => page.any((_, change) => change.talk != talk))
+}
+
+pub fn Booking.is_double(self) -> Bool {
+  claim every change: Edit {
+    if books(self, change) { result == @has_other_than(change.talk) }
+  }
+
+  claim if result {
+    any change: Edit { books(self, change) }
+  }
+
+  for start, page in @pages {
+    for at, change in page {
+      prove has_at(self, Place { ..start, at }, change)
+      return @has_other_than(change.talk)
+    }
+  }
+
+  false
 }
 
 pub fn Booking.edits(self) -> List<Edit> {

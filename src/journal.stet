@@ -20,7 +20,8 @@ pub type Journal {
   // search.
   pub readonly edits: Map<Edit, Place> = Map(),
 
-  // The program's edits again, by slot.
+  // The program's edits again, by slot. An empty slot is dropped, since a read goes through them
+  // all.
   slots: Map<Text, Booking> = Map(),
 
   // For each talk, which of its edits haven't been cleared.
@@ -147,7 +148,10 @@ fn Journal.push(edit self, origin: Size, change: Edit) {
 
   if @program.latest.get(change.talk) is some(standing) {
     if not change.replaces(standing) { return }
-    if standing.slot is some(slot) { @slots[slot].remove(@edits[standing]) }
+    if standing.slot is some(slot) {
+      @slots[slot].remove(@edits[standing])
+      if @slots[slot].is_empty() { @slots.swap_remove(slot) }
+    }
   }
 
   @program.apply(change)
@@ -158,69 +162,40 @@ pub fn Journal.warnings(self) -> Warnings {
   claim are_due(result, none, @logs)
 
   proof the_program_is_what_stands(self)
+  proof indexes_are_true(self)
   var found = Warnings {}
-  for _, standing in @program.latest {
-    invariant every change: Edit {
-      found.overruled.has(change)
-        == (not _rest.has(change.talk) and is_overruled_unseen(change, @logs))
-    }
-
-    invariant every slot: Text {
-      found.double_booked.has(slot) == any change: Edit {
-        not _rest.has(change.talk) and change.slot == slot and is_double_booked(change, @logs)
-      }
-    }
-
-    invariant every slot, booking in found.double_booked { is_booking_of(booking, slot, @logs) }
-
-    @add_warnings(standing, edit found)
+  for talk, dispute in @disputes {
+    if dispute.uncleared.size > 1 { found.overruled += @overruled_unseen(talk) }
   }
 
+  found.double_booked = @slots.filter((_, booking) => booking.is_double())
   found
 }
 
 pub fn Journal.warnings_about(self, talk: Str) -> Warnings {
   claim are_due(result, copy talk, @logs)
 
-  var found = Warnings {}
-  if @program.latest.get(talk) is some(standing) { @add_warnings(standing, edit found) }
+  proof the_program_is_what_stands(self)
+  proof indexes_are_true(self)
+  standing = @program.latest.get(talk) else return Warnings {}
+  var found = Warnings { overruled: @overruled_unseen(talk) }
+  if standing.slot is some(slot) and @slots[slot].has_other_than(talk) {
+    found.double_booked[slot] = @slots[slot]
+  }
+
   found
 }
 
-// Adds the warnings about the talk for which this edit stands.
-fn Journal.add_warnings(self, standing: Edit, edit found: Warnings) {
-  proved require @program.latest.get(standing.talk) == standing
-  proved require every slot, booking in found.double_booked { is_booking_of(booking, slot, @logs) }
-  claim every slot, booking in found.double_booked { is_booking_of(booking, slot, @logs) }
+fn Journal.overruled_unseen(self, talk: Str) -> List<Edit> {
+  proved require @program.latest.has(talk)
   claim every change: Edit {
-    found.overruled.has(change)
-      == ((old found).overruled.has(change)
-        or (change.talk == standing.talk and is_overruled_unseen(change, @logs)))
-  }
-
-  claim every slot: Text {
-    found.double_booked.has(slot)
-      == ((old found).double_booked.has(slot)
-        or (standing.slot == slot and is_double_booked(standing, @logs)))
+    result.has(change) == (change.talk == talk and is_overruled_unseen(change, @logs))
   }
 
   proof the_program_is_what_stands(self)
   proof indexes_are_true(self)
-  spec uncleared = @disputes[standing.talk].uncleared
-
-  for at, change in @disputes[standing.talk].uncleared {
-    invariant every other: Edit {
-      found.overruled.has(other)
-        == ((old found).overruled.has(other) or (uncleared[..at].has(other) and other != standing))
-    }
-
-    if change != standing { found.overruled.push(change) }
-  }
-
-  slot = standing.slot else return
-  if not found.double_booked.has(slot) and @slots[slot].has_other_than(standing.talk) {
-    found.double_booked[slot] = @slots[slot]
-  }
+  standing = @program.latest[talk]
+  @disputes[talk].uncleared.filter(change => change != standing)
 }
 
 // The edits here that a replica with this token lacks.

@@ -1,6 +1,7 @@
 // Checks a run against the spec's promises, from the outside. It sees only what organizers did and
 // were told, and for warnings and lookups, which edits a replica held. It knows nothing of how
 // replicas rank edits: here, one edit is later than another if it was made later in the run.
+import ./booking { Booking }
 import ./program { Edit, Program }
 import ./token { Token }
 import ./warnings { Told, Warnings }

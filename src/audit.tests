@@ -201,6 +201,21 @@ test "a double booking has to name just the edits that stand in its slot, howeve
   expect audit.check(held, double_booked("09:00", held[1..] + [stray]), about) == [untrue]
 }
 
+test "a double booking that was right is caught once its slot has changed" {
+  edits = talks_at_nine(3)
+  newer = Frozen.of(Details { ..first().value, time: 4, talk: each("talk1", "talk3") })
+  var audit = audit_of(edits + [newer])
+  warnings = double_booked("09:00", edits)
+  for _ in 0..2 { expect audit.check(edits, warnings) == [] }
+
+  promise: Promise = if newer.talk == "talk1" { :true_warnings } else { :every_warning }
+  about: Str? = each(none, some("talk0"))
+  for _ in 0..2 {
+    expect audit.check(edits + [newer], warnings, about)
+      == [Violation { who: "hall", promise, subject: "09:00" }]
+  }
+}
+
 test "a confirmation may not warn of another talk" {
   lunch = Frozen.of(Details { time: 3, organizer: "cy", talk: "lunch", slot: "12:00" })
   var audit = audit_of([first(), second(), lunch])

@@ -21,6 +21,9 @@ type Ledger {
 
   // How far each slot's double booking has been checked.
   checked: Told = Map(),
+
+  // Each double booking that was right in full in a read, until a talk enters or leaves its slot.
+  found_right: Map<Text, Booking> = Map(),
 }
 
 // Moves a replica's ledger on to the edits that the token counts in its logs.
@@ -81,6 +84,7 @@ fn Ledger.take_in(edit self, position: Int, record: Record) {
 // An empty slot is forgotten, since each read's check goes through them all.
 fn Ledger.count_in(edit self, slot: Text?, talks: Int) {
   text = slot else return
+  @found_right.swap_remove(text)
   @slot_sizes.get_or_insert(text, 0) += talks
   if @slot_sizes[text] == 0 { @slot_sizes.swap_remove(text) }
 }
@@ -132,7 +136,7 @@ fn Ledger.check_overruled(
 }
 
 fn Ledger.check_double_booked(
-  self,
+  edit self,
   replica: Str,
   warnings: Warnings,
   about: Str?,
@@ -148,6 +152,11 @@ fn Ledger.check_double_booked(
   }
 
   for slot, booking in warnings.double_booked {
+    if due.has(slot) and @found_right.get(slot) == booking {
+      due.swap_remove(slot)
+      continue
+    }
+
     in_full = about is none or booking.size() <= small_booking
     named = if not in_full and @checked.get(slot) is some(token) {
       booking.edits_after(token)
@@ -157,6 +166,8 @@ fn Ledger.check_double_booked(
 
     if not due.has(slot) or booking.size() > due[slot] or not @all_stand_in(slot, named, record) {
       untrue.push(slot)
+    } else if about is none and booking.size() == due[slot] {
+      @found_right[slot] = booking
     }
 
     if due.get(slot) is some(size) and booking.size() >= size { due.swap_remove(slot) }

@@ -125,20 +125,36 @@ pub fn Audit.named(edit self, organizer: Str, edits: [Edit]) {
 }
 
 pub fn Audit.shown(edit self, organizer: Str, program: Program) -> List<Violation> {
-  versions = @versions_in(program)
-  made_up = program.latest.keys().filter(talk => not versions.has(talk))
-  unwritten = talks_behind(versions, @confirmed_to.get_or_insert(organizer, Map()))
-
-  edit already_read = @read_by.get_or_insert(organizer, Map())
-  older = talks_behind(versions, already_read)
-  for talk, position in versions {
-    raise(edit already_read, talk, position)
-    @record.see(organizer, position)
+  is_up_to_date = @note_read(organizer, program)
+  already_read = @read_by[organizer]
+  edit own = @confirmed_to.get_or_insert(organizer, Map())
+  if is_up_to_date {
+    return violations(organizer, :own_edits, talks_behind(already_read, own))
   }
 
+  versions = @record.versions_in(program)
+  made_up = program.latest.keys().filter(talk => not versions.has(talk))
   violations(organizer, :nothing_made_up, made_up)
-    + violations(organizer, :own_edits, unwritten)
-    + violations(organizer, :never_older, older)
+    + violations(organizer, :own_edits, talks_behind(versions, own))
+    + violations(organizer, :never_older, talks_behind(versions, already_read))
+}
+
+// Adds the program to what the organizer has read, and returns whether the two are then the same.
+fn Audit.note_read(edit self, organizer: Str, program: Program) -> Bool {
+  edit already_read = @read_by.get_or_insert(organizer, Map())
+  var same = 0
+  for talk, change in program.latest {
+    // Most talks are as they were at the last read.
+    if already_read.get(talk) is some(last) and @record.edit_at(last) == change {
+      same += 1
+    } else if @record.position_of(change) is some(position) {
+      raise(edit already_read, talk, position)
+      @record.see(organizer, position)
+      if already_read[talk] == position { same += 1 }
+    }
+  }
+
+  same == program.latest.size == already_read.size
 }
 
 // Checks one replica's program after the network has settled.
@@ -146,15 +162,15 @@ pub fn Audit.settled(self, replica: Str, program: Program, first: Program) -> Li
   var talks = Set.of(first.latest.keys())
   talks.extend(program.latest.keys())
   different = talks.keys().filter(talk => program.latest.get(talk) != first.latest.get(talk))
-  forgotten = talks_behind(@versions_in(program), @confirmed_to_anyone)
+  forgotten = talks_behind(@record.versions_in(program), @confirmed_to_anyone)
   violations(replica, :agreement, different) + violations(replica, :not_forgotten, forgotten)
 }
 
 // Leaves out any edit that nobody made.
-fn Audit.versions_in(self, program: Program) -> Versions {
+fn Record.versions_in(self, program: Program) -> Versions {
   var versions = Versions()
   for talk, change in program.latest {
-    if @record.position_of(change) is some(position) { versions[talk] = position }
+    if @position_of(change) is some(position) { versions[talk] = position }
   }
 
   versions

@@ -2,7 +2,7 @@
 import ./booking { Place }
 import ./journal { Logs, extends, has_edit, holds, is_at }
 import ./message { Answer, answers_name_only_what_is_held, is_answer_from, names }
-import ./program { Details, Edit, Stamp }
+import ./program { Details, Edit, Program, Stamp }
 import ./token { Token }
 import ./warnings { Told, are_due, is_booking_of, is_cleared, stands }
 
@@ -111,10 +111,12 @@ pub fn Sightings.note(
       forget_superseded(edit @stamps, named)
       if given is some(standing) { named.push(standing) }
       warnings.tell(edit @told, token)
+      add_stamps(edit @stamps, named)
     }
     :shown(program, warnings) => {
-      @stamps.clear()
       named = program.latest.values() + warnings.overruled
+      keep_standing(edit @stamps, program)
+      add_stamps(edit @stamps, warnings.overruled)
     }
   }
 
@@ -139,7 +141,6 @@ pub fn Sightings.note(
     }
   }
 
-  add_stamps(edit @stamps, named)
   @edits = proof_only(@edits + named)
   @logs = logs
   named
@@ -160,6 +161,27 @@ fn forget_superseded(edit stamps: Map<Text, List<Stamp>>, edits: [Edit]) {
   for change in edits {
     edit earlier = stamps.get(change.talk) else continue
     earlier.retain(((time, organizer)) => organizer != change.organizer or time >= change.time)
+  }
+}
+
+// Leaves each talk of the program with just its standing edit. Most have that from the last read.
+fn keep_standing(edit stamps: Map<Text, List<Stamp>>, program: Program) {
+  claim every talk: Text {
+    every stamp: Stamp {
+      has_stamp(stamps, talk, stamp)
+        == if program.latest.get(talk) is some(standing) {
+          stamp == standing.stamp()
+        } else {
+          has_stamp(old stamps, talk, stamp)
+        }
+    }
+  }
+
+  for talk, standing in program.latest {
+    is_unchanged = stamps.get(talk) is some([(time, organizer)])
+      and time == standing.time
+      and organizer == standing.organizer
+    if not is_unchanged { stamps[talk] = [standing.stamp()] }
   }
 }
 

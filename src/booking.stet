@@ -73,23 +73,17 @@ pub fn Booking.has_other_than(self, talk: Str) -> Bool {
   @pages.any((_, page) => page.any((_, change) => change.talk != talk))
 }
 
+// Whether two or more talks are here.
 pub fn Booking.is_double(self) -> Bool {
-  claim every change: Edit {
-    if books(self, change) { result == @has_other_than(change.talk) }
+  claim result == any change: Edit {
+    books(self, change) and any other: Edit { books(self, other) and other.talk != change.talk }
   }
 
-  claim if result {
-    any change: Edit { books(self, change) }
+  prove every start, page in @pages {
+    every at, change in page.value { has_at(self, Place { ..start, at }, change) }
   }
 
-  for start, page in @pages {
-    for at, change in page {
-      prove has_at(self, Place { ..start, at }, change)
-      return @has_other_than(change.talk)
-    }
-  }
-
-  false
+  @pages.any((_, page) => page.any((_, change) => @has_other_than(change.talk)))
 }
 
 pub fn Booking.edits(self) -> List<Edit> {

@@ -20,8 +20,7 @@ pub type Journal {
   // search.
   pub readonly edits: Map<Edit, Place> = Map(),
 
-  // The program's edits again, by slot. An empty slot is dropped, since a read goes through them
-  // all.
+  // The program's edits again, by slot.
   slots: Map<Text, Booking> = Map(),
 
   // For each talk, which of its edits haven't been cleared.
@@ -40,21 +39,22 @@ pub type Journal {
   claim are_slots_of(@slots, @program, @edits)
   claim are_disputes_of(@disputes, @edits)
 
+spec fn is_booked(slots: Map<Text, Booking>, slot: Text, place: Place, change: Edit) -> Bool {
+  slots.get(slot) is some(booking) and has_at(booking, place, change)
+}
+
 spec fn are_slots_of(slots: Map<Text, Booking>, program: Program, edits: Map<Edit, Place>) -> Bool {
   opaque
-  (every _, winner in program.latest {
-    if winner.slot is some(slot) { slots.has(slot) }
-  })
-    and every slot, booking in slots {
-      every place: Place {
-        every change: Edit {
-          has_at(booking, place, change)
-            == (program.latest.get(change.talk) == change
-              and change.slot == slot
-              and edits.get(change) == place)
-        }
+  every slot: Text {
+    every place: Place {
+      every change: Edit {
+        is_booked(slots, slot, place, change)
+          == (program.latest.get(change.talk) == change
+            and change.slot == slot
+            and edits.get(change) == place)
       }
     }
+  }
 }
 
 spec fn are_disputes_of(disputes: Map<Text, Dispute>, edits: Map<Edit, Place>) -> Bool {
@@ -148,14 +148,26 @@ fn Journal.push(edit self, origin: Size, change: Edit) {
 
   if @program.latest.get(change.talk) is some(standing) {
     if not change.replaces(standing) { return }
-    if standing.slot is some(slot) {
-      @slots[slot].remove(@edits[standing])
-      if @slots[slot].is_empty() { @slots.swap_remove(slot) }
-    }
+    if standing.slot is some(slot) { vacate(edit @slots, slot, @edits[standing]) }
   }
 
   @program.apply(change)
   if change.slot is some(slot) { @slots.get_or_insert(slot, Booking()).add(place, change) }
+}
+
+// A slot that's left empty is dropped, since a read goes through them all.
+fn vacate(edit slots: Map<Text, Booking>, slot: Text, place: Place) {
+  claim every other: Text {
+    every at: Place {
+      every held: Edit {
+        is_booked(slots, other, at, held)
+          == (is_booked(old slots, other, at, held) and (other != slot or at != place))
+      }
+    }
+  }
+
+  slots[slot].remove(place)
+  if slots[slot].is_empty() { slots.swap_remove(slot) }
 }
 
 pub fn Journal.warnings(self) -> Warnings {
@@ -165,10 +177,30 @@ pub fn Journal.warnings(self) -> Warnings {
   proof indexes_are_true(self)
   var found = Warnings {}
   for talk, dispute in @disputes {
+    invariant every change: Edit {
+      found.overruled.has(change)
+        == (not _rest.has(change.talk) and is_overruled_unseen(change, @logs))
+    }
+
+    // The edit that stands is never cleared, so if it's alone, none was overruled unseen.
+    prove if not dispute.uncleared.is_empty() {
+      @program.latest.get(talk) is some(standing) and dispute.uncleared.has(standing)
+    }
+
     if dispute.uncleared.size > 1 { found.overruled += @overruled_unseen(talk) }
   }
 
   found.double_booked = @slots.filter((_, booking) => booking.is_double())
+  prove every change: Edit {
+    if is_double_booked(change, @logs) {
+      change.slot is some(slot) and found.double_booked.has(slot)
+    }
+  }
+
+  prove every slot, _ in found.double_booked {
+    any change: Edit { change.slot == slot and is_double_booked(change, @logs) }
+  }
+
   found
 }
 

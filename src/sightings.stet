@@ -130,8 +130,8 @@ pub fn Sightings.note(
   }
 
   prove are_told_of(@told, @edits + named, logs) by {
-    if answer is :confirmed(made, _, warnings) {
-      prove are_due(warnings, made.talk, logs)
+    if answer is :looked_up(talk, _, warnings) | :confirmed(Details { talk, .. }, _, warnings) {
+      prove are_due(warnings, talk, logs)
       prove every slot, booking in warnings.double_booked { is_booking_of(booking, slot, logs) }
       prove every change: Edit {
         if stands(change, logs) and change.slot is some(slot) and warnings.double_booked.has(slot) {

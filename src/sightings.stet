@@ -6,6 +6,9 @@ import ./program { Details, Edit, Program, Stamp }
 import ./token { Token }
 import ./warnings { Told, are_due, is_booking_of, is_cleared, stands }
 
+// Past this many stamps for a talk, searching them at each answer costs more than carrying them.
+const worth_searching = 1000
+
 pub type Sightings {
   // For each talk, the edits that were seen and may not have been cleared yet.
   stamps: Map<Text, List<Stamp>> = Map(),
@@ -151,15 +154,19 @@ pub fn Sightings.note(
 fn forget_superseded(edit stamps: Map<Text, List<Stamp>>, edits: [Edit]) {
   claim every talk: Text {
     every stamp: Stamp {
-      has_stamp(stamps, talk, stamp)
-        == (has_stamp(old stamps, talk, stamp) and not any change in edits {
+      if has_stamp(old stamps, talk, stamp) {
+        has_stamp(stamps, talk, stamp) or any change in edits {
           change.talk == talk and change.organizer == stamp.1 and change.time > stamp.0
-        })
+        }
+      } else {
+        not has_stamp(stamps, talk, stamp)
+      }
     }
   }
 
   for change in edits {
     edit earlier = stamps.get(change.talk) else continue
+    if earlier.size > worth_searching { continue }
     earlier.retain(((time, organizer)) => organizer != change.organizer or time >= change.time)
   }
 }

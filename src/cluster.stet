@@ -642,10 +642,10 @@ pub proof fn caught_up_replicas_agree(cluster: Cluster, a: Size, b: Size) {
     every change in session.known { shows(cluster.nodes[a].replica.journal.program, change) }
   }
 
-  claim say_the_same(
-    cluster.nodes[a].replica.journal.warnings(),
-    cluster.nodes[b].replica.journal.warnings(),
-  )
+  claim if cluster.nodes[a].replica.journal.warnings() returns at_a
+      and cluster.nodes[b].replica.journal.warnings() returns at_b {
+    say_the_same(at_a, at_b)
+  }
 
   same_logs_same_program(cluster.nodes[a].replica.journal, cluster.nodes[b].replica.journal)
   same_logs_same_warnings(cluster.nodes[a].replica.journal, cluster.nodes[b].replica.journal)

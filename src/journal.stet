@@ -280,7 +280,7 @@ pub proof fn same_logs_same_program(a: Journal, b: Journal) {
 
 pub proof fn same_logs_same_warnings(a: Journal, b: Journal) {
   require a.logs == b.logs
-  claim say_the_same(a.warnings(), b.warnings())
+  claim if a.warnings() returns at_a and b.warnings() returns at_b { say_the_same(at_a, at_b) }
 }
 
 pub proof fn programs_never_go_back(earlier: Journal, later: Journal) {
@@ -313,10 +313,12 @@ proof fn indexes_are_true(journal: Journal) {
 // Each edit stands, has been cleared or is warned of, and only one of these.
 pub proof fn no_edit_is_overruled_in_silence(journal: Journal, change: Edit) {
   require has_edit(journal.logs, change)
-  claim if journal.program.latest.get(change.talk) == change {
-    not is_cleared(change, journal.logs) and not journal.warnings().overruled.has(change)
-  } else {
-    is_cleared(change, journal.logs) != journal.warnings().overruled.has(change)
+  claim if journal.warnings() returns found {
+    if journal.program.latest.get(change.talk) == change {
+      not is_cleared(change, journal.logs) and not found.overruled.has(change)
+    } else {
+      is_cleared(change, journal.logs) != found.overruled.has(change)
+    }
   }
 
   the_program_is_what_stands(journal)

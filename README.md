@@ -139,8 +139,11 @@ several limits at once can still be very slow. A long `delay` also takes memory,
 on its way is kept: `delay 7d` and then `wait 7d` take about 500 MB on three replicas.
 
 Each organizer's device remembers the talks that it has been told of, in double bookings too. So
-scheduling 100,000 talks takes 2 or 3 seconds and under 1 GB for a few organizers, even in one slot,
-but 11 seconds and 4 GB for 100 organizers who all share the same few slots.
+on two replicas, scheduling 100,000 talks takes a second or two and under 1 GB for a few organizers,
+even in one slot, but 8 seconds and 4 GB for 100 organizers who all share the same few slots.
+
+A million quiet random steps take about 7 seconds with four talks, and under 30 with 300. A read
+takes time for each talk of the program, even one that's canceled, but not for the talks' pasts.
 
 ## How it works
 
@@ -180,6 +183,8 @@ of messages. An organizer has *seen* an edit once an answer to them has named it
   or a later one, it's dated just after the newest of those instead. So it replaces all that they
   had made or seen of that talk, even if their clock is wrong.
 - A replica that's asked for an edit that it already has doesn't count it again.
+- The edit that a device gives as unconfirmed is just that of its latest request, if that hasn't
+  been served. It's never one that was confirmed. Printing that it's abandoned is only tested.
 
 **What organizers are told**
 - A program has every edit that was confirmed to that organizer or that they had seen, or else a
@@ -251,6 +256,9 @@ of messages. An organizer has *seen* an edit once an answer to them has named it
   Otherwise it could warn of an edit that the organizer had seen, and that had been cleared.
 - That a warning lists each edit only once.
 - That a lookup takes the same time and the same messages as a read.
+- That invisible characters and the kind of space change nothing, and that lines are in order.
+- That the story says of each edit that it was confirmed, turned away, unanswered or abandoned.
+- That short answers stay quick after many edits, and that 300 talks don't make a run take minutes.
 - That comments change nothing, that `--steps` is limited, and that each limit can be reached.
 - Reading scripts, and printing. One test checks the promises again from a run's printed words, and
   another checks each printed confirmation against the replicas' logs. A third works out every
@@ -259,9 +267,9 @@ of messages. An organizer has *seen* an edit once an answer to them has named it
   the run to print it and count it (src/simulation.tests). It checks an answer's warnings, and the
   edit that a lookup gives, as the replica sends it. If the double booking in a confirmation or a
   lookup has over 100 talks, it checks their number and the ones that are new. Reads and `settle`
-  are always checked in full.
+  are always checked in full, if only by comparing a part with one that was already found right.
 
-The tests play random scripts on up to 40 replicas, one of a million steps, and scripts of 100,000
-edits and as many lookups, each of which takes a few seconds. Logs are never trimmed, so memory
+The tests play random scripts on up to 40 replicas, two of a million steps, and scripts of 100,000
+edits and as many lookups, most of which take a few seconds. Logs are never trimmed, so memory
 grows with the number of edits. It also grows with the square of the number of replicas: a random
 run on 1,000 takes about 160 MB and up to half a minute.

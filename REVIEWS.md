@@ -1,5 +1,8 @@
 # Reviews
 
+The three bugs below have since been fixed. Abandoned edits are now reported, and invisible
+characters are ignored. The owner decided the other questions as the program has them.
+
 ## 2027-01-06, at 4e44df7
 
 No wrong answer, lost confirmed edit or panic was found. There are two bugs, and both are of speed.

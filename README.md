@@ -135,8 +135,9 @@ now stands. A warning isn't a refusal: the later edit still wins, and the exit c
 
 The options have these limits for both `random` and `generate`. Anything more is refused with exit
 code 2 before anything is played, and the message names the line or the option. A run that's near
-several limits at once can still be very slow. A long `delay` also takes memory, since every message
-on its way is kept: `delay 7d` and then `wait 7d` take about 500 MB on three replicas.
+several limits at once can still be very slow, and a run's real time grows with its simulated time.
+A long `delay` also takes memory, since every message on its way is kept:
+`delay 7d` and then `wait 7d` take about 500 MB on three replicas.
 
 Each organizer's device remembers the talks that it has been told of, in double bookings too. So
 on two replicas, scheduling 100,000 talks takes a second or two and under 1 GB for a few organizers,

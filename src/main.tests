@@ -1,5 +1,5 @@
 // These tests run the real main on a simulated machine.
-import server/scenarios { CommandResult, run_command }
+import server/scenarios { CommandResult, run_command, write_file }
 
 const walk: [u8] = embed "../examples/walk.txt"
 const walk_output: [u8] = embed "../examples/walk.out"
@@ -1162,6 +1162,339 @@ test "the seed decides a script's faults" with scenarios {
     expect run_command("run - --seed 1", input: input)
       != run_command("run - --seed 2", input: input)
   })
+}
+
+test "a seed always generates the same script" with scenarios {
+  output = """
+    replicas hall annex library cafe hotel hall2
+    lose 15%
+    repeat 15%
+    delay 5ms to 300ms
+    wait 531ms
+    bob at cafe reads &
+    wait 785ms
+    ann at hall2 schedules keynote 15:00 Room B
+    delay 5ms to 300ms
+    bob at annex schedules panel 10:00 Room B &
+    mend annex cafe
+    bob at hotel reads
+    ann at hotel schedules panel 17:00 Auditorium
+    wait 361ms
+    bob at library cancels keynote
+    bob at hall schedules panel 14:00 Room A &
+    """
+  with_tool(() => {
+    expect run_command("generate --seed 7 --replicas 6 --organizers 2 --talks 2 --steps 12")
+      == CommandResult { stdout: "{output}\n" }
+  })
+}
+
+test "a seed always gives the same random run" with scenarios {
+  output = """
+       0.000s  lose 15%
+       0.000s  repeat 15%
+       0.000s  delay 5ms to 300ms
+       0.000s  wait 531ms
+       0.532s  bob at cafe reads &
+       0.532s  wait 785ms
+       1.038s    cafe shows bob the program, token []
+                   no talks
+       1.318s  ann at hall2 schedules keynote 15:00 Room B
+       1.745s    hall2 confirms to ann that keynote is at 15:00 Room B, token [hall2:1]
+       1.745s  delay 5ms to 300ms
+       1.746s  bob at annex schedules panel 10:00 Room B &
+       1.746s  mend annex cafe
+       1.747s  bob at hotel reads
+       1.747s    bob abandons an unconfirmed edit: panel at 10:00 Room B
+       2.221s    hotel shows bob the program, token []
+                   no talks
+       2.222s  ann at hotel schedules panel 17:00 Auditorium
+       3.302s    hotel confirms to ann that panel is at 17:00 Auditorium, token [annex:1 hotel:1 hall2:1]
+                   ! overruled unseen: panel at 10:00 Room B (by bob)
+       3.302s  wait 361ms
+       3.664s  bob at library cancels keynote
+       4.037s    library confirms to bob that keynote is canceled, token [annex:1 library:1 hall2:1]
+                   ! overruled unseen: keynote at 15:00 Room B (by ann)
+       4.038s  bob at hall schedules panel 14:00 Room A &
+       4.038s  settle
+       4.195s    hall confirms to bob that panel is at 14:00 Room A, token [hall:1 annex:1 library:1 hotel:1 hall2:1]
+                   ! overruled unseen: panel at 17:00 Auditorium (by ann)
+      14.099s    every replica agrees on the program
+                   14:00 Room A: panel (by bob)
+                   ! overruled unseen: keynote at 15:00 Room B (by ann)
+                   ! overruled unseen: panel at 17:00 Auditorium (by ann)
+    Requests: 4 confirmed, 2 read, 0 turned away, 0 unanswered.
+    Messages: 137 delivered, 11 lost. Crashes: 0.
+    Every promise was kept.
+    """
+  with_tool(() => {
+    expect run_command("random --seed 7 --replicas 6 --organizers 2 --talks 2 --steps 12")
+      == CommandResult { stdout: "{output}\n" }
+  })
+}
+
+test "a lost request and the copies of its retry are each shown, and confirmed once"
+    with scenarios {
+  input = """
+    replicas hall
+    lose 100%
+    ann at hall schedules keynote 09:00 &
+    lose 0%
+    repeat 100%
+    ann at hall retries
+    """
+  output = """
+       0.000s  lose 100%
+       0.001s  ann at hall schedules keynote 09:00 &
+       0.001s  lose 0%
+       0.001s  repeat 100%
+       0.002s  ann at hall retries
+       0.011s      ann -> hall: request 1, token [] (lost)
+       0.012s      ann -> hall: request 1 (retry 1), token []
+       0.012s      ann -> hall: request 1 (retry 1), token []
+       0.022s    hall confirms to ann that keynote is at 09:00, token [hall:1]
+       0.022s  settle
+       0.022s      hall -> ann: answer to request 1 (retry 1)
+       0.022s      hall -> ann: answer to request 1 (retry 1)
+       0.022s      hall -> ann: answer to request 1 (retry 1)
+       4.822s    every replica agrees on the program
+                   09:00: keynote (by ann)
+    Requests: 1 confirmed, 0 read, 0 turned away, 0 unanswered.
+    Messages: 6 delivered, 1 lost. Crashes: 0.
+    Every promise was kept.
+    """
+  expect_run(input, output, "--show messages")
+}
+
+test "a script is read from a file, whose lines may end in CR LF" with scenarios {
+  input = """
+    replicas hall annex cafe
+    cut hall annex
+    ann at hall schedules keynote 09:00
+    ann at cafe reads
+    crash hall
+    ann at annex looks up keynote
+    """
+  output = """
+       0.000s  cut hall annex
+       0.001s  ann at hall schedules keynote 09:00
+       0.021s    hall confirms to ann that keynote is at 09:00, token [hall:1]
+       0.022s  ann at cafe reads
+       0.062s    cafe shows ann the program, token [hall:1]
+                   09:00: keynote (by ann)
+       0.062s  crash hall
+       0.063s  ann at annex looks up keynote
+       0.103s    annex tells ann that keynote is at 09:00 (by ann), token [hall:1]
+       0.103s  settle
+       6.903s    every replica agrees on the program
+                   09:00: keynote (by ann)
+    Requests: 1 confirmed, 2 read, 0 turned away, 0 unanswered.
+    Messages: 29 delivered, 1 lost. Crashes: 1.
+    Every promise was kept.
+    """
+  with_tool(() => {
+    write_file("day.txt", "{input}\n".replace("\n", "\r\n"))
+    expect run_command("run day.txt") == CommandResult { stdout: "{output}\n" }
+  })
+}
+
+test "a lookup that finds no talk still brings back a token for all that was held" with scenarios {
+  input = """
+    replicas hall annex
+    ann at hall schedules keynote 09:00
+    bob at hall looks up panel
+    crash hall
+    crash hall
+    bob at annex reads
+    cy at annex reads
+    restart hall
+    bob at annex retries
+    """
+  output = """
+       0.001s  ann at hall schedules keynote 09:00
+       0.021s    hall confirms to ann that keynote is at 09:00, token [hall:1]
+       0.022s  bob at hall looks up panel
+       0.042s    hall tells bob that it has no talk named panel, token [hall:1]
+       0.042s  crash hall
+       0.042s  crash hall
+       0.043s  bob at annex reads
+       0.910s    annex is behind, and can't serve bob yet
+       0.911s  cy at annex reads
+       0.931s    annex shows cy the program, token []
+                   no talks
+       0.931s  restart hall
+       0.932s  bob at annex retries
+       0.972s    annex shows bob the program, token [hall:1]
+                   09:00: keynote (by ann)
+       0.972s  settle
+       6.772s    every replica agrees on the program
+                   09:00: keynote (by ann)
+    Requests: 1 confirmed, 3 read, 1 turned away, 0 unanswered.
+    Messages: 24 delivered, 2 lost. Crashes: 1.
+    Every promise was kept.
+    """
+  expect_run(input, output)
+}
+
+test "a lookup adds to what a read showed, and shows no talk that it doesn't name" with scenarios {
+  input = """
+    replicas hall
+    ann at hall schedules demos 11:00
+    cy at hall reads
+    ann at hall schedules keynote 09:00
+    ann at hall schedules panel 09:00
+    ann at hall schedules lunch 12:00
+    cy at hall looks up keynote
+    cy at hall cancels demos
+    cy at hall cancels panel
+    cy at hall cancels lunch
+    """
+  output = """
+       0.001s  ann at hall schedules demos 11:00
+       0.021s    hall confirms to ann that demos is at 11:00, token [hall:1]
+       0.022s  cy at hall reads
+       0.042s    hall shows cy the program, token [hall:1]
+                   11:00: demos (by ann)
+       0.043s  ann at hall schedules keynote 09:00
+       0.063s    hall confirms to ann that keynote is at 09:00, token [hall:2]
+       0.064s  ann at hall schedules panel 09:00
+       0.084s    hall confirms to ann that panel is at 09:00, token [hall:3]
+                   ! double-booked: 09:00 has keynote (by ann), panel (by ann)
+       0.085s  ann at hall schedules lunch 12:00
+       0.105s    hall confirms to ann that lunch is at 12:00, token [hall:4]
+       0.106s  cy at hall looks up keynote
+       0.126s    hall tells cy that keynote is at 09:00 (by ann), token [hall:4]
+                   ! double-booked: 09:00 has keynote (by ann), panel (by ann)
+       0.127s  cy at hall cancels demos
+       0.147s    hall confirms to cy that demos is canceled, token [hall:5]
+       0.148s  cy at hall cancels panel
+       0.168s    hall confirms to cy that panel is canceled, token [hall:6]
+       0.169s  cy at hall cancels lunch
+       0.189s    hall confirms to cy that lunch is canceled, token [hall:7]
+                   ! overruled unseen: lunch at 12:00 (by ann)
+       0.189s  settle
+       4.989s    every replica agrees on the program
+                   09:00: keynote (by ann)
+                   ! overruled unseen: lunch at 12:00 (by ann)
+    Requests: 7 confirmed, 2 read, 0 turned away, 0 unanswered.
+    Messages: 18 delivered, 0 lost. Crashes: 0.
+    Every promise was kept.
+    """
+  expect_run(input, output)
+}
+
+test "an edit clears all that was seen of its talk in other talks' double bookings" with scenarios {
+  input = """
+    replicas hall
+    ann at hall schedules keynote 09:00
+    ann at hall schedules demos 10:00
+    dee at hall schedules panel 09:00
+    cy at hall looks up keynote
+    bob at hall schedules panel 10:00
+    cy at hall looks up demos
+    eli at hall cancels panel
+    bob at hall schedules panel 10:00
+    cy at hall looks up demos
+    cy at hall schedules panel 11:00
+    """
+  output = """
+       0.001s  ann at hall schedules keynote 09:00
+       0.021s    hall confirms to ann that keynote is at 09:00, token [hall:1]
+       0.022s  ann at hall schedules demos 10:00
+       0.042s    hall confirms to ann that demos is at 10:00, token [hall:2]
+       0.043s  dee at hall schedules panel 09:00
+       0.063s    hall confirms to dee that panel is at 09:00, token [hall:3]
+                   ! double-booked: 09:00 has keynote (by ann), panel (by dee)
+       0.064s  cy at hall looks up keynote
+       0.084s    hall tells cy that keynote is at 09:00 (by ann), token [hall:3]
+                   ! double-booked: 09:00 has keynote (by ann), panel (by dee)
+       0.085s  bob at hall schedules panel 10:00
+       0.105s    hall confirms to bob that panel is at 10:00, token [hall:4]
+                   ! double-booked: 10:00 has demos (by ann), panel (by bob)
+                   ! overruled unseen: panel at 09:00 (by dee)
+       0.106s  cy at hall looks up demos
+       0.126s    hall tells cy that demos is at 10:00 (by ann), token [hall:4]
+                   ! double-booked: 10:00 has demos (by ann), panel (by bob)
+       0.127s  eli at hall cancels panel
+       0.147s    hall confirms to eli that panel is canceled, token [hall:5]
+                   ! overruled unseen: panel at 09:00 (by dee)
+                   ! overruled unseen: panel at 10:00 (by bob)
+       0.148s  bob at hall schedules panel 10:00
+       0.168s    hall confirms to bob that panel is at 10:00, token [hall:6]
+                   ! double-booked: 10:00 has demos (by ann), panel (by bob)
+                   ! overruled unseen: panel canceled (by eli)
+       0.169s  cy at hall looks up demos
+       0.189s    hall tells cy that demos is at 10:00 (by ann), token [hall:6]
+                   ! double-booked: 10:00 has demos (by ann), panel (by bob)
+       0.190s  cy at hall schedules panel 11:00
+       0.210s    hall confirms to cy that panel is at 11:00, token [hall:7]
+                   ! overruled unseen: panel canceled (by eli)
+       0.210s  settle
+       5.010s    every replica agrees on the program
+                   09:00: keynote (by ann)
+                   10:00: demos (by ann)
+                   11:00: panel (by cy)
+                   ! overruled unseen: panel canceled (by eli)
+    Requests: 7 confirmed, 3 read, 0 turned away, 0 unanswered.
+    Messages: 20 delivered, 0 lost. Crashes: 0.
+    Every promise was kept.
+    """
+  expect_run(input, output)
+}
+
+test "a slot that was emptied can be double-booked again" with scenarios {
+  input = """
+    replicas hall
+    ann at hall schedules keynote 09:00
+    ann at hall schedules panel 09:00
+    bob at hall reads
+    bob at hall cancels keynote
+    bob at hall schedules panel 10:00
+    ann at hall reads
+    ann at hall schedules demos 09:00
+    ann at hall schedules keynote 09:00
+    bob at hall reads
+    """
+  output = """
+       0.001s  ann at hall schedules keynote 09:00
+       0.021s    hall confirms to ann that keynote is at 09:00, token [hall:1]
+       0.022s  ann at hall schedules panel 09:00
+       0.042s    hall confirms to ann that panel is at 09:00, token [hall:2]
+                   ! double-booked: 09:00 has keynote (by ann), panel (by ann)
+       0.043s  bob at hall reads
+       0.063s    hall shows bob the program, token [hall:2]
+                   09:00: keynote (by ann)
+                   09:00: panel (by ann)
+                   ! double-booked: 09:00 has keynote (by ann), panel (by ann)
+       0.064s  bob at hall cancels keynote
+       0.084s    hall confirms to bob that keynote is canceled, token [hall:3]
+       0.085s  bob at hall schedules panel 10:00
+       0.105s    hall confirms to bob that panel is at 10:00, token [hall:4]
+       0.106s  ann at hall reads
+       0.126s    hall shows ann the program, token [hall:4]
+                   10:00: panel (by bob)
+       0.127s  ann at hall schedules demos 09:00
+       0.147s    hall confirms to ann that demos is at 09:00, token [hall:5]
+       0.148s  ann at hall schedules keynote 09:00
+       0.168s    hall confirms to ann that keynote is at 09:00, token [hall:6]
+                   ! double-booked: 09:00 has demos (by ann), keynote (by ann)
+       0.169s  bob at hall reads
+       0.189s    hall shows bob the program, token [hall:6]
+                   09:00: demos (by ann)
+                   09:00: keynote (by ann)
+                   10:00: panel (by bob)
+                   ! double-booked: 09:00 has demos (by ann), keynote (by ann)
+       0.189s  settle
+       4.989s    every replica agrees on the program
+                   09:00: demos (by ann)
+                   09:00: keynote (by ann)
+                   10:00: panel (by bob)
+                   ! double-booked: 09:00 has demos (by ann), keynote (by ann)
+    Requests: 6 confirmed, 3 read, 0 turned away, 0 unanswered.
+    Messages: 18 delivered, 0 lost. Crashes: 0.
+    Every promise was kept.
+    """
+  expect_run(input, output)
 }
 
 test "a count that's out of range is refused" with scenarios {

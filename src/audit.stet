@@ -6,7 +6,7 @@ import ./program { Edit, Program }
 import ./token { Token }
 import ./warnings { Told, Warnings }
 
-part audit_warnings
+part audit_ledger, audit_timeline
 
 pub table Promise | broken: Str {
   own_edits       | "was not shown their own confirmed edit"
@@ -22,21 +22,8 @@ pub table Promise | broken: Str {
 // `who` is an organizer's name, or a replica's. `subject` is a talk, or a double booking's slot.
 pub data Violation { who: Text, promise: Promise, subject: Text }
 
-// For each talk, the position of an edit in the order that edits were made.
-type Versions = Map<Text, Int>
-
-type Record {
-  edits: List<Edit> = [],
-
-  // The positions of the edits with each time. Hashing a whole edit would read all of its `seen`.
-  positions: Map<Int, List<Int>> = Map(),
-
-  // For each edit, who has seen it, and the position of the first edit that anyone made after that.
-  seen_since: List<Map<Text, Int>> = [],
-}
-
 pub type Audit {
-  record: Record = Record {},
+  timeline: Timeline = Timeline {},
   ledgers: Map<Size, Ledger> = Map(),
   confirmed_to_anyone: Versions = Map(),
   confirmed_to: Map<Text, Versions> = Map(),
@@ -46,28 +33,10 @@ pub type Audit {
 
 pub fn Audit.new() -> Audit { Audit {} }
 
-pub fn Audit.made(edit self, change: Edit) {
-  if @record.position_of(change) is not none { return }
-  @record.positions.get_or_insert(change.time, []).push(@record.edits.size)
-  @record.edits.push(change)
-  @record.seen_since.push(Map())
-}
-
-// Returns none for an edit that nobody made.
-fn Record.position_of(self, change: Edit) -> Int? {
-  for position in try @positions.get(change.time) {
-    if @edits[position] == change { return position }
-  }
-
-  none
-}
-
-fn Record.see(edit self, organizer: Str, position: Int) {
-  _ = @seen_since[position].get_or_insert(organizer, @edits.size)
-}
+pub fn Audit.record_edit(edit self, change: Edit) { @timeline.record_edit(change) }
 
 pub fn Audit.confirmed(edit self, organizer: Str, change: Edit) {
-  position = @record.position_of(change) else panic("an edit is made before it's confirmed")
+  position = @timeline.position_of(change) else panic("an edit is made before it's confirmed")
   raise(edit @confirmed_to_anyone, change.talk, position)
   raise(edit @confirmed_to.get_or_insert(organizer, Map()), change.talk, position)
 }
@@ -75,9 +44,10 @@ pub fn Audit.confirmed(edit self, organizer: Str, change: Edit) {
 // Being told of a later edit is like reading that one talk.
 pub fn Audit.told_of(edit self, organizer: Str, later: Edit) -> List<Violation> {
   talk = later.talk
-  position = @record.position_of(later) else return violations(organizer, :nothing_made_up, [talk])
+  position =
+    @timeline.position_of(later) else return violations(organizer, :nothing_made_up, [talk])
 
-  @record.see(organizer, position)
+  @timeline.record_sighting(organizer, position)
   var found = List<Violation>()
   if @confirmed_to.get(organizer)?.get(talk) is some(own) and position < own {
     found += violations(organizer, :own_edits, [talk])
@@ -118,9 +88,9 @@ pub fn Audit.named(edit self, organizer: Str, edits: [Edit]) {
   edit already_read = @read_by.get_or_insert(organizer, Map())
   for change in edits {
     // That's a false warning, and was reported.
-    position = @record.position_of(change) else continue
+    position = @timeline.position_of(change) else continue
     raise(edit already_read, change.talk, position)
-    @record.see(organizer, position)
+    @timeline.record_sighting(organizer, position)
   }
 }
 
@@ -132,7 +102,7 @@ pub fn Audit.shown(edit self, organizer: Str, program: Program) -> List<Violatio
     return violations(organizer, :own_edits, talks_behind(already_read, own))
   }
 
-  versions = @record.versions_in(program)
+  versions = @timeline.versions_in(program)
   made_up = program.latest.keys().filter(talk => not versions.has(talk))
   violations(organizer, :nothing_made_up, made_up)
     + violations(organizer, :own_edits, talks_behind(versions, own))
@@ -145,11 +115,11 @@ fn Audit.note_read(edit self, organizer: Str, program: Program) -> Bool {
   var same = 0
   for talk, change in program.latest {
     // Most talks are as they were at the last read.
-    if already_read.get(talk) is some(last) and @record.edit_at(last) == change {
+    if already_read.get(talk) is some(last) and @timeline.edit_at(last) == change {
       same += 1
-    } else if @record.position_of(change) is some(position) {
+    } else if @timeline.position_of(change) is some(position) {
       raise(edit already_read, talk, position)
-      @record.see(organizer, position)
+      @timeline.record_sighting(organizer, position)
       if already_read[talk] == position { same += 1 }
     }
   }
@@ -162,30 +132,8 @@ pub fn Audit.settled(self, replica: Str, program: Program, first: Program) -> Li
   var talks = Set.of(first.latest.keys())
   talks.extend(program.latest.keys())
   different = talks.keys().filter(talk => program.latest.get(talk) != first.latest.get(talk))
-  forgotten = talks_behind(@record.versions_in(program), @confirmed_to_anyone)
+  forgotten = talks_behind(@timeline.versions_in(program), @confirmed_to_anyone)
   violations(replica, :agreement, different) + violations(replica, :not_forgotten, forgotten)
-}
-
-// Leaves out any edit that nobody made.
-fn Record.versions_in(self, program: Program) -> Versions {
-  var versions = Versions()
-  for talk, change in program.latest {
-    if @position_of(change) is some(position) { versions[talk] = position }
-  }
-
-  versions
-}
-
-fn raise(edit versions: Versions, talk: Str, position: Int) {
-  edit highest = versions.get_or_insert(talk, position)
-  highest = max(highest, position)
-}
-
-// The talks that are missing from `versions`, or are older there than is required.
-fn talks_behind(versions: Versions, required: Versions) -> List<Text> {
-  required.filter_map((talk, lowest) => {
-    if versions.get(talk) is some(position) and position >= lowest { none } else { copy talk }
-  })
 }
 
 fn violations(who: Str, promise: Promise, subjects: [Text]) -> List<Violation> {

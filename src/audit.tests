@@ -15,7 +15,7 @@ fn third() -> Edit {
 
 fn audit_of(edits: [Edit]) -> Audit {
   var audit = Audit()
-  for change in edits { audit.made(change) }
+  for change in edits { audit.record_edit(change) }
   audit
 }
 
@@ -168,9 +168,9 @@ test "an overruled edit has to be warned of once, and no other edit may be" {
 test "an edit is only cleared if it was seen before the later one was made" {
   var audit = audit_of([first()])
   is_in_time = each(true, false)
-  if not is_in_time { audit.made(second()) }
+  if not is_in_time { audit.record_edit(second()) }
   _ = audit.told_of("ann", first())
-  audit.made(second())
+  audit.record_edit(second())
 
   held = each([first(), second()], [second(), first()])
   expect audit.check(held, Warnings {}).is_empty() == is_in_time

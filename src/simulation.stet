@@ -85,7 +85,7 @@ fn Simulation.ask(edit self, ask: Ask) {
   match ask.deed {
     :view => @cluster.view(visit)
     :look_up(talk) => @cluster.look_up(visit, talk)
-    :change(talk, slot) => @audit.made(@cluster.change(visit, talk, slot))
+    :change(talk, slot) => @audit.record_edit(@cluster.change(visit, talk, slot))
     :retry => if @cluster.retry(visit) is none { @say("  {ask.organizer} has nothing to retry") }
   }
 

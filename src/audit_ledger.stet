@@ -28,12 +28,12 @@ type Ledger {
 
 // Moves a replica's ledger on to the edits that the token counts in its logs.
 pub fn Audit.follow(edit self, id: Size, logs: [List<Edit>], token: Token) {
-  @ledgers.get_or_insert_by(id, () => Ledger {}).follow(logs, token, @record)
+  @ledgers.get_or_insert_by(id, () => Ledger {}).follow(logs, token, @timeline)
 }
 
 // Checks that a lookup gives the edit of its talk that stands in that ledger, if there's one.
 pub fn Audit.gave(self, id: Size, replica: Str, talk: Str, given: Edit?) -> List<Violation> {
-  due = @ledgers[id].standing.get(talk).map(position => copy @record.edit_at(position))
+  due = @ledgers[id].standing.get(talk).map(position => copy @timeline.edit_at(position))
   if given == due { [] } else { violations(replica, :true_lookups, [talk]) }
 }
 
@@ -46,39 +46,39 @@ pub fn Audit.warned(
   about: Str?,
 ) -> List<Violation> {
   edit ledger = @ledgers[id]
-  found = ledger.check_overruled(replica, warnings, about, @record)
-    + ledger.check_double_booked(replica, warnings, about, @record)
+  found = ledger.check_overruled(replica, warnings, about, @timeline)
+    + ledger.check_double_booked(replica, warnings, about, @timeline)
   if about is not none { warnings.tell(edit ledger.checked, ledger.followed) }
   found
 }
 
-fn Ledger.follow(edit self, logs: [List<Edit>], token: Token, record: Record) {
+fn Ledger.follow(edit self, logs: [List<Edit>], token: Token, timeline: Timeline) {
   for origin, log in logs {
     for at in @followed.count(origin)..token.count(origin) {
       // An edit that nobody made is reported when it's shown.
-      position = record.position_of(log[at]) else continue
-      if @held.add(position) { @take_in(position, record) }
+      position = timeline.position_of(log[at]) else continue
+      if @held.add(position) { @take_in(position, timeline) }
     }
   }
 
   @followed = token
 }
 
-fn Ledger.take_in(edit self, position: Int, record: Record) {
-  change = record.edit_at(position)
+fn Ledger.take_in(edit self, position: Int, timeline: Timeline) {
+  change = timeline.edit_at(position)
   edit by_them = @latest_by.get_or_insert((change.talk, change.organizer), position)
   by_them = max(by_them, position)
   edit for_slot = @latest_for.get_or_insert((change.talk, change.slot), position)
   for_slot = max(for_slot, position)
 
   rival = copy @standing.get_or_insert(change.talk, position)
-  if rival > position { return @overrule(position, position, record) }
+  if rival > position { return @overrule(position, position, timeline) }
   @count_in(change.slot, 1)
   if rival == position { return }
 
   @standing[change.talk] = position
-  @count_in(record.edit_at(rival).slot, -1)
-  @overrule(rival, position, record)
+  @count_in(timeline.edit_at(rival).slot, -1)
+  @overrule(rival, position, timeline)
 }
 
 // An empty slot is forgotten, since each read's check goes through them all.
@@ -90,26 +90,17 @@ fn Ledger.count_in(edit self, slot: Text?, talks: Int) {
 }
 
 // Lists an edit that doesn't stand, unless it's cleared, and drops those that the new one clears.
-fn Ledger.overrule(edit self, loser: Int, newcomer: Int, record: Record) {
-  change = record.edit_at(loser)
+fn Ledger.overrule(edit self, loser: Int, newcomer: Int, timeline: Timeline) {
+  change = timeline.edit_at(loser)
   is_cleared = @latest_by[(change.talk, change.organizer)] > loser
     or @latest_for[(change.talk, change.slot)] > loser
-    or record.seen_since[loser].any((organizer, since) => {
+    or timeline.seen_since[loser].any((organizer, since) => {
       @latest_by.get((change.talk, organizer)) is some(latest) and latest >= since
     })
 
   edit overruled = @overruled.get_or_insert(change.talk, [])
-  overruled.retain(earlier => not record.clears(newcomer, earlier))
+  overruled.retain(earlier => not timeline.clears(newcomer, earlier))
   if not is_cleared { overruled.push(loser) }
-}
-
-fn Record.edit_at(self, position: Int) -> read Edit { @edits[position] }
-
-fn Record.clears(self, later: Int, earlier: Int) -> Bool {
-  later > earlier
-    and (@edit_at(later).organizer == @edit_at(earlier).organizer
-      or @edit_at(later).slot == @edit_at(earlier).slot
-      or @seen_since[earlier].get(@edit_at(later).organizer) is some(since) and later >= since)
 }
 
 fn Ledger.check_overruled(
@@ -117,7 +108,7 @@ fn Ledger.check_overruled(
   replica: Str,
   warnings: Warnings,
   about: Str?,
-  record: Record,
+  timeline: Timeline,
 ) -> List<Violation> {
   var due = Set<Int>(), untrue = List<Text>()
   if about is some(talk) {
@@ -127,11 +118,11 @@ fn Ledger.check_overruled(
   }
 
   for change in warnings.overruled {
-    is_due = record.position_of(change) is some(position) and due.swap_remove(position)
+    is_due = timeline.position_of(change) is some(position) and due.swap_remove(position)
     if not is_due { untrue.push(change.talk) }
   }
 
-  missing = due.map(position => copy record.edit_at(position).talk)
+  missing = due.map(position => copy timeline.edit_at(position).talk)
   violations(replica, :true_warnings, untrue) + violations(replica, :every_warning, missing)
 }
 
@@ -140,13 +131,13 @@ fn Ledger.check_double_booked(
   replica: Str,
   warnings: Warnings,
   about: Str?,
-  record: Record,
+  timeline: Timeline,
 ) -> List<Violation> {
   var due = Map<Text, Int>(), untrue = List<Text>()
   if about is none {
     due = @slot_sizes.filter((_, size) => size > 1)
   } else if about is some(talk) and @standing.get(talk) is some(position) {
-    if record.edit_at(position).slot is some(slot) and @slot_sizes[slot] > 1 {
+    if timeline.edit_at(position).slot is some(slot) and @slot_sizes[slot] > 1 {
       due[slot] = @slot_sizes[slot]
     }
   }
@@ -164,7 +155,7 @@ fn Ledger.check_double_booked(
       booking.edits()
     }
 
-    if not due.has(slot) or booking.size() > due[slot] or not @all_stand_in(slot, named, record) {
+    if not due.has(slot) or booking.size() > due[slot] or not @all_stand_in(slot, named, timeline) {
       untrue.push(slot)
     } else if about is none and booking.size() == due[slot] {
       @found_right[slot] = booking
@@ -177,10 +168,10 @@ fn Ledger.check_double_booked(
 }
 
 // Whether each of these edits stands in the slot, and none is there twice.
-fn Ledger.all_stand_in(self, slot: Str, edits: [Edit], record: Record) -> Bool {
+fn Ledger.all_stand_in(self, slot: Str, edits: [Edit], timeline: Timeline) -> Bool {
   var listed = Set<Int>()
   edits.all(change => {
-    record.position_of(change) is some(position)
+    timeline.position_of(change) is some(position)
       and @standing.get(change.talk) == position
       and change.slot == slot
       and listed.add(position)

@@ -25,58 +25,70 @@ fn showing(change: Edit?) -> Program {
   program
 }
 
+// Each of these gives an organizer one kind of answer, with no warnings.
+fn Audit.show(edit self, who: Str, program: Program) -> List<Violation> {
+  @check_and_record_answer(who, :shown(program, Warnings {}), Token {})
+}
+
+fn Audit.tell(edit self, who: Str, talk: Str, standing: Edit?) -> List<Violation> {
+  @check_and_record_answer(who, :looked_up(talk, standing, Warnings {}), Token {})
+}
+
+fn Audit.confirm(edit self, who: Str, change: Edit, later: Edit? = none) -> List<Violation> {
+  @check_and_record_answer(who, :confirmed(change, later, Warnings {}), Token {})
+}
+
 fn broke(who: Str, promise: Promise) -> List<Violation> {
   [Violation { who, promise, subject: "keynote" }]
 }
 
 test "an organizer has to see their confirmed edit or a later one, and others needn't" {
   var audit = audit_of([first(), second(), third()])
-  audit.confirmed("ann", second())
-  expect audit.shown("bob", showing(none)) == []
-  expect audit.shown("ann", showing(none)) == broke("ann", :own_edits)
-  expect audit.shown("ann", showing(first())) == broke("ann", :own_edits)
-  expect audit.shown("ann", showing(second())) == []
-  expect audit.shown("ann", showing(third())) == []
+  expect audit.confirm("ann", second()) == []
+  expect audit.show("bob", showing(none)) == []
+  expect audit.show("ann", showing(none)) == broke("ann", :own_edits)
+  expect audit.show("ann", showing(first())) == broke("ann", :own_edits)
+  expect audit.show("ann", showing(second())) == []
+  expect audit.show("ann", showing(third())) == []
 }
 
 test "a program that goes back is caught, each time" {
   var audit = audit_of([first(), second()])
-  expect audit.shown("cy", showing(second())) == []
+  expect audit.show("cy", showing(second())) == []
   for older in [showing(first()), showing(first()), showing(none)] {
-    expect audit.shown("cy", older) == broke("cy", :never_older)
+    expect audit.show("cy", older) == broke("cy", :never_older)
   }
 }
 
 test "a later edit that an organizer is told of counts as read, by them alone" {
   var audit = audit_of([first(), second(), third()])
-  expect audit.told_of("cy", third()) == []
-  expect audit.shown("cy", showing(second())) == broke("cy", :never_older)
-  expect audit.told_of("cy", second()) == broke("cy", :never_older)
-  expect audit.shown("cy", showing(third())) == []
-  expect audit.shown("dee", showing(second())) == []
+  expect audit.confirm("cy", first(), later: third()) == []
+  expect audit.show("cy", showing(second())) == broke("cy", :never_older)
+  expect audit.confirm("cy", first(), later: second()) == broke("cy", :never_older)
+  expect audit.show("cy", showing(third())) == []
+  expect audit.show("dee", showing(second())) == []
 }
 
 test "an edit that an organizer is told of has to be real, and no older than their own" {
   var audit = audit_of([first(), second()])
-  audit.confirmed("ann", second())
-  expect audit.told_of("ann", first()) == broke("ann", :own_edits)
-  expect audit.told_of("ann", third()) == broke("ann", :nothing_made_up)
+  expect audit.confirm("ann", second(), later: first()) == broke("ann", :own_edits)
+  expect audit.confirm("ann", second(), later: third()) == broke("ann", :nothing_made_up)
 }
 
 test "a lookup may not go back on what was confirmed or shown, even by finding nothing" {
   var audit = audit_of([first(), second(), third()])
-  audit.confirmed("ann", second())
-  expect audit.shown("bob", showing(second())) == []
-  expect audit.looked_up("cy", "keynote", second()) == []
+  expect audit.confirm("ann", second()) == []
+  expect audit.show("bob", showing(second())) == []
+  expect audit.tell("cy", "keynote", second()) == []
 
   older = each(none, some(first()))
-  expect audit.looked_up("ann", "keynote", older) == broke("ann", :own_edits)
-  expect audit.looked_up("dee", "keynote", older) == []
+  expect audit.tell("ann", "keynote", older) == broke("ann", :own_edits)
+  expect audit.tell("dee", "keynote", older) == []
   for who in ["bob", "cy"] {
-    expect audit.looked_up(who, "keynote", older) == broke(who, :never_older)
-    expect audit.shown(who, showing(older)) == broke(who, :never_older)
-    expect audit.looked_up(who, "keynote", third()) == []
-    expect audit.looked_up(who, "panel", none) == []
+    expect audit.tell(who, "keynote", older) == broke(who, :never_older)
+    expect audit.show(who, showing(older)) == broke(who, :never_older)
+    expect audit.tell(who, "keynote", third()) == []
+    expect audit.tell(who, "panel", none) == []
   }
 }
 
@@ -98,31 +110,32 @@ test "a program that's older than an edit in either kind of warning is caught" {
     double_booked("10:00", [second()])
   }
 
-  audit.heeded("cy", warnings, Token { counts: [3] })
-  expect audit.shown("cy", showing(first())) == broke("cy", :never_older)
-  expect audit.shown("dee", showing(first())) == []
+  answer = Answer.looked_up("panel", none, warnings)
+  expect audit.check_and_record_answer("cy", answer, Token { counts: [3] }) == []
+  expect audit.show("cy", showing(first())) == broke("cy", :never_older)
+  expect audit.show("dee", showing(first())) == []
 }
 
 test "later means made later, whatever time an edit carries" {
   var audit = audit_of([third(), second()])
-  audit.confirmed("ann", second())
-  expect audit.shown("ann", showing(third())) == broke("ann", :own_edits)
+  expect audit.confirm("ann", second()) == []
+  expect audit.show("ann", showing(third())) == broke("ann", :own_edits)
 }
 
 test "an edit that nobody made is caught" {
   var audit = audit_of([first()])
-  expect audit.shown("ann", showing(second())) == broke("ann", :nothing_made_up)
+  expect audit.show("ann", showing(second())) == broke("ann", :nothing_made_up)
 }
 
 test "an edit that's altered in any way is caught, even after the real one was read" {
   var audit = audit_of([first()])
-  expect audit.shown("ann", showing(first())) == []
+  expect audit.show("ann", showing(first())) == []
   altered = each(
     Frozen.of(Details { ..first().value, organizer: "cy" }),
     Frozen.of(Details { ..first().value, slot: none }),
     Frozen.of(Details { ..first().value, seen: Frozen.of([second().stamp()]) }),
   )
-  expect audit.shown("ann", showing(altered))
+  expect audit.show("ann", showing(altered))
     == broke("ann", :nothing_made_up) + broke("ann", :never_older)
 }
 
@@ -132,7 +145,7 @@ test "settled replicas have to agree, and to have every confirmed edit" {
   expect audit.settled("annex", showing(first()), showing(each(none, some(second()))))
     == broke("annex", :agreement)
 
-  audit.confirmed("ann", second())
+  expect audit.confirm("ann", second()) == []
   expect audit.settled("annex", showing(first()), showing(first()))
     == broke("annex", :not_forgotten)
   expect audit.settled("annex", showing(third()), showing(third())) == []
@@ -140,8 +153,8 @@ test "settled replicas have to agree, and to have every confirmed edit" {
 
 test "an old edit that's confirmed late doesn't excuse forgetting a newer one" {
   var audit = audit_of([first(), second()])
-  audit.confirmed("ann", second())
-  audit.confirmed("bob", first())
+  expect audit.confirm("ann", second()) == []
+  expect audit.confirm("bob", first()) == []
   expect audit.settled("annex", showing(first()), showing(first()))
     == broke("annex", :not_forgotten)
 }
@@ -169,7 +182,7 @@ test "an edit is only cleared if it was seen before the later one was made" {
   var audit = audit_of([first()])
   is_in_time = each(true, false)
   if not is_in_time { audit.record_edit(second()) }
-  _ = audit.told_of("ann", first())
+  expect audit.confirm("ann", first(), later: first()) == []
   audit.record_edit(second())
 
   held = each([first(), second()], [second(), first()])

@@ -19,7 +19,7 @@ test "a long run meets every fault, and still serves most requests" {
   expect totals.violations == 0
   expect totals.turned_away > 0 and totals.unanswered > 0
   expect totals.crashes > 0 and totals.messages_lost > 0
-  expect totals.edits_confirmed + totals.programs_shown > totals.turned_away + totals.unanswered
+  expect totals.edits_confirmed + totals.reads_and_lookups > totals.turned_away + totals.unanswered
 }
 
 // Random runs only test what their scripts contain.
@@ -49,7 +49,7 @@ test "with no faults, every request is served" (seed: Int, replicas: Few) {
   totals = simulation.run(Script { ..generated, steps }, seed, :quiet)
   expect totals.edits_confirmed
     == steps.count(step => step is :ask(Ask { deed: :change(_, _), .. }))
-  expect totals.programs_shown == steps.count(step => step is :ask(Ask { deed: :view, .. }))
+  expect totals.reads_and_lookups == steps.count(step => step is :ask(Ask { deed: :view, .. }))
 }
 
 test "a generated script reads back the same" (seed: Int, replicas: Few) {

@@ -29,6 +29,12 @@ pub type Answer =
   | looked_up(talk: Text, standing: Edit?, Warnings)
   | confirmed(Edit, later: Edit?, Warnings)
 
+pub fn Answer.warnings(self) -> read Warnings {
+  match self {
+    :shown(_, warnings) | :looked_up(_, _, warnings) | :confirmed(_, _, warnings) => warnings
+  }
+}
+
 // Whether a replica with these logs would give this answer's warnings, and holds all that it names.
 pub spec fn is_answer_from(answer: Answer, logs: [List<Edit>]) -> Bool {
   opaque

@@ -7,8 +7,7 @@ import ./program { Program }
 import ./script { Ask, Script, Step, is_within_limits }
 import ./warnings { Warnings }
 import ./wording {
-  confirmation_text, edit_text, lookup_text, message_text, program_lines, time_column, token_text,
-  warning_lines,
+  answer_text, edit_text, message_text, program_lines, time_column, token_text, warning_lines,
 }
 
 // How much is printed. A broken promise always is.
@@ -16,7 +15,7 @@ pub type Detail = quiet | story | messages
 
 pub data Totals {
   edits_confirmed: Int = 0,
-  programs_shown: Int = 0,  // Lookups count too.
+  reads_and_lookups: Int = 0,
   turned_away: Int = 0,
   unanswered: Int = 0,
   crashes: Int = 0,
@@ -128,35 +127,15 @@ fn Simulation.observe(edit self, event: Event) {
 }
 
 fn Simulation.observe_answer(edit self, visit: Visit, answer: Answer) {
-  replica = @replicas[visit.replica]
-  organizer = @organizer(visit)
-  token = token_text(@cluster.sessions[visit.session].token, @replicas)
   match answer {
-    :confirmed(change, later, warnings) => {
-      @totals.edits_confirmed += 1
-      told = confirmation_text(change, later)
-      @say("  {replica} confirms to {organizer} that {told}, token {token}")
-      @warn(warnings)
-      @audit.confirmed(organizer, change)
-      if later is some(standing) { @report(@audit.told_of(organizer, standing)) }
-      @audit.heeded(organizer, warnings, @cluster.sessions[visit.session].token)
-    }
-    :shown(program, warnings) => {
-      @totals.programs_shown += 1
-      @say("  {replica} shows {organizer} the program, token {token}")
-      @show(program)
-      @warn(warnings)
-      @report(@audit.shown(organizer, program))
-      @audit.named(organizer, warnings.overruled)
-    }
-    :looked_up(talk, standing, warnings) => {
-      @totals.programs_shown += 1
-      @say("  {replica} tells {organizer} that {lookup_text(talk, standing)}, token {token}")
-      @warn(warnings)
-      @report(@audit.looked_up(organizer, talk, standing))
-      @audit.heeded(organizer, warnings, @cluster.sessions[visit.session].token)
-    }
+    :confirmed(_, _, _) => @totals.edits_confirmed += 1
+    :shown(_, _) | :looked_up(_, _, _) => @totals.reads_and_lookups += 1
   }
+
+  @print_answer(visit, answer)
+  session = @cluster.sessions[visit.session]
+  found = @audit.check_and_record_answer(session.organizer, answer, session.token)
+  @report(found)
 }
 
 // Warnings and lookups are checked as they're sent, since the replica may have moved on by the time
@@ -219,6 +198,14 @@ fn Simulation.say(self, line: Str) {
   if @detail is not :quiet { Console.print("{time_column(@cluster.now)}  {line}") }
 }
 
+fn Simulation.print_answer(self, visit: Visit, answer: Answer) {
+  if @detail is :quiet { return }
+  token = token_text(@cluster.sessions[visit.session].token, @replicas)
+  @say("  {@replicas[visit.replica]} {answer_text(answer, @organizer(visit))}, token {token}")
+  if answer is :shown(program, _) { @show(program) }
+  @warn(answer.warnings())
+}
+
 fn Simulation.trace_message(self, message: Message, fate: Str) {
   if @detail is not :messages { return }
   text = message_text(message, @replicas, session => @cluster.sessions[session].organizer)
@@ -245,7 +232,7 @@ pub fn Totals.summary(self) -> Text {
   }
 
   """
-    Requests: {@edits_confirmed} confirmed, {@programs_shown} read, {@turned_away} turned away, {@unanswered} unanswered.
+    Requests: {@edits_confirmed} confirmed, {@reads_and_lookups} read, {@turned_away} turned away, {@unanswered} unanswered.
     Messages: {@messages_delivered} delivered, {@messages_lost} lost. Crashes: {@crashes}.
     {verdict}
     """

@@ -1,5 +1,5 @@
 // How a run's values read in its output. `replicas` holds the replicas' names.
-import ./message { Message, Request }
+import ./message { Answer, Message, Request }
 import ./program { Edit, Program }
 import ./token { Token }
 import ./warnings { Warnings }
@@ -24,13 +24,23 @@ fn place_text(change: Edit) -> Text { change.slot.map(slot => "at {slot}") else 
 
 pub fn edit_text(change: Edit) -> Text { "{change.talk} {place_text(change)}" }
 
-pub fn confirmation_text(change: Edit, later: Edit?) -> Text {
+// What a replica does in giving this answer, as in "shows ann the program".
+pub fn answer_text(answer: Answer, organizer: Str) -> Text {
+  match answer {
+    :confirmed(change, later, _) =>
+      "confirms to {organizer} that {confirmation_text(change, later)}"
+    :shown(_, _) => "shows {organizer} the program"
+    :looked_up(talk, standing, _) => "tells {organizer} that {lookup_text(talk, standing)}"
+  }
+}
+
+fn confirmation_text(change: Edit, later: Edit?) -> Text {
   standing = later else return "{change.talk} is {place_text(change)}"
   news = "it's now {place_text(standing)} (by {standing.organizer})"
   "{change.talk} was {place_text(change)}, but {news}"
 }
 
-pub fn lookup_text(talk: Str, standing: Edit?) -> Text {
+fn lookup_text(talk: Str, standing: Edit?) -> Text {
   change = standing else return "it has no talk named {talk}"
   "{talk} is {place_text(change)} (by {change.organizer})"
 }

@@ -7,7 +7,7 @@ import ./program { Edit, Program }
 import ./token { Token }
 import ./warnings { Told, Warnings }
 
-part audit_ledger, audit_organizer, audit_timeline
+part audit_ledger, audit_organizer, audit_shortcuts, audit_timeline
 
 pub table Promise | broken: Str {
   own_edits       | "was not shown their own confirmed edit"
@@ -22,6 +22,17 @@ pub table Promise | broken: Str {
 
 // `who` is an organizer's name, or a replica's. `subject` is a talk, or a double booking's slot.
 pub data Violation { who: Text, promise: Promise, subject: Text }
+
+// What a replica's warnings have to cover. At a settle, that's the whole program.
+pub type Scope = whole_program | one_talk(Str)
+
+pub fn scope_of(answer: Answer) -> Scope {
+  match answer {
+    :shown(_, _) => :whole_program
+    :looked_up(talk, _, _) => :one_talk(talk)
+    :confirmed(change, _, _) => :one_talk(change.talk)
+  }
+}
 
 pub type Audit {
   timeline: Timeline = Timeline {},
@@ -57,8 +68,40 @@ pub fn Audit.check_and_record_answer(
   found
 }
 
+// Moves a replica's ledger on to the edits that the token counts in its logs.
+pub fn Audit.record_logs(edit self, id: Size, logs: [List<Edit>], token: Token) {
+  @ledgers.get_or_insert_by(id, () => Ledger {}).follow(logs, token, @timeline)
+}
+
+// Checks that a lookup gives the edit of its talk that stands in ledger `id`, if there's one.
+pub fn Audit.check_lookup(
+  self,
+  id: Size,
+  replica: Str,
+  talk: Str,
+  given: Edit?,
+) -> List<Violation> {
+  @ledgers[id].check_lookup(replica, talk, given, @timeline)
+}
+
+// Checks that a replica's warnings are just those that are due in ledger `id`.
+pub fn Audit.check_warnings(
+  edit self,
+  id: Size,
+  replica: Str,
+  warnings: Warnings,
+  scope: Scope,
+) -> List<Violation> {
+  @ledgers[id].check_warnings(replica, warnings, scope, @timeline)
+}
+
 // Checks one replica's program after the network has settled.
-pub fn Audit.settled(self, replica: Str, program: Program, first: Program) -> List<Violation> {
+pub fn Audit.check_settled(
+  self,
+  replica: Str,
+  program: Program,
+  first: Program,
+) -> List<Violation> {
   var talks = Set.of(first.latest.keys())
   talks.extend(program.latest.keys())
   different = talks.keys().filter(talk => program.latest.get(talk) != first.latest.get(talk))

@@ -141,40 +141,45 @@ test "an edit that's altered in any way is caught, even after the real one was r
 
 test "settled replicas have to agree, and to have every confirmed edit" {
   var audit = audit_of([first(), second(), third()])
-  expect audit.settled("annex", showing(none), showing(first())) == broke("annex", :agreement)
-  expect audit.settled("annex", showing(first()), showing(each(none, some(second()))))
+  expect audit.check_settled("annex", showing(none), showing(first())) == broke("annex", :agreement)
+  expect audit.check_settled("annex", showing(first()), showing(each(none, some(second()))))
     == broke("annex", :agreement)
 
   expect audit.confirm("ann", second()) == []
-  expect audit.settled("annex", showing(first()), showing(first()))
+  expect audit.check_settled("annex", showing(first()), showing(first()))
     == broke("annex", :not_forgotten)
-  expect audit.settled("annex", showing(third()), showing(third())) == []
+  expect audit.check_settled("annex", showing(third()), showing(third())) == []
 }
 
 test "an old edit that's confirmed late doesn't excuse forgetting a newer one" {
   var audit = audit_of([first(), second()])
   expect audit.confirm("ann", second()) == []
   expect audit.confirm("bob", first()) == []
-  expect audit.settled("annex", showing(first()), showing(first()))
+  expect audit.check_settled("annex", showing(first()), showing(first()))
     == broke("annex", :not_forgotten)
 }
 
 // Checks the warnings of a replica that holds these edits.
-fn Audit.check(edit self, held: [Edit], warnings: Warnings, about: Str? = none) -> List<Violation> {
-  @follow(0, [copy held], Token { counts: [held.size] })
-  @warned(0, "hall", warnings, about)
+fn Audit.check(
+  edit self,
+  held: [Edit],
+  warnings: Warnings,
+  scope: Scope = :whole_program,
+) -> List<Violation> {
+  @record_logs(0, [copy held], Token { counts: [held.size] })
+  @check_warnings(0, "hall", warnings, scope)
 }
 
 test "an overruled edit has to be warned of once, and no other edit may be" {
-  about: Str? = each(none, some("keynote"))
+  scope = each(Scope.whole_program, Scope.one_talk("keynote"))
   var audit = audit_of([first(), second(), third()])
-  expect audit.check([second()], Warnings {}, about) == []
+  expect audit.check([second()], Warnings {}, scope) == []
 
   held = [second(), first(), first()]
-  expect audit.check(held, Warnings { overruled: [first()] }, about) == []
-  expect audit.check(held, Warnings {}, about) == broke("hall", :every_warning)
+  expect audit.check(held, Warnings { overruled: [first()] }, scope) == []
+  expect audit.check(held, Warnings {}, scope) == broke("hall", :every_warning)
   extra = each(first(), second(), third(), Frozen.of(Details { ..first().value, time: 9 }))
-  expect audit.check(held, Warnings { overruled: [first(), extra] }, about)
+  expect audit.check(held, Warnings { overruled: [first(), extra] }, scope)
     == broke("hall", :true_warnings)
 }
 
@@ -199,19 +204,19 @@ fn talks_at_nine(count: Int) -> List<Edit> {
 }
 
 test "a double booking has to name just the edits that stand in its slot, however many" {
-  about: Str? = each(none, some("talk0"))
+  scope = each(Scope.whole_program, Scope.one_talk("talk0"))
   edits = talks_at_nine(each(3, small_booking + 50))
   (held, stray) = (edits[..edits.size - 1], edits[edits.size - 1])
   missing = Violation { who: "hall", promise: :every_warning, subject: "09:00" }
   untrue = Violation { ..missing, promise: :true_warnings }
 
   var audit = audit_of(edits)
-  expect audit.check(held[..1], double_booked("09:00", held[..1]), about) == [untrue]
-  expect audit.check(held, double_booked("09:00", held), about) == []
-  expect audit.check(held, Warnings {}, about) == [missing]
-  expect audit.check(held, double_booked("09:00", held[1..]), about) == [missing]
-  expect audit.check(held, double_booked("09:00", edits), about) == [untrue]
-  expect audit.check(held, double_booked("09:00", held[1..] + [stray]), about) == [untrue]
+  expect audit.check(held[..1], double_booked("09:00", held[..1]), scope) == [untrue]
+  expect audit.check(held, double_booked("09:00", held), scope) == []
+  expect audit.check(held, Warnings {}, scope) == [missing]
+  expect audit.check(held, double_booked("09:00", held[1..]), scope) == [missing]
+  expect audit.check(held, double_booked("09:00", edits), scope) == [untrue]
+  expect audit.check(held, double_booked("09:00", held[1..] + [stray]), scope) == [untrue]
 }
 
 test "a double booking that was right is caught once its slot has changed" {
@@ -222,9 +227,9 @@ test "a double booking that was right is caught once its slot has changed" {
   for _ in 0..2 { expect audit.check(edits, warnings) == [] }
 
   promise: Promise = if newer.talk == "talk1" { :true_warnings } else { :every_warning }
-  about: Str? = each(none, some("talk0"))
+  scope = each(Scope.whole_program, Scope.one_talk("talk0"))
   for _ in 0..2 {
-    expect audit.check(edits + [newer], warnings, about)
+    expect audit.check(edits + [newer], warnings, scope)
       == [Violation { who: "hall", promise, subject: "09:00" }]
   }
 }
@@ -232,19 +237,23 @@ test "a double booking that was right is caught once its slot has changed" {
 test "a confirmation may not warn of another talk" {
   lunch = Frozen.of(Details { time: 3, organizer: "cy", talk: "lunch", slot: "12:00" })
   var audit = audit_of([first(), second(), lunch])
-  expect audit.check([first(), second(), lunch], Warnings { overruled: [first()] }, "lunch")
-    == broke("hall", :true_warnings)
+  expect audit.check(
+    [first(), second(), lunch],
+    Warnings { overruled: [first()] },
+    :one_talk("lunch"),
+  ) == broke("hall", :true_warnings)
 }
 
 test "a lookup has to give the edit of its talk that stands at that replica" {
   lunch = Frozen.of(Details { time: 4, organizer: "cy", talk: "lunch", slot: "12:00" })
   var audit = audit_of([first(), second(), third(), lunch])
-  audit.follow(0, [[second(), first(), lunch]], Token { counts: [3] })
-  audit.follow(1, [[]], Token { counts: [0] })
-  expect audit.gave(0, "hall", "keynote", second()) == []
-  expect audit.gave(1, "annex", "keynote", none) == []
+  audit.record_logs(0, [[second(), first(), lunch]], Token { counts: [3] })
+  audit.record_logs(1, [[]], Token { counts: [0] })
+  expect audit.check_lookup(0, "hall", "keynote", second()) == []
+  expect audit.check_lookup(1, "annex", "keynote", none) == []
 
   wrong = each(first(), third(), lunch, Frozen.of(Details { ..second().value, time: 9 }))
-  expect audit.gave(0, "hall", "keynote", each(none, some(wrong))) == broke("hall", :true_lookups)
-  expect audit.gave(1, "annex", "keynote", wrong) == broke("annex", :true_lookups)
+  expect audit.check_lookup(0, "hall", "keynote", each(none, some(wrong)))
+    == broke("hall", :true_lookups)
+  expect audit.check_lookup(1, "annex", "keynote", wrong) == broke("annex", :true_lookups)
 }

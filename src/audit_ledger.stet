@@ -1,12 +1,8 @@
-// The audit works out each replica's warnings for itself, from the edits in its logs and from what
-// organizers were told. It never looks at what an edit says that its organizer had seen.
+// What one replica should be answering. The audit works that out for itself, from the edits in its
+// logs and from what organizers were told. It never trusts what an edit says that they had seen.
 part of audit
 
-// The double booking in a confirmation or a lookup is checked in full up to this size. Of a larger
-// one, the audit checks the size and the talks that are new, or filling a slot would take hours.
-const small_booking = 100
-
-// What one replica should be warning of. Edits are known by their positions.
+// Edits are known by their positions in the timeline.
 type Ledger {
   // How much of each log this has followed.
   followed: Token = Token {},
@@ -19,37 +15,8 @@ type Ledger {
   latest_by: Map<(Text, Text), Int> = Map(),
   latest_for: Map<(Text, Text?), Int> = Map(),
 
-  // How far each slot's double booking has been checked.
-  checked: Told = Map(),
-
-  // Each double booking that was right in full in a read, until a talk enters or leaves its slot.
-  found_right: Map<Text, Booking> = Map(),
-}
-
-// Moves a replica's ledger on to the edits that the token counts in its logs.
-pub fn Audit.follow(edit self, id: Size, logs: [List<Edit>], token: Token) {
-  @ledgers.get_or_insert_by(id, () => Ledger {}).follow(logs, token, @timeline)
-}
-
-// Checks that a lookup gives the edit of its talk that stands in that ledger, if there's one.
-pub fn Audit.gave(self, id: Size, replica: Str, talk: Str, given: Edit?) -> List<Violation> {
-  due = @ledgers[id].standing.get(talk).map(position => copy @timeline.edit_at(position))
-  if given == due { [] } else { violations(replica, :true_lookups, [talk]) }
-}
-
-// Checks a replica's warnings against that ledger. Only a read's aren't `about` one talk.
-pub fn Audit.warned(
-  edit self,
-  id: Size,
-  replica: Str,
-  warnings: Warnings,
-  about: Str?,
-) -> List<Violation> {
-  edit ledger = @ledgers[id]
-  found = ledger.check_overruled(replica, warnings, about, @timeline)
-    + ledger.check_double_booked(replica, warnings, about, @timeline)
-  if about is not none { warnings.tell(edit ledger.checked, ledger.followed) }
-  found
+  // This only saves time, and has no part in what's due.
+  checked: CheckedBookings = CheckedBookings {},
 }
 
 fn Ledger.follow(edit self, logs: [List<Edit>], token: Token, timeline: Timeline) {
@@ -84,7 +51,7 @@ fn Ledger.take_in(edit self, position: Int, timeline: Timeline) {
 // An empty slot is forgotten, since each read's check goes through them all.
 fn Ledger.count_in(edit self, slot: Text?, talks: Int) {
   text = slot else return
-  @found_right.swap_remove(text)
+  @checked.slot_has_changed(text)
   @slot_sizes.get_or_insert(text, 0) += talks
   if @slot_sizes[text] == 0 { @slot_sizes.swap_remove(text) }
 }
@@ -103,20 +70,39 @@ fn Ledger.overrule(edit self, loser: Int, newcomer: Int, timeline: Timeline) {
   if not is_cleared { overruled.push(loser) }
 }
 
+fn Ledger.check_lookup(
+  self,
+  replica: Str,
+  talk: Str,
+  given: Edit?,
+  timeline: Timeline,
+) -> List<Violation> {
+  due = @standing.get(talk).map(position => copy timeline.edit_at(position))
+  if given == due { [] } else { violations(replica, :true_lookups, [talk]) }
+}
+
+fn Ledger.check_warnings(
+  edit self,
+  replica: Str,
+  warnings: Warnings,
+  scope: Scope,
+  timeline: Timeline,
+) -> List<Violation> {
+  found = @check_overruled(replica, warnings, scope, timeline)
+    + @check_double_booked(replica, warnings, scope, timeline)
+  if scope is :one_talk(_) { @checked.record_progress(warnings, @followed) }
+  found
+}
+
+// The warnings have to name each overruled edit that's due once, and no other.
 fn Ledger.check_overruled(
   self,
   replica: Str,
   warnings: Warnings,
-  about: Str?,
+  scope: Scope,
   timeline: Timeline,
 ) -> List<Violation> {
-  var due = Set<Int>(), untrue = List<Text>()
-  if about is some(talk) {
-    if @overruled.get(talk) is some(positions) { due.extend(positions) }
-  } else {
-    for _, positions in @overruled { due.extend(positions) }
-  }
-
+  var due = @overruled_due(scope), untrue = List<Text>()
   for change in warnings.overruled {
     is_due = timeline.position_of(change) is some(position) and due.swap_remove(position)
     if not is_due { untrue.push(change.talk) }
@@ -126,45 +112,64 @@ fn Ledger.check_overruled(
   violations(replica, :true_warnings, untrue) + violations(replica, :every_warning, missing)
 }
 
+fn Ledger.overruled_due(self, scope: Scope) -> Set<Int> {
+  var due = Set<Int>()
+  match scope {
+    :whole_program => for _, positions in @overruled { due.extend(positions) }
+    :one_talk(talk) => if @overruled.get(talk) is some(positions) { due.extend(positions) }
+  }
+
+  due
+}
+
+// The warnings have to have each double booking that's due, with just the edits that stand in it.
 fn Ledger.check_double_booked(
   edit self,
   replica: Str,
   warnings: Warnings,
-  about: Str?,
+  scope: Scope,
   timeline: Timeline,
 ) -> List<Violation> {
-  var due = Map<Text, Int>(), untrue = List<Text>()
-  if about is none {
-    due = @slot_sizes.filter((_, size) => size > 1)
-  } else if about is some(talk) and @standing.get(talk) is some(position) {
-    if timeline.edit_at(position).slot is some(slot) and @slot_sizes[slot] > 1 {
-      due[slot] = @slot_sizes[slot]
-    }
-  }
-
+  var due = @double_bookings_due(scope, timeline), untrue = List<Text>()
   for slot, booking in warnings.double_booked {
-    if due.has(slot) and @found_right.get(slot) == booking {
-      due.swap_remove(slot)
+    due_size = due.get(slot) else {
+      untrue.push(slot)
       continue
     }
 
-    in_full = about is none or booking.size() <= small_booking
-    named = if not in_full and @checked.get(slot) is some(token) {
-      booking.edits_after(token)
-    } else {
-      booking.edits()
-    }
-
-    if not due.has(slot) or booking.size() > due[slot] or not @all_stand_in(slot, named, timeline) {
-      untrue.push(slot)
-    } else if about is none and booking.size() == due[slot] {
-      @found_right[slot] = booking
-    }
-
-    if due.get(slot) is some(size) and booking.size() >= size { due.swap_remove(slot) }
+    size = booking.size()
+    if size > due_size or not @booking_stands(slot, booking, scope, timeline) { untrue.push(slot) }
+    if size >= due_size { due.swap_remove(slot) }
   }
 
   violations(replica, :true_warnings, untrue) + violations(replica, :every_warning, due.keys())
+}
+
+// How many talks stand in each slot that has to be warned of.
+fn Ledger.double_bookings_due(self, scope: Scope, timeline: Timeline) -> Map<Text, Int> {
+  match scope {
+    :whole_program => @slot_sizes.filter((_, size) => size > 1)
+    :one_talk(talk) => {
+      position = @standing.get(talk) else return Map()
+      slot = timeline.edit_at(position).slot else return Map()
+      size = @slot_sizes[slot]
+      if size > 1 { Map.of_pairs([(slot, size)]) } else { Map() }
+    }
+  }
+}
+
+// Whether the booking's edits all stand in the slot, leaving out those that were checked before.
+fn Ledger.booking_stands(
+  edit self,
+  slot: Str,
+  booking: Booking,
+  scope: Scope,
+  timeline: Timeline,
+) -> Bool {
+  if @checked.was_found_right(slot, booking) { return true }
+  is_right = @all_stand_in(slot, @checked.edits_to_check(slot, booking, scope), timeline)
+  if is_right and scope is :whole_program { @checked.record_right(slot, booking) }
+  is_right
 }
 
 // Whether each of these edits stands in the slot, and none is there twice.

@@ -34,7 +34,11 @@ pub fn Booking.new() -> Booking {
   Booking { pages: Map() }
 }
 
-pub fn Booking.size(self) -> Int { @pages.map((_, page) => page.size).sum() }
+pub fn Booking.size(self) -> Int {
+  var size = 0
+  for _, page in @pages { size += page.size }
+  size
+}
 
 pub fn Booking.is_empty(self) -> Bool { @pages.is_empty() }
 

@@ -1,5 +1,5 @@
 // Plays a script on a cluster, prints what happens, and has the audit check it.
-import ./audit { Audit, Violation }
+import ./audit { Audit, Violation, scope_of }
 import ./cluster { Cluster, Event, Visit }
 import ./message { Answer, Message }
 import ./network { Faults }
@@ -143,13 +143,12 @@ fn Simulation.observe_answer(edit self, visit: Visit, answer: Answer) {
 fn Simulation.audit_response(edit self, response: Message) {
   :reply(id, reply) = response else return
   :served(answer, token) = reply.outcome else return
-  @audit.follow(id, @cluster.nodes[id].replica.journal.logs, token)
-  @report(match answer {
-    :confirmed(change, _, warnings) => @audit.warned(id, @replicas[id], warnings, change.talk)
-    :looked_up(talk, standing, warnings) => @audit.gave(id, @replicas[id], talk, standing)
-      + @audit.warned(id, @replicas[id], warnings, talk)
-    :shown(_, warnings) => @audit.warned(id, @replicas[id], warnings, none)
-  })
+  @audit.record_logs(id, @cluster.nodes[id].replica.journal.logs, token)
+  if answer is :looked_up(talk, standing, _) {
+    @report(@audit.check_lookup(id, @replicas[id], talk, standing))
+  }
+
+  @report(@audit.check_warnings(id, @replicas[id], answer.warnings(), scope_of(answer.value)))
 }
 
 fn Simulation.settle(edit self) {
@@ -162,17 +161,13 @@ fn Simulation.audit_replicas(edit self) {
 
   // Every replica has to have the warnings that are due at the first.
   first = @cluster.nodes[0].replica.journal
-  @audit.follow(0, first.logs, first.token())
+  @audit.record_logs(0, first.logs, first.token())
 
   var violations = List<Violation>()
   for id, program in programs {
-    violations += @audit.settled(@replicas[id], program, programs[0])
-    violations += @audit.warned(
-      0,
-      @replicas[id],
-      @cluster.nodes[id].replica.journal.warnings(),
-      none,
-    )
+    violations += @audit.check_settled(@replicas[id], program, programs[0])
+    warnings = @cluster.nodes[id].replica.journal.warnings()
+    violations += @audit.check_warnings(0, @replicas[id], warnings, :whole_program)
   }
 
   @report(violations)

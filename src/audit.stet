@@ -5,7 +5,7 @@ import ./booking { Booking }
 import ./message { Answer }
 import ./program { Edit, Program }
 import ./token { Token }
-import ./warnings { Told, Warnings }
+import ./warnings { KnownBookings, Warnings }
 
 part audit_ledger, audit_organizer, audit_shortcuts, audit_timeline
 

@@ -7,7 +7,7 @@ type Organizer {
   // The newest edit of each talk that was confirmed to them, and the newest that they've seen.
   confirmed: Versions = Map(),
   seen: Versions = Map(),
-  told: Told = Map(),
+  known_bookings: KnownBookings = Map(),
 }
 
 // What an answer says of the program, in the same form for a read, a lookup and a confirmation.
@@ -97,8 +97,8 @@ fn Organizer.record_warnings(edit self, answer: Answer, token: Token, edit timel
     // A read's double bookings only name edits that are in its program.
     :shown(_, warnings) => warnings.overruled
     :looked_up(_, _, warnings) | :confirmed(_, _, warnings) => {
-      unknown = warnings.news(@told)
-      warnings.tell(edit @told, token)
+      unknown = warnings.edits_skipping_known(@known_bookings)
+      warnings.mark_bookings_known(edit @known_bookings, token)
       unknown
     }
   }

@@ -3,16 +3,13 @@ import ./booking { Place }
 import ./journal { Logs, extends, has_edit, holds, is_at }
 import ./message { Answer, answers_name_only_what_is_held, is_answer_from, names }
 import ./program { Details, Edit, Program, Stamp }
+import ./stamps { Stamps, has_stamp, restamp_program, restamp_talk }
 import ./token { Token }
-import ./warnings { Told, are_due, is_booking_of, is_cleared, stands }
-
-// Past this many stamps for a talk, searching them at each answer costs more than carrying them.
-const worth_searching = 1000
+import ./warnings { KnownBookings, are_due, is_booking_of, is_cleared, stands }
 
 pub type Sightings {
-  // For each talk, the edits that were seen and may not have been cleared yet.
-  stamps: Map<Text, List<Stamp>> = Map(),
-  told: Told = Map(),
+  stamps: Stamps = Map(),
+  known_bookings: KnownBookings = Map(),
 
   // Every edit that was seen, and the logs that the last answer came from.
   pub readonly edits: ProofOnly<List<Edit>> = proof_only([]),
@@ -26,14 +23,10 @@ pub type Sightings {
     has_stamp(@stamps, change.talk, change.stamp()) or is_cleared(change, @logs)
   }
 
-  // What a later double booking can be spared repeating has been seen.
-  claim are_told_of(@told, @edits, @logs)
+  // Whatever would be skipped in a double booking has been seen.
+  claim are_known(@known_bookings, @edits, @logs)
 
-spec fn has_stamp(stamps: Map<Text, List<Stamp>>, talk: Text, stamp: Stamp) -> Bool {
-  stamps.get(talk) is some(listed) and listed.has(stamp)
-}
-
-spec fn were_seen(stamps: Map<Text, List<Stamp>>, edits: [Edit]) -> Bool {
+spec fn were_seen(stamps: Stamps, edits: [Edit]) -> Bool {
   every talk: Text {
     every stamp: Stamp {
       if has_stamp(stamps, talk, stamp) {
@@ -43,9 +36,9 @@ spec fn were_seen(stamps: Map<Text, List<Stamp>>, edits: [Edit]) -> Bool {
   }
 }
 
-spec fn are_told_of(told: Told, edits: [Edit], logs: [List<Edit>]) -> Bool {
+spec fn are_known(known: KnownBookings, edits: [Edit], logs: [List<Edit>]) -> Bool {
   opaque
-  every slot, token in told {
+  every slot, token in known {
     holds(logs, token) and every place: Place {
       every change: Edit {
         if is_at(logs, place, change)
@@ -82,9 +75,6 @@ pub fn Sightings.of_talk(self, talk: Str) -> List<Stamp> {
 }
 
 // Returns the edits that the answer names, though it can leave out some that were seen before.
-//
-// What has been cleared is forgotten. The token counts the edit that cleared it, so every replica
-// that ever holds the organizer's next edit holds that one too.
 pub fn Sightings.note(
   edit self,
   answer: Answer,
@@ -99,28 +89,14 @@ pub fn Sightings.note(
     if names(answer, change) { @edits.has(change) }
   }
 
+  named = take_in(edit @stamps, edit @known_bookings, answer, token)
+
   proof answers_name_only_what_is_held(answer, logs)
-  proof told_stays(@told, @edits, @logs, logs)
+  proof bookings_stay_known(old @known_bookings, @edits, @logs, logs)
+  proof what_is_left_out_is_cleared(old self, answer, logs)
   prove every change in @edits { has_edit(logs, change) }
   prove every change: Edit {
     if is_cleared(change, @logs) { is_cleared(change, logs) }
-  }
-
-  var named = List<Edit>()
-  match answer {
-    :looked_up(talk, given, warnings) | :confirmed(Details { talk, .. }, given, warnings) => {
-      @stamps.swap_remove(talk)
-      named = warnings.news(@told)
-      forget_superseded(edit @stamps, named)
-      if given is some(standing) { named.push(standing) }
-      warnings.tell(edit @told, token)
-      add_stamps(edit @stamps, named)
-    }
-    :shown(program, warnings) => {
-      named = program.latest.values() + warnings.overruled
-      keep_standing(edit @stamps, program)
-      add_stamps(edit @stamps, warnings.overruled)
-    }
   }
 
   prove every change in named { names(answer, change) }
@@ -132,7 +108,7 @@ pub fn Sightings.note(
     has_stamp(@stamps, change.talk, change.stamp()) or is_cleared(change, logs) or named.has(change)
   }
 
-  prove are_told_of(@told, @edits + named, logs) by {
+  prove are_known(@known_bookings, @edits + named, logs) by {
     if answer is :looked_up(talk, _, warnings) | :confirmed(Details { talk, .. }, _, warnings) {
       prove are_due(warnings, talk, logs)
       prove every slot, booking in warnings.double_booked { is_booking_of(booking, slot, logs) }
@@ -149,69 +125,52 @@ pub fn Sightings.note(
   named
 }
 
-// A double booking doesn't say which older edits of its talks have been cleared. But each of these
-// clears its own organizer's, so what's carried for a talk doesn't grow with every edit of it.
-fn forget_superseded(edit stamps: Map<Text, List<Stamp>>, edits: [Edit]) {
-  claim every talk: Text {
-    every stamp: Stamp {
-      if has_stamp(old stamps, talk, stamp) {
-        has_stamp(stamps, talk, stamp) or any change in edits {
-          change.talk == talk and change.organizer == stamp.1 and change.time > stamp.0
-        }
-      } else {
-        not has_stamp(stamps, talk, stamp)
-      }
+// All that `note` does at run time. The rest of it is proof.
+fn take_in(
+  edit stamps: Stamps,
+  edit known: KnownBookings,
+  answer: Answer,
+  token: Token,
+) -> List<Edit> {
+  match answer {
+    // A read's program has every edit of its double bookings, so it has no use for `known`. It
+    // doesn't update it either, which would cost a token for each slot at every read. The older
+    // tokens are still true, and only mean that a later answer skips less than it could.
+    :shown(program, warnings) => {
+      restamp_program(edit stamps, program, warnings.overruled)
+      program.latest.values() + warnings.overruled
     }
-  }
-
-  for change in edits {
-    edit earlier = stamps.get(change.talk) else continue
-    if earlier.size > worth_searching { continue }
-    earlier.retain(((time, organizer)) => organizer != change.organizer or time >= change.time)
+    :looked_up(talk, given, warnings) | :confirmed(Details { talk, .. }, given, warnings) => {
+      var named = warnings.edits_skipping_known(known)
+      if given is some(standing) { named.push(standing) }
+      warnings.mark_bookings_known(edit known, token)
+      restamp_talk(edit stamps, talk, named)
+      named
+    }
   }
 }
 
-// Leaves each talk of the program with just its standing edit. Most have that from the last read.
-fn keep_standing(edit stamps: Map<Text, List<Stamp>>, program: Program) {
-  claim every talk: Text {
-    every stamp: Stamp {
-      has_stamp(stamps, talk, stamp)
-        == if program.latest.get(talk) is some(standing) {
-          stamp == standing.stamp()
-        } else {
-          has_stamp(old stamps, talk, stamp)
-        }
-    }
-  }
-
-  for talk, standing in program.latest {
-    is_unchanged = stamps.get(talk) is some([(time, organizer)])
-      and time == standing.time
-      and organizer == standing.organizer
-    if not is_unchanged { stamps[talk] = [standing.stamp()] }
-  }
-}
-
-fn add_stamps(edit stamps: Map<Text, List<Stamp>>, edits: [Edit]) {
-  claim every talk: Text {
-    every stamp: Stamp {
-      has_stamp(stamps, talk, stamp)
-        == (has_stamp(old stamps, talk, stamp)
-          or any change in edits { change.talk == talk and change.stamp() == stamp })
-    }
-  }
-
-  for change in edits {
-    if edit stamps.get(change.talk) is some(earlier) {
-      earlier.push(change.stamp())
-    } else {
-      stamps[change.talk] = [change.stamp()]
+// This is why an answer can replace the stamps of the talks that it's about.
+proof fn what_is_left_out_is_cleared(sightings: Sightings, answer: Answer, logs: [List<Edit>]) {
+  require is_answer_from(answer, logs), follows(logs, sightings.logs)
+  require if answer is :confirmed(made, _, _) { carries(made, sightings) }
+  claim every change in sightings.edits {
+    is_cleared(change, logs) or match answer {
+      :shown(program, warnings) =>
+        program.latest.get(change.talk) == change or warnings.overruled.has(change)
+      :looked_up(talk, given, warnings) | :confirmed(Details { talk, .. }, given, warnings) =>
+        change.talk != talk or given == change or warnings.overruled.has(change)
     }
   }
 }
 
 // An edit that stands now also stood when a token first counted it.
-proof fn told_stays(told: Told, edits: [Edit], earlier: [List<Edit>], logs: [List<Edit>]) {
-  require are_told_of(told, edits, earlier), follows(logs, earlier)
-  claim are_told_of(told, edits, logs)
+proof fn bookings_stay_known(
+  known: KnownBookings,
+  edits: [Edit],
+  earlier: [List<Edit>],
+  logs: [List<Edit>],
+) {
+  require are_known(known, edits, earlier), follows(logs, earlier)
+  claim are_known(known, edits, logs)
 }

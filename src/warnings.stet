@@ -79,12 +79,13 @@ pub spec fn warns_of(warnings: Warnings, change: Edit) -> Bool {
     or any _, booking in warnings.double_booked { books(booking, change) }
 }
 
-// For each slot, the token of the last answer that told one reader of its double booking.
-pub type Told = Map<Text, Token>
+// Lets a reader skip the part of a double booking that they know, which can be thousands of talks.
+// For each slot, it has the token of an earlier answer that gave them that slot's double booking.
+pub type KnownBookings = Map<Text, Token>
 
 // The edits that these warnings name, apart from those of a double booking that the reader knows
 // of. An edit that stands now has stood ever since their token first counted it.
-pub fn Warnings.news(self, told: Told) -> List<Edit> {
+pub fn Warnings.edits_skipping_known(self, known: KnownBookings) -> List<Edit> {
   claim every change in result { warns_of(self, change) }
   claim every change in @overruled { result.has(change) }
   claim every slot, booking in @double_booked {
@@ -92,7 +93,7 @@ pub fn Warnings.news(self, told: Told) -> List<Edit> {
       every change: Edit {
         if has_at(booking, place, change) {
           result.has(change)
-            or (told.get(slot) is some(token) and place.at < token.count(place.origin))
+            or (known.get(slot) is some(token) and place.at < token.count(place.origin))
         }
       }
     }
@@ -100,7 +101,7 @@ pub fn Warnings.news(self, told: Told) -> List<Edit> {
 
   var found = @overruled
   for slot, booking in @double_booked {
-    found += if told.get(slot) is some(token) {
+    found += if known.get(slot) is some(token) {
       booking.edits_after(token)
     } else {
       booking.edits()
@@ -111,10 +112,10 @@ pub fn Warnings.news(self, told: Told) -> List<Edit> {
 }
 
 // Records that the reader has been told of these double bookings, in an answer with this token.
-pub fn Warnings.tell(self, edit told: Told, token: Token) {
+pub fn Warnings.mark_bookings_known(self, edit known: KnownBookings, token: Token) {
   claim every slot: Text {
-    told.get(slot) == if @double_booked.has(slot) { some(token) } else { (old told).get(slot) }
+    known.get(slot) == if @double_booked.has(slot) { some(token) } else { (old known).get(slot) }
   }
 
-  for slot, _ in @double_booked { told[slot] = token }
+  for slot, _ in @double_booked { known[slot] = token }
 }

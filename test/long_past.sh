@@ -2,15 +2,8 @@
 # A short answer has to be quick, however many edits came before it. Each of these scripts takes the
 # built program, $PROGRAM, a few seconds at most, and would take minutes if its answers slowed down.
 set -e
-
-# Plays the lines that an awk program prints, where `ask` prints a request at the hall.
-play() {
-  awk "
-    function ask(who, what) { print who \" at hall \" what }
-    BEGIN { print \"replicas hall annex\"; $1 }
-  " > script
-  timeout 30 "$PROGRAM" run script --show quiet > out || { echo "exit code $? for: $1"; exit 1; }
-}
+. "$(dirname "$0")/helpers.sh"
+time_limit=30
 
 play '
   ask("ann", "schedules keynote 09:00")

@@ -67,16 +67,6 @@ pub fn Booking.remove(edit self, place: Place) {
   if @pages[start].is_empty() { @pages.swap_remove(start) }
 }
 
-pub fn Booking.has_other_than(self, talk: Str) -> Bool {
-  claim result == any change: Edit { books(self, change) and change.talk != talk }
-
-  prove every start, page in @pages {
-    every at, change in page.value { has_at(self, Place { ..start, at }, change) }
-  }
-
-  @pages.any((_, page) => page.any((_, change) => change.talk != talk))
-}
-
 // Whether two or more talks are here.
 pub fn Booking.is_double(self) -> Bool {
   claim result == any change: Edit {
@@ -88,6 +78,16 @@ pub fn Booking.is_double(self) -> Bool {
   }
 
   @pages.any((_, page) => page.any((_, change) => @has_other_than(change.talk)))
+}
+
+fn Booking.has_other_than(self, talk: Str) -> Bool {
+  claim result == any change: Edit { books(self, change) and change.talk != talk }
+
+  prove every start, page in @pages {
+    every at, change in page.value { has_at(self, Place { ..start, at }, change) }
+  }
+
+  @pages.any((_, page) => page.any((_, change) => change.talk != talk))
 }
 
 pub fn Booking.edits(self) -> List<Edit> {

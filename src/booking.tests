@@ -38,6 +38,7 @@ test "a booking agrees with a plain set, and a copy of it doesn't change" (
 
     expect snapshot.edits() == before
     expect booking.size() == model.size == booking.edits().size
+    expect booking.is_double() == (model.size > 1)
     expect booking.has_other_than(talk_at(place).talk) == model.any(other => other != place)
 
     uncounted = model.filter(held => held.at >= token.count(held.origin))

@@ -211,7 +211,7 @@ pub fn Journal.warnings_about(self, talk: Str) -> Warnings {
   proof indexes_are_true(self)
   standing = @program.latest.get(talk) else return Warnings {}
   var found = Warnings { overruled: @overruled_unseen(talk) }
-  if standing.slot is some(slot) and @slots[slot].has_other_than(talk) {
+  if standing.slot is some(slot) and @slots[slot].is_double() {
     found.double_booked[slot] = @slots[slot]
   }
 

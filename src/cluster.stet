@@ -178,8 +178,18 @@ spec fn was_asked_for(request: Request, asked_for: [Edit]) -> Bool {
   if request.action is :change(change) { asked_for.has(change) } else { true }
 }
 
-// What an event has to satisfy, given the sessions before and after it.
-pub spec fn keeps_promises(event: Event, before: [Session], after: [Session]) -> Bool {
+// All that an event has to satisfy, given the cluster after it and before it.
+pub spec fn follows_every_rule(event: Event, cluster: Cluster, before: Cluster) -> Bool {
+  gives_nothing_older(event, before.sessions, cluster.sessions)
+    and books_nothing_older(event, before.sessions)
+    and answers_what_was_asked(event, before.sessions, cluster.sessions)
+    and sees_what_is_named(event, before.sessions, cluster.sessions)
+    and acts_on(event, cluster, before)
+}
+
+// A program has every edit that was ever confirmed or shown to its organizer, or a later one that
+// replaced it. So has a lookup or a confirmation, for its own talk. What it gives is then known.
+pub spec fn gives_nothing_older(event: Event, before: [Session], after: [Session]) -> Bool {
   :answered(visit, answer) = event else return true
   visit.session < before.size == after.size and match answer {
     :confirmed(change, later, _) => after[visit.session].known.has(change)
@@ -407,18 +417,11 @@ pub fn Cluster.calm(edit self) -> Duration {
 
 // Delivers the next packet or runs the next tick. Returns none once the clock has reached `until`.
 pub fn Cluster.step(edit self, until: Duration) -> Event? {
-  // A program that's shown has every edit that was ever confirmed or shown to that organizer, or
-  // a later one that replaced it. So has a lookup, for its own talk.
-  claim if result is some(event) { keeps_promises(event, old @sessions, @sessions) }
-  claim if result is some(event) { books_nothing_older(event, old @sessions) }
   claim if result is some(event) {
-    answers_what_was_asked(event, old @sessions, @sessions)
-      and sees_what_is_named(event, old @sessions, @sessions)
+    follows_every_rule(event, self, old self)
   } else {
     identical(@sessions, old @sessions)
   }
-
-  claim if result is some(event) { acts_on(event, self, old self) }
 
   // Time and messages never stop a replica, or bring one back.
   claim every id, node in old @nodes { @nodes[id].is_up == node.is_up }
@@ -452,11 +455,7 @@ pub fn Cluster.step(edit self, until: Duration) -> Event? {
 
 fn Cluster.deliver(edit self, message: Message) -> Event {
   proved require is_among(message, @network.sent)
-  claim keeps_promises(result, old @sessions, @sessions)
-  claim books_nothing_older(result, old @sessions)
-  claim answers_what_was_asked(result, old @sessions, @sessions)
-  claim sees_what_is_named(result, old @sessions, @sessions)
-  claim acts_on(result, self, old self)
+  claim follows_every_rule(result, self, old self)
 
   match message {
     :reply(from, reply) => @deliver_reply(from, reply)
@@ -467,11 +466,7 @@ fn Cluster.deliver(edit self, message: Message) -> Event {
 fn Cluster.deliver_reply(edit self, from: Size, reply: Reply) -> Event {
   proved require @network.sent.has(:reply(from, reply))
   proved require is_true_reply(reply, @history)
-  claim keeps_promises(result, old @sessions, @sessions)
-  claim books_nothing_older(result, old @sessions)
-  claim answers_what_was_asked(result, old @sessions, @sessions)
-  claim sees_what_is_named(result, old @sessions, @sessions)
-  claim acts_on(result, self, old self)
+  claim follows_every_rule(result, self, old self)
 
   visit = Visit { session: reply.request.session, replica: from }
   spec logs = if reply.outcome is :served(_, token) {

@@ -14,7 +14,7 @@ pub type Dispute {
 
 // Whether an edit here clears this one, which needn't have arrived yet.
 pub spec fn would_clear(dispute: Dispute, change: Edit) -> Bool {
-  is_cleared(change, dispute.latest)
+  has_later_ground(change, dispute.latest)
 }
 
 pub fn Dispute.new() -> Dispute {
@@ -54,7 +54,7 @@ pub fn Dispute.add(edit self, change: Edit) {
     raise(edit @latest, :had_seen(change.seen[at]), change.stamp())
   }
 
-  @uncleared.retain(held => not is_cleared(held, @latest))
+  @uncleared.retain(held => not has_later_ground(held, @latest))
 }
 
 fn raise(edit latest: Map<Ground, Stamp>, ground: Ground, stamp: Stamp) {
@@ -70,7 +70,8 @@ fn raise(edit latest: Map<Ground, Stamp>, ground: Ground, stamp: Stamp) {
   latest[ground] = stamp
 }
 
-fn is_cleared(change: Edit, latest: Map<Ground, Stamp>) -> Bool {
+// Whether a later edit has any of the grounds for clearing this one.
+fn has_later_ground(change: Edit, latest: Map<Ground, Stamp>) -> Bool {
   is_later(latest.get(:by(change.organizer)), change)
     or is_later(latest.get(:asks_for(change.slot)), change)
     or is_later(latest.get(:had_seen(change.stamp())), change)

@@ -29,8 +29,8 @@ pub type Session {
   pub readonly newest_time: Int = 0,
   pub readonly sightings: Sightings = Sightings(),
 
-  // Every edit that was confirmed to the organizer, was named in a confirmation or a warning, or
-  // was in a program that they were shown.
+  // Every edit that was confirmed to the organizer, or that an answer has named to them: in a
+  // program, a lookup, a confirmation or a warning.
   pub readonly known: ProofOnly<List<Edit>> = proof_only([]),
 }
   claim if @unserved is some(request) { request.session == @id and request.token == @token }

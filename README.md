@@ -1,32 +1,80 @@
 # Program Session Consistency Gateway
 
-A simulated cluster of lagging replicas of a conference program. Organizers carry session tokens, so
-they always see their own edits and are never shown an older program, while messages are lost,
-delayed and repeated, and replicas crash.
+This program simulates a conference whose organizers walk between venues, reading and editing the
+program of talks. Each venue has its own copy of that program, called a *replica*. Replicas pass
+edits to one another, but they lag, messages are lost, delayed and repeated, and replicas crash. You
+write a script of requests and faults, and the run shows how the replicas keep three promises:
+
+- Organizers always see their own confirmed edits, or later ones that replaced them.
+- They're never shown an older program than one that they've already read.
+- Once the network settles, all replicas agree, and no confirmed edit has been forgotten.
+
+To make that possible, each organizer carries a *token*, which goes out with every request and comes
+back updated. It has a count for each replica. `[hall:2 annex:1]` stands for the first two edits
+that the hall accepted, and the annex's first. A replica only answers if it holds all of those.
+
+When two edits of a talk compete, the later one wins, or *stands*. An answer can come with
+*warnings*, which say that two talks share a slot, or that an edit was overruled by someone who
+hadn't seen it.
+
+## Running it
+
+Build the program, and play the example:
 
     stet build
-    tmp/main run examples/walk.txt                  # play a script
-    tmp/main run examples/walk.txt --show messages  # and see the traffic behind it
-    tmp/main random --seed 7                        # play a made-up one, full of faults
-    tmp/main random --replicas 5 --steps 100000 --show quiet
-    tmp/main generate --seed 7 | tmp/main run - --seed 7  # the same run as `random --seed 7`
+    tmp/main run examples/walk.txt
 
-In [the example](examples/walk.txt), Ann edits at the hall and walks to an annex that's cut off.
-This is part of [its output](examples/walk.out):
+This is its script:
 
+    # Ann edits at the hall, and then walks to an annex that's cut off.
+    replicas hall annex
+    cut hall annex
+    ann at hall schedules keynote 09:00 Auditorium
+    bob at annex reads
+    ann at annex reads
+
+    # The hall crashes and comes back, and the link is mended.
+    crash hall
+    restart hall
+    mend hall annex
+    ann at annex retries
+
+And this is its whole output:
+
+       0.000s  cut hall annex
        0.001s  ann at hall schedules keynote 09:00 Auditorium
        0.021s    hall confirms to ann that keynote is at 09:00 Auditorium, token [hall:1]
+       0.022s  bob at annex reads
+       0.042s    annex shows bob the program, token []
+                   no talks
        0.043s  ann at annex reads
        0.910s    annex is behind, and can't serve ann yet
+       0.910s  crash hall
+       0.910s  restart hall
        0.910s  mend hall annex
        0.911s  ann at annex retries
        0.951s    annex shows ann the program, token [hall:1]
                    09:00 Auditorium: keynote (by ann)
+       0.951s  settle
+       6.751s    every replica agrees on the program
+                   09:00 Auditorium: keynote (by ann)
+    Requests: 1 confirmed, 2 read, 1 turned away, 0 unanswered.
+    Messages: 22 delivered, 2 lost. Crashes: 1.
+    Every promise was kept.
 
-Every run ends by letting the network settle. An audit checks each program that's shown, each
-lookup, each answer's warnings, and the replicas whenever they settle. The exit code is 1 if it
-finds a broken promise, and 2 for a wrong option or script. Time is simulated, and the same script
-and seed always give the same run.
+The annex answers Bob, whose token is empty. Ann's token counts her edit, so the annex turns her
+away until it has caught up with the hall.
+
+You can also see the messages behind a run, or have a script made up for you, full of faults:
+
+    tmp/main run examples/walk.txt --show messages
+    tmp/main random --seed 7
+    tmp/main random --replicas 5 --steps 100000 --show quiet
+    tmp/main generate --seed 7 | tmp/main run - --seed 7  # the same run as `random --seed 7`
+
+Time is simulated, and the same script and seed always give the same run. Every run ends by letting
+the network settle, and is checked by an audit as it's played. The exit code is 1 if the audit finds
+a broken promise, and 2 for a wrong option or script.
 
 ## Scripts
 
@@ -76,23 +124,9 @@ that's still out, was turned away or went unanswered, the run says so, unless it
 
 That edit can't be retried afterwards, and may still take effect. `retries` abandons nothing.
 
-## Lookups
-
-`cy at hall looks up keynote` takes exactly one talk, whose name has to match exactly. It gets one
-of these answers, and then that talk's warnings:
-
-    hall tells cy that keynote is at 10:00 Auditorium (by bob), token [hall:2]
-    hall tells cy that keynote is canceled (by bob), token [hall:2]
-    hall tells cy that it has no talk named keynote, token [hall:2]
-
-The name in parentheses is whoever made the edit that stands. The last form isn't an error, and
-means that this replica holds no edit of the talk.
-
-A lookup is served as a read is, brings back the same token, and counts as `read` in the totals.
-Looking a talk up before moving it is as good as reading it in the program. `random` and `generate`
-make no lookups.
-
 ## Warnings
+
+There are two kinds of warning, which are printed below an answer:
 
     ! double-booked: 10:00 Auditorium has keynote (by bob), panel (by cy)
     ! overruled unseen: demos canceled (by dee)
@@ -127,6 +161,22 @@ or a lookup has its own talk's overruled edits, and the double booking of the sl
 now stands. A warning isn't a refusal: the later edit still wins, and the exit code stays 0.
 `--show quiet` prints none.
 
+## Lookups
+
+`cy at hall looks up keynote` takes exactly one talk, whose name has to match exactly. It gets one
+of these answers, and then that talk's warnings:
+
+    hall tells cy that keynote is at 10:00 Auditorium (by bob), token [hall:2]
+    hall tells cy that keynote is canceled (by bob), token [hall:2]
+    hall tells cy that it has no talk named keynote, token [hall:2]
+
+The name in parentheses is whoever made the edit that stands. The last form isn't an error, and
+means that this replica holds no edit of the talk.
+
+A lookup is served as a read is, brings back the same token, and counts as `read` in the totals.
+Looking a talk up before moving it is as good as reading it in the program. `random` and `generate`
+make no lookups.
+
 ## Limits
 
 - A `wait` or a `delay` can be at most 7 days.
@@ -134,27 +184,41 @@ now stands. A warning isn't a refusal: the later edit still wins, and the exit c
 - `--steps` can be at most 1,000,000.
 
 The options have these limits for both `random` and `generate`. Anything more is refused with exit
-code 2 before anything is played, and the message names the line or the option. A run that's near
-several limits at once can still be very slow, and a run's real time grows with its simulated time.
-A long `delay` also takes memory, since every message on its way is kept:
-`delay 7d` and then `wait 7d` take about 500 MB on three replicas.
+code 2 before anything is played, and the message names the line or the option.
 
-Each organizer's device remembers the talks that it has been told of, in double bookings too. So
-on two replicas, scheduling 100,000 talks takes a second or two and under 1 GB for a few organizers,
-even in one slot, but 8 seconds and 4 GB for 100 organizers who all share the same few slots.
+## Costs
 
-A million quiet random steps take about 7 seconds with four talks, and under 30 with 300. A read
-takes time for each talk of the program, even one that's canceled, but not for the talks' pasts.
+These figures are for quiet runs, and the times depend on the machine. A run's real time grows with
+its simulated time, and its memory grows with its edits, since logs are never trimmed. A read takes
+time for each talk, even a canceled one, but not for the talks' pasts. A run that's near several
+limits at once can be very slow.
+
+- A million random steps take under 10 seconds with four talks, and under 30 with 300.
+- A few organizers can schedule 100,000 talks on two replicas in a second or two and under 1 GB,
+  even in one slot.
+- A random run on 1,000 replicas takes about 160 MB and up to half a minute. Memory grows with the
+  square of their number.
+- `delay 7d` and then `wait 7d` take about 330 MB on three replicas, since every message on its way
+  is kept.
+
+These runs are costly:
+
+- Scheduling 100,000 talks spread over 20 replicas took 2.7 GB.
+- On two replicas, 100 organizers who put 100,000 talks in the same few slots took 8 seconds and
+  4 GB, since each organizer's device remembers the talks that it has been warned of.
+- 10,000 organizers who each moved the keynote once, to a slot of their own, took 34 seconds and
+  8.2 GB.
+- Cy watched 1,100 organizers schedule the panel in a double booking, by looking up the other talk,
+  and then watched Bob do so 50,000 times. Cy's next 1,000 edits of the panel, each with `&`, took
+  2.5 GB. With 900 organizers, the run took 111 MB.
 
 ## How it works
 
-- **The token** has one count for each replica. `[hall:2 annex:1]` stands for the first two edits
-  that the hall accepted, and the annex's first (src/token.stet).
-- **A replica** serves a request if it holds all that the token stands for, and sends back a token
-  for all that it holds. Otherwise it asks its peers, and says "not yet" if it's still behind after
-  about 0.8s. It also asks one peer for news each second (src/replica.stet).
+- **A replica** sends back a token for all that it holds, with every kind of answer. If it's behind
+  a request's token, even an edit's, it asks its peers, and says "not yet" if it's still behind after
+  about 0.8s. It also asks one peer for news each second (src/token.stet, src/replica.stet).
 - **A crash** keeps the replica's edits and its program, and loses the requests that were waiting.
-  An edit is saved before it's confirmed. The simulated disk never fails or tears a write.
+  An edit is saved before it's confirmed.
 - **The later of two edits of a talk wins.** The organizer's device dates each edit, so a late or
   repeated copy can't jump ahead of a newer one (src/session.stet, src/program.stet).
 - **A confirmation** says so if the replica's program has the talk otherwise than was asked, and
@@ -169,11 +233,15 @@ takes time for each talk of the program, even one that's canceled, but not for t
   them, and a replica keeps them up to date as edits arrive (src/dispute.stet, src/booking.stet).
 
 src/cluster.stet joins those to the network, and has the proofs about the whole system.
+src/simulation.stet plays a script on it, and src/audit.stet checks the run.
 
 ## What's proved
 
 These hold for any number of replicas and organizers, any crashes, and any loss, delay or repeating
-of messages. An organizer has *seen* an edit once an answer to them has named it, even in a warning.
+of messages. They assume that a disk never fails or tears a write, that a replica never crashes
+partway through handling a message, that no message is altered, and that no organizer loses their
+token. They say nothing of a call that panics. Indexes, arithmetic and a few assumptions, such as
+that a replica's number exists, are checked at run time.
 
 **Edits**
 - An edit has the talk, the slot and the organizer that were asked for, and it's the one that's
@@ -185,7 +253,7 @@ of messages. An organizer has *seen* an edit once an answer to them has named it
   had made or seen of that talk, even if their clock is wrong.
 - A replica that's asked for an edit that it already has doesn't count it again.
 - The edit that a device gives as unconfirmed is just that of its latest request, if that hasn't
-  been served. It's never one that was confirmed. Printing that it's abandoned is only tested.
+  been served. It's never one that was confirmed.
 
 **What organizers are told**
 - A program has every edit that was confirmed to that organizer or that they had seen, or else a
@@ -205,8 +273,7 @@ of messages. An organizer has *seen* an edit once an answer to them has named it
   just those about its own talk. A double booking names every talk that stood in that slot, and no
   other.
 - Once an organizer has seen an edit, their next edit of that talk clears it, unless it had been
-  cleared already. That the earlier clearing reaches every replica that gets their edit is only
-  tested.
+  cleared already.
 - An edit never counts as seen by an organizer unless an answer to them has named it.
 
 **When a replica answers**
@@ -232,45 +299,44 @@ of messages. An organizer has *seen* an edit once an answer to them has named it
 **Limits**
 - No script is played that has more than 1,000 replicas, or a `wait` or a `delay` of over 7 days.
 
-## Where the proofs stop
-
-- They cover each step of catching up, but not that the steps are all done by the time that `settle`
-  ends. So "once the network settles, all replicas agree" is only tested as a whole.
-- They don't say that any message arrives, or how long a replica's waits are.
-- They assume that a disk never fails, that a replica never crashes partway through handling a
-  message, that no message is altered, and that no organizer loses their token.
-- They don't cover reading a script, apart from its limits, or playing its lines, or printing the
-  answers.
-- They say nothing of a call that panics. Indexes, arithmetic and a few assumptions, such as that a
-  replica's number exists, are checked at run time.
-
 ## What's only tested
 
-- That a replica which turns an organizer away was still behind 0.8s after they last asked. The
-  proofs cover the replica's side and the organizer's, but not the time between them.
-- That every replica has caught up when `settle` ends, even if nobody asks for the last edit.
-- That timers run ten times a second, and that an organizer sends a request again, hears a refusal
-  and gives up on time.
-- That a healthy network delivers every message and serves every request, that faults happen as
-  often as asked, and that random scripts have every kind.
-- That a replica which gets an edit from a peer also has all that its organizer's token counted.
-  Otherwise it could warn of an edit that the organizer had seen, and that had been cleared.
-- That a warning lists each edit only once.
-- That a lookup takes the same time and the same messages as a read.
-- That invisible characters and the kind of space change nothing, and that lines are in order.
-- That the story says of each edit that it was confirmed, turned away, unanswered or abandoned.
-- That short answers stay quick after many edits, and that 300 talks don't make a run take minutes.
-- That comments change nothing, that `--steps` is limited, and that each limit can be reached.
-- Reading scripts, and printing. One test checks the promises again from a run's printed words, and
-  another checks each printed confirmation against the replicas' logs. A third works out every
-  printed warning and lookup again, with a slow model of the rules.
-- The audit, which checks every run as it's played. Tests break each promise on purpose, and expect
-  the run to print it and count it (src/simulation.tests). It checks an answer's warnings, and the
-  edit that a lookup gives, as the replica sends it. If the double booking in a confirmation or a
-  lookup has over 100 talks, it checks their number and the ones that are new. Reads and `settle`
-  are always checked in full, if only by comparing a part with one that was already found right.
+**Settling.** The proofs cover each step of catching up, but not that the steps are all done when
+`settle` ends. So "once the network settles, all replicas agree" is only tested as a whole.
 
-The tests play random scripts on up to 40 replicas, two of a million steps, and scripts of 100,000
-edits and as many lookups, most of which take a few seconds. Logs are never trimmed, so memory
-grows with the number of edits. It also grows with the square of the number of replicas: a random
-run on 1,000 takes about 160 MB and up to half a minute.
+**Timing and the network.** No proof says that a message arrives, or how long a wait is. Tests check
+these:
+- A replica that turns an organizer away was still behind 0.8s after they last asked.
+- Timers run ten times a second, and an organizer sends a request again, hears a refusal and gives
+  up on time.
+- A healthy network delivers every message and serves every request. Faults happen as often as
+  asked, and random scripts have every kind.
+- A lookup takes the same time and the same messages as a read.
+
+**Two rules about warnings.** A warning lists each edit only once. And a replica that gets an edit
+from a peer also has all that its organizer's token counted, so it doesn't warn of an edit that they
+had seen and that had been cleared already.
+
+**Reading and playing scripts.** That includes comments, invisible characters, the limit on
+`--steps`, and that each limit can be reached.
+
+**Printing.** Slow models check the promises, the confirmations, the warnings, the lookups and each
+edit's fate again, from a run's printed words. Other tests check the order of the lines.
+
+**Speed.** The tests play random scripts on up to 40 replicas, two of a million steps, and scripts
+of 100,000 edits and as many lookups. They check that short answers stay quick after many edits.
+
+**The audit.** It checks each answer's warnings and the edit that a lookup gives as the replica
+sends them, each answer as it reaches its organizer, and the replicas whenever they settle. If the
+double booking in a confirmation or a lookup has over 100 talks, it checks only their number and the
+ones that are new. Reads and `settle` are always checked in full, if only by comparing a part with
+one that was already found right. Tests break each promise on purpose, and expect the run to report
+it (src/simulation.tests).
+
+## Running the proofs and the tests
+
+    stet prove --thorough
+    stet test --thorough --scripts
+
+Each module's tests are beside it in src/. src/rules/ tests the whole command, with a file for each
+rule, and src/models/ has the slow models. The scripts in test/ run the built program.

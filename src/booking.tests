@@ -1,7 +1,7 @@
-import ./program { Details }
+import ./program { EditFields }
 
 fn talk_at(place: Place) -> Edit {
-  Frozen.of(Details {
+  Frozen.of(EditFields {
     time: place.at,
     organizer: "ann",
     talk: "{place.origin}/{place.at}",

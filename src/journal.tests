@@ -1,7 +1,7 @@
-import ./program { Details }
+import ./program { EditFields }
 
 fn talk(name: Str, time: Int) -> Edit {
-  Frozen.of(Details { time, organizer: "ann", talk: name, slot: "09:00" })
+  Frozen.of(EditFields { time, organizer: "ann", talk: name, slot: "09:00" })
 }
 
 fn journal_of(logs: Logs) -> Journal {
@@ -49,25 +49,27 @@ test "a slot is double-booked while two talks stand in it, whichever logs have t
   expect double_bookings(journal.warnings()) == [("09:00", Set.of([a(), b()]))]
   expect journal.warnings_about(each("a", "b")) == journal.warnings()
 
-  journal.append(1, [Frozen.of(Details { ..b().value, time: 5, slot: each(none, some("10:00")) })])
+  journal.append(1, [
+    Frozen.of(EditFields { ..b().value, time: 5, slot: each(none, some("10:00")) }),
+  ])
   expect double_bookings(journal.warnings()) == []
 }
 
 test "an edit that comes too late to stand books nothing, and canceled talks share no slot" {
   canceled = [
-    Frozen.of(Details { ..b().value, time: 5, slot: none }),
-    Frozen.of(Details { ..c().value, slot: none }),
+    Frozen.of(EditFields { ..b().value, time: 5, slot: none }),
+    Frozen.of(EditFields { ..c().value, slot: none }),
   ]
   expect double_bookings(journal_of([[a()], canceled, [b()]]).warnings()) == []
 }
 
 test "a talk's warnings leave out the other slots" {
-  journal = journal_of([[a(), b(), Frozen.of(Details { ..c().value, slot: "10:00" })]])
+  journal = journal_of([[a(), b(), Frozen.of(EditFields { ..c().value, slot: "10:00" })]])
   expect journal.warnings_about("c") == Warnings {}
 }
 
 test "an overruled edit that two replicas accepted is listed once, and only for its own talk" {
-  bobs = Frozen.of(Details { ..a().value, time: 5, organizer: "bob", slot: none })
+  bobs = Frozen.of(EditFields { ..a().value, time: 5, organizer: "bob", slot: none })
   journal = journal_of([[a(), b()], [bobs, a()]])
   expect journal.warnings() == Warnings { overruled: [a()] } == journal.warnings_about("a")
   expect journal.warnings_about("b") == Warnings {}

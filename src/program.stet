@@ -8,7 +8,7 @@
 // `seen` has the edits of this talk that its organizer had seen when they first asked for it. It
 // can leave out any that were cleared already. There can be thousands, and because they're frozen,
 // comparing an edit with itself doesn't go through them.
-pub data Details {
+pub data EditFields {
   time: Int,
   organizer: Text,
   talk: Text,
@@ -17,15 +17,15 @@ pub data Details {
 }
 
 // An edit never changes once it's made, so logs, programs and answers all share one copy of it.
-pub type Edit = Frozen<Details>
+pub type Edit = Frozen<EditFields>
 
 // An edit's time and organizer. That names it, since a device never gives two edits the same time.
 pub type Stamp = (Int, Text)
 
-pub fn Details.stamp(self) -> Stamp { (@time, @organizer) }
+pub fn EditFields.stamp(self) -> Stamp { (@time, @organizer) }
 
 // The later edit of a talk wins. The other fields break ties, the same way on every replica.
-pub fn Details.replaces(self, other: Edit) -> Bool {
+pub fn EditFields.replaces(self, other: Edit) -> Bool {
   claim if @time != other.time { result == (@time > other.time) }
   claim if @time == other.time and @organizer != other.organizer {
     result == (@organizer > other.organizer)

@@ -5,7 +5,7 @@ fn program_of(edits: [Edit]) -> Program {
 }
 
 fn keynote(time: Int, organizer: Str, slot: Text?) -> Edit {
-  Frozen.of(Details { time, organizer, talk: "keynote", slot })
+  Frozen.of(EditFields { time, organizer, talk: "keynote", slot })
 }
 
 fn expect_winner(winner: Edit, loser: Edit) {
@@ -30,7 +30,7 @@ test "an older edit doesn't bring a canceled talk back, but a newer one does" {
 type Word = one | two
 
 test "neither order nor repeats change the program" (drawn: List<(Word, Word, Word, Word?)>) {
-  edits = drawn.map(((time, organizer, talk, slot)) => Frozen.of(Details {
+  edits = drawn.map(((time, organizer, talk, slot)) => Frozen.of(EditFields {
     time: Int(time),
     organizer: organizer.name,
     talk: talk.name,

@@ -1,13 +1,13 @@
 import ./message { Action, Outcome }
-import ./program { Details, Edit }
+import ./program { Edit, EditFields }
 import ./warnings { Warnings }
 
 fn keynote() -> Edit {
-  Frozen.of(Details { time: 1, organizer: "ann", talk: "keynote", slot: "09:00" })
+  Frozen.of(EditFields { time: 1, organizer: "ann", talk: "keynote", slot: "09:00" })
 }
 
 fn moved() -> Edit {
-  Frozen.of(Details { ..keynote().value, time: 2, slot: "10:00" })
+  Frozen.of(EditFields { ..keynote().value, time: 2, slot: "10:00" })
 }
 
 fn replica_with(id: Size, logs: [List<Edit>]) -> Replica {
@@ -49,7 +49,7 @@ test "a late copy of an old edit doesn't undo a newer one" {
 test "a confirmation names an edit that came in while its request was waiting" {
   var replica = empty_replica(1)
   request = asking(:change(keynote()), [1, 0, 0])
-  bobs = Frozen.of(Details { ..moved().value, organizer: "bob" })
+  bobs = Frozen.of(EditFields { ..moved().value, organizer: "bob" })
   warnings = Warnings { overruled: [keynote()] }
   _ = replica.receive_request(request, 0s)
   expect replica.receive_batch(Batch { after: Token {}, logs: [[bobs], [], []] })
@@ -71,8 +71,9 @@ test "a replica that's behind asks its peers, and answers once it has all that t
 }
 
 test "a lookup has just its talk and its warnings, and a token for all that the replica holds" {
-  bobs = Frozen.of(Details { ..moved().value, organizer: "bob", slot: each(none, some("10:00")) })
-  lunch = Frozen.of(Details { time: 3, organizer: "cy", talk: "lunch", slot: "12:00" })
+  bobs =
+    Frozen.of(EditFields { ..moved().value, organizer: "bob", slot: each(none, some("10:00")) })
+  lunch = Frozen.of(EditFields { time: 3, organizer: "cy", talk: "lunch", slot: "12:00" })
   var replica = replica_with(1, [[keynote()], [bobs], [lunch]])
   for answer in [
     Answer.looked_up("keynote", bobs, Warnings { overruled: [keynote()] }),

@@ -2,7 +2,7 @@
 // request out at a time.
 import ./journal { Logs, holds }
 import ./message { Action, Answer, Reply, Request, is_answer_from, names }
-import ./program { Details, Edit, clears }
+import ./program { Edit, EditFields, clears }
 import ./sightings { Sightings, carries, follows }
 import ./token { Token }
 import ./warnings { is_cleared }
@@ -124,7 +124,7 @@ pub fn Session.change(edit self, talk: Str, slot: Text?, replica: Size, now: Dur
 
   @newest_time = max(now.ms(), @newest_time + 1)
   seen = Frozen.of(@sightings.of_talk(talk))
-  made = Frozen.of(Details { time: @newest_time, organizer: @organizer, talk, slot, seen })
+  made = Frozen.of(EditFields { time: @newest_time, organizer: @organizer, talk, slot, seen })
   @start(:change(made), replica, now)
 }
 

@@ -41,7 +41,7 @@ test "an edit is dated by the clock, but after all that its organizer has made o
   expect time_of(session.change("keynote", "10:00", 0, each(5s, 1s))) == 5001
 
   from_fast_clock =
-    Frozen.of(Details { time: 900_000, organizer: "bob", talk: "keynote", slot: none })
+    Frozen.of(EditFields { time: 900_000, organizer: "bob", talk: "keynote", slot: none })
   request = session.view(0, 6s)
   expect session.hear(showing(request, [from_fast_clock]))
   expect time_of(session.change("keynote", "11:00", 0, 7s)) == 900_001
@@ -52,7 +52,7 @@ test "an edit is dated after one that a confirmation named, whatever the clock s
   request = session.change("keynote", "09:00", 0, 5s)
   :change(made) = request.action else panic("a change carries its edit")
   from_fast_clock =
-    Frozen.of(Details { time: 900_000, organizer: "bob", talk: "keynote", slot: none })
+    Frozen.of(EditFields { time: 900_000, organizer: "bob", talk: "keynote", slot: none })
   outcome =
     Outcome.served(Frozen.of(Answer.confirmed(made, from_fast_clock, Warnings {})), later_token)
   expect session.hear(Reply { request, outcome })
@@ -101,7 +101,7 @@ test "a request that was served can't be retried" {
 }
 
 fn bobs() -> Edit {
-  Frozen.of(Details { time: 900_000, organizer: "bob", talk: "keynote", slot: "10:00" })
+  Frozen.of(EditFields { time: 900_000, organizer: "bob", talk: "keynote", slot: "10:00" })
 }
 
 fn edit_in(request: Request) -> Edit {
@@ -123,7 +123,7 @@ test "edits say what their organizer had read of that talk, until one is confirm
   var session = Session(0, "ann")
   request = session.view(0, 0s)
   expect session.hear(showing(request, [
-    Frozen.of(Details { ..bobs().value, slot: each(none, some("10:00")) }),
+    Frozen.of(EditFields { ..bobs().value, slot: each(none, some("10:00")) }),
   ]))
   expect session.next_edit("panel").seen.value == []
   for _ in 0..2 {
@@ -172,8 +172,8 @@ fn Session.be_told(edit self, talk: Str, standing: Edit?, warnings: Warnings = W
 
 test "an edit that was looked up has been seen, and is replaced whatever the clock says" {
   var session = Session(0, "ann")
-  cys = Frozen.of(Details { ..bobs().value, time: 5, organizer: "cy" })
-  standing = Frozen.of(Details { ..bobs().value, slot: each(none, some("11:00")) })
+  cys = Frozen.of(EditFields { ..bobs().value, time: 5, organizer: "cy" })
+  standing = Frozen.of(EditFields { ..bobs().value, slot: each(none, some("11:00")) })
 
   // Looking again doesn't make the next edit carry more, and looking elsewhere forgets nothing.
   for _ in 0..3 {
@@ -190,7 +190,12 @@ test "of the edits seen in double bookings, only each organizer's latest is carr
   var session = Session(0, "ann")
   for at, organizer in ["dee", "bob", "cy", "bob", "cy"] {
     var booking = Booking()
-    booking.add(Place { origin: 2, at }, Frozen.of(Details { ..bobs().value, time: at, organizer }))
+    booking.add(Place { origin: 2, at }, Frozen.of(EditFields {
+      ..bobs().value,
+      time: at,
+      organizer,
+    }))
+
     session.be_told("panel", none, Warnings { double_booked: Map.of_pairs([("10:00", booking)]) })
   }
 

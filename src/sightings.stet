@@ -2,7 +2,7 @@
 import ./booking { Place }
 import ./journal { Logs, extends, has_edit, holds, is_at }
 import ./message { Answer, answers_name_only_what_is_held, is_answer_from, names }
-import ./program { Details, Edit, Program, Stamp }
+import ./program { Edit, EditFields, Program, Stamp }
 import ./stamps { Stamps, has_stamp, restamp_program, restamp_talk }
 import ./token { Token }
 import ./warnings { KnownBookings, are_due, is_booking_of, is_cleared, stands }
@@ -109,7 +109,7 @@ pub fn Sightings.note(
   }
 
   prove are_known(@known_bookings, @edits + named, logs) by {
-    if answer is :looked_up(talk, _, warnings) | :confirmed(Details { talk, .. }, _, warnings) {
+    if answer is :looked_up(talk, _, warnings) | :confirmed(EditFields { talk, .. }, _, warnings) {
       prove are_due(warnings, talk, logs)
       prove every slot, booking in warnings.double_booked { is_booking_of(booking, slot, logs) }
       prove every change: Edit {
@@ -140,7 +140,7 @@ fn take_in(
       restamp_program(edit stamps, program, warnings.overruled)
       program.latest.values() + warnings.overruled
     }
-    :looked_up(talk, given, warnings) | :confirmed(Details { talk, .. }, given, warnings) => {
+    :looked_up(talk, given, warnings) | :confirmed(EditFields { talk, .. }, given, warnings) => {
       var named = warnings.edits_skipping_known(known)
       if given is some(standing) { named.push(standing) }
       warnings.mark_bookings_known(edit known, token)
@@ -158,7 +158,7 @@ proof fn what_is_left_out_is_cleared(sightings: Sightings, answer: Answer, logs:
     is_cleared(change, logs) or match answer {
       :shown(program, warnings) =>
         program.latest.get(change.talk) == change or warnings.overruled.has(change)
-      :looked_up(talk, given, warnings) | :confirmed(Details { talk, .. }, given, warnings) =>
+      :looked_up(talk, given, warnings) | :confirmed(EditFields { talk, .. }, given, warnings) =>
         change.talk != talk or given == change or warnings.overruled.has(change)
     }
   }

@@ -1,17 +1,9 @@
 import ./booking { Booking, Place }
-import ./program { EditFields }
+import ./samples { dated, edit_of, having_seen, made_by, with_slot }
 
-fn first() -> Edit {
-  Frozen.of(EditFields { time: 1, organizer: "bob", talk: "keynote", slot: "09:00" })
-}
-
-fn second() -> Edit {
-  Frozen.of(EditFields { time: 2, organizer: "ann", talk: "keynote", slot: "10:00" })
-}
-
-fn third() -> Edit {
-  Frozen.of(EditFields { time: 3, organizer: "bob", talk: "keynote", slot: none })
-}
+fn first() -> Edit { edit_of(1, "bob", "keynote", "09:00") }
+fn second() -> Edit { edit_of(2, "ann", "keynote", "10:00") }
+fn third() -> Edit { edit_of(3, "bob", "keynote", none) }
 
 fn audit_of(edits: [Edit]) -> Audit {
   var audit = Audit()
@@ -130,11 +122,7 @@ test "an edit that nobody made is caught" {
 test "an edit that's altered in any way is caught, even after the real one was read" {
   var audit = audit_of([first()])
   expect audit.show("ann", showing(first())) == []
-  altered = each(
-    Frozen.of(EditFields { ..first().value, organizer: "cy" }),
-    Frozen.of(EditFields { ..first().value, slot: none }),
-    Frozen.of(EditFields { ..first().value, seen: Frozen.of([second().stamp()]) }),
-  )
+  altered = each(made_by(first(), "cy"), with_slot(first(), none), having_seen(first(), second()))
   expect audit.show("ann", showing(altered))
     == broke("ann", :nothing_made_up) + broke("ann", :never_older)
 }
@@ -178,7 +166,7 @@ test "an overruled edit has to be warned of once, and no other edit may be" {
   held = [second(), first(), first()]
   expect audit.check(held, Warnings { overruled: [first()] }, scope) == []
   expect audit.check(held, Warnings {}, scope) == broke("hall", :every_warning)
-  extra = each(first(), second(), third(), Frozen.of(EditFields { ..first().value, time: 9 }))
+  extra = each(first(), second(), third(), dated(first(), 9))
   expect audit.check(held, Warnings { overruled: [first(), extra] }, scope)
     == broke("hall", :true_warnings)
 }
@@ -196,11 +184,7 @@ test "an edit is only cleared if it was seen before the later one was made" {
 }
 
 fn talks_at_nine(count: Int) -> List<Edit> {
-  List.filled_by(count, at => Frozen.of(EditFields {
-    ..first().value,
-    time: at + 1,
-    talk: "talk{at}",
-  }))
+  List.filled_by(count, at => edit_of(at + 1, "bob", "talk{at}", "09:00"))
 }
 
 test "a double booking has to name just the edits that stand in its slot, however many" {
@@ -221,7 +205,7 @@ test "a double booking has to name just the edits that stand in its slot, howeve
 
 test "a double booking that was right is caught once its slot has changed" {
   edits = talks_at_nine(3)
-  newer = Frozen.of(EditFields { ..first().value, time: 4, talk: each("talk1", "talk3") })
+  newer = edit_of(4, "bob", each("talk1", "talk3"), "09:00")
   var audit = audit_of(edits + [newer])
   warnings = double_booked("09:00", edits)
   for _ in 0..2 { expect audit.check(edits, warnings) == [] }
@@ -235,7 +219,7 @@ test "a double booking that was right is caught once its slot has changed" {
 }
 
 test "a confirmation may not warn of another talk" {
-  lunch = Frozen.of(EditFields { time: 3, organizer: "cy", talk: "lunch", slot: "12:00" })
+  lunch = edit_of(3, "cy", "lunch", "12:00")
   var audit = audit_of([first(), second(), lunch])
   expect audit.check(
     [first(), second(), lunch],
@@ -245,14 +229,14 @@ test "a confirmation may not warn of another talk" {
 }
 
 test "a lookup has to give the edit of its talk that stands at that replica" {
-  lunch = Frozen.of(EditFields { time: 4, organizer: "cy", talk: "lunch", slot: "12:00" })
+  lunch = edit_of(4, "cy", "lunch", "12:00")
   var audit = audit_of([first(), second(), third(), lunch])
   audit.record_logs(0, [[second(), first(), lunch]], Token { counts: [3] })
   audit.record_logs(1, [[]], Token { counts: [0] })
   expect audit.check_lookup(0, "hall", "keynote", second()) == []
   expect audit.check_lookup(1, "annex", "keynote", none) == []
 
-  wrong = each(first(), third(), lunch, Frozen.of(EditFields { ..second().value, time: 9 }))
+  wrong = each(first(), third(), lunch, dated(second(), 9))
   expect audit.check_lookup(0, "hall", "keynote", each(none, some(wrong)))
     == broke("hall", :true_lookups)
   expect audit.check_lookup(1, "annex", "keynote", wrong) == broke("annex", :true_lookups)

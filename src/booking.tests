@@ -1,12 +1,7 @@
-import ./program { EditFields }
+import ./samples { edit_of }
 
 fn talk_at(place: Place) -> Edit {
-  Frozen.of(EditFields {
-    time: place.at,
-    organizer: "ann",
-    talk: "{place.origin}/{place.at}",
-    slot: "09:00",
-  })
+  edit_of(place.at, "ann", "{place.origin}/{place.at}", "09:00")
 }
 
 // These are on both sides of the edges of pages.

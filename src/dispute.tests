@@ -1,12 +1,7 @@
-import ./program { EditFields }
+import ./samples { edit_of, having_seen, made_by, with_slot }
 
-fn anns() -> Edit {
-  Frozen.of(EditFields { time: 1, organizer: "ann", talk: "keynote", slot: "09:00" })
-}
-
-fn bobs() -> Edit {
-  Frozen.of(EditFields { time: 2, organizer: "bob", talk: "keynote", slot: "10:00" })
-}
+fn anns() -> Edit { edit_of(1, "ann", "keynote", "09:00") }
+fn bobs() -> Edit { edit_of(2, "bob", "keynote", "10:00") }
 
 // The edits that are left, which have to be the same whichever end they arrive from.
 fn uncleared(edits: [Edit]) -> List<Edit> {
@@ -18,31 +13,23 @@ fn uncleared(edits: [Edit]) -> List<Edit> {
 }
 
 test "an edit is cleared by its organizer, by the same wish, or by someone who had seen it" {
-  later = each(
-    Frozen.of(EditFields { ..bobs().value, organizer: "ann" }),
-    Frozen.of(EditFields { ..bobs().value, slot: "09:00" }),
-    Frozen.of(EditFields { ..bobs().value, seen: Frozen.of([anns().stamp()]) }),
-  )
+  later = each(made_by(bobs(), "ann"), with_slot(bobs(), "09:00"), having_seen(bobs(), anns()))
   expect uncleared([anns(), later]) == [later]
 }
 
 test "two cancellations agree" {
-  expect uncleared([
-    Frozen.of(EditFields { ..anns().value, slot: none }),
-    Frozen.of(EditFields { ..bobs().value, slot: none }),
-  ]).size == 1
+  expect uncleared([with_slot(anns(), none), with_slot(bobs(), none)]).size == 1
 }
 
 test "seeing one edit doesn't clear another that was made at the same instant" {
-  cys = Frozen.of(EditFields { ..anns().value, organizer: "cy", slot: none })
-  later = Frozen.of(EditFields { ..bobs().value, seen: Frozen.of([cys.stamp()]) })
+  cys = edit_of(anns().time, "cy", "keynote", none)
+  later = having_seen(bobs(), cys)
   expect uncleared([anns(), cys, later]) == [anns(), later]
 }
 
 test "an edit stays cleared when the one that cleared it is overruled or cleared" {
-  clearing = Frozen.of(EditFields { ..bobs().value, seen: Frozen.of([anns().stamp()]) })
-  cys = Frozen.of(EditFields { ..bobs().value, time: 3, organizer: "cy", slot: none })
+  clearing = having_seen(bobs(), anns())
+  cys = edit_of(3, "cy", "keynote", none)
   expect uncleared([anns(), clearing, cys]) == [clearing, cys]
-  expect uncleared([anns(), clearing, Frozen.of(EditFields { ..cys.value, organizer: "bob" })]).size
-    == 1
+  expect uncleared([anns(), clearing, made_by(cys, "bob")]).size == 1
 }

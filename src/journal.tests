@@ -1,8 +1,6 @@
-import ./program { EditFields }
+import ./samples { edit_of, with_slot }
 
-fn talk(name: Str, time: Int) -> Edit {
-  Frozen.of(EditFields { time, organizer: "ann", talk: name, slot: "09:00" })
-}
+fn talk(name: Str, time: Int) -> Edit { edit_of(time, "ann", name, "09:00") }
 
 fn journal_of(logs: Logs) -> Journal {
   var journal = Journal(logs.size)
@@ -49,27 +47,22 @@ test "a slot is double-booked while two talks stand in it, whichever logs have t
   expect double_bookings(journal.warnings()) == [("09:00", Set.of([a(), b()]))]
   expect journal.warnings_about(each("a", "b")) == journal.warnings()
 
-  journal.append(1, [
-    Frozen.of(EditFields { ..b().value, time: 5, slot: each(none, some("10:00")) }),
-  ])
+  journal.append(1, [edit_of(5, "ann", "b", each(none, some("10:00")))])
   expect double_bookings(journal.warnings()) == []
 }
 
 test "an edit that comes too late to stand books nothing, and canceled talks share no slot" {
-  canceled = [
-    Frozen.of(EditFields { ..b().value, time: 5, slot: none }),
-    Frozen.of(EditFields { ..c().value, slot: none }),
-  ]
+  canceled = [edit_of(5, "ann", "b", none), with_slot(c(), none)]
   expect double_bookings(journal_of([[a()], canceled, [b()]]).warnings()) == []
 }
 
 test "a talk's warnings leave out the other slots" {
-  journal = journal_of([[a(), b(), Frozen.of(EditFields { ..c().value, slot: "10:00" })]])
+  journal = journal_of([[a(), b(), with_slot(c(), "10:00")]])
   expect journal.warnings_about("c") == Warnings {}
 }
 
 test "an overruled edit that two replicas accepted is listed once, and only for its own talk" {
-  bobs = Frozen.of(EditFields { ..a().value, time: 5, organizer: "bob", slot: none })
+  bobs = edit_of(5, "bob", "a", none)
   journal = journal_of([[a(), b()], [bobs, a()]])
   expect journal.warnings() == Warnings { overruled: [a()] } == journal.warnings_about("a")
   expect journal.warnings_about("b") == Warnings {}

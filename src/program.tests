@@ -1,3 +1,5 @@
+import ./samples { edit_of }
+
 fn program_of(edits: [Edit]) -> Program {
   var program = Program()
   for change in edits { program.apply(change) }
@@ -5,7 +7,7 @@ fn program_of(edits: [Edit]) -> Program {
 }
 
 fn keynote(time: Int, organizer: Str, slot: Text?) -> Edit {
-  Frozen.of(EditFields { time, organizer, talk: "keynote", slot })
+  edit_of(time, organizer, "keynote", slot)
 }
 
 fn expect_winner(winner: Edit, loser: Edit) {
@@ -30,12 +32,9 @@ test "an older edit doesn't bring a canceled talk back, but a newer one does" {
 type Word = one | two
 
 test "neither order nor repeats change the program" (drawn: List<(Word, Word, Word, Word?)>) {
-  edits = drawn.map(((time, organizer, talk, slot)) => Frozen.of(EditFields {
-    time: Int(time),
-    organizer: organizer.name,
-    talk: talk.name,
-    slot: slot.map(word => "{word.name}"),
-  }))
+  edits = drawn.map(((time, organizer, talk, slot)) => {
+    edit_of(Int(time), organizer.name, talk.name, slot.map(word => "{word.name}"))
+  })
 
   expect program_of(edits) == program_of(edits.reversed() + edits)
 }

@@ -1,14 +1,10 @@
 import ./message { Action, Outcome }
-import ./program { Edit, EditFields }
+import ./program { Edit }
+import ./samples { edit_of, made_by }
 import ./warnings { Warnings }
 
-fn keynote() -> Edit {
-  Frozen.of(EditFields { time: 1, organizer: "ann", talk: "keynote", slot: "09:00" })
-}
-
-fn moved() -> Edit {
-  Frozen.of(EditFields { ..keynote().value, time: 2, slot: "10:00" })
-}
+fn keynote() -> Edit { edit_of(1, "ann", "keynote", "09:00") }
+fn moved() -> Edit { edit_of(2, "ann", "keynote", "10:00") }
 
 fn replica_with(id: Size, logs: [List<Edit>]) -> Replica {
   var journal = Journal(logs.size)
@@ -49,7 +45,7 @@ test "a late copy of an old edit doesn't undo a newer one" {
 test "a confirmation names an edit that came in while its request was waiting" {
   var replica = empty_replica(1)
   request = asking(:change(keynote()), [1, 0, 0])
-  bobs = Frozen.of(EditFields { ..moved().value, organizer: "bob" })
+  bobs = made_by(moved(), "bob")
   warnings = Warnings { overruled: [keynote()] }
   _ = replica.receive_request(request, 0s)
   expect replica.receive_batch(Batch { after: Token {}, logs: [[bobs], [], []] })
@@ -71,9 +67,8 @@ test "a replica that's behind asks its peers, and answers once it has all that t
 }
 
 test "a lookup has just its talk and its warnings, and a token for all that the replica holds" {
-  bobs =
-    Frozen.of(EditFields { ..moved().value, organizer: "bob", slot: each(none, some("10:00")) })
-  lunch = Frozen.of(EditFields { time: 3, organizer: "cy", talk: "lunch", slot: "12:00" })
+  bobs = edit_of(2, "bob", "keynote", each(none, some("10:00")))
+  lunch = edit_of(3, "cy", "lunch", "12:00")
   var replica = replica_with(1, [[keynote()], [bobs], [lunch]])
   for answer in [
     Answer.looked_up("keynote", bobs, Warnings { overruled: [keynote()] }),

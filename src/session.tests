@@ -1,6 +1,7 @@
 import ./booking { Booking, Place }
 import ./message { Answer, Outcome }
 import ./program { Program }
+import ./samples { edit_of, with_slot }
 import ./warnings { Warnings }
 
 const later_token = Token { counts: [1, 2] }
@@ -40,8 +41,7 @@ test "an edit is dated by the clock, but after all that its organizer has made o
   expect time_of(session.change("keynote", "09:00", 0, 5s)) == 5000
   expect time_of(session.change("keynote", "10:00", 0, each(5s, 1s))) == 5001
 
-  from_fast_clock =
-    Frozen.of(EditFields { time: 900_000, organizer: "bob", talk: "keynote", slot: none })
+  from_fast_clock = edit_of(900_000, "bob", "keynote", none)
   request = session.view(0, 6s)
   expect session.hear(showing(request, [from_fast_clock]))
   expect time_of(session.change("keynote", "11:00", 0, 7s)) == 900_001
@@ -51,8 +51,7 @@ test "an edit is dated after one that a confirmation named, whatever the clock s
   var session = Session(0, "ann")
   request = session.change("keynote", "09:00", 0, 5s)
   :change(made) = request.action else panic("a change carries its edit")
-  from_fast_clock =
-    Frozen.of(EditFields { time: 900_000, organizer: "bob", talk: "keynote", slot: none })
+  from_fast_clock = edit_of(900_000, "bob", "keynote", none)
   outcome =
     Outcome.served(Frozen.of(Answer.confirmed(made, from_fast_clock, Warnings {})), later_token)
   expect session.hear(Reply { request, outcome })
@@ -100,9 +99,7 @@ test "a request that was served can't be retried" {
   expect session.retry(1, 1s) is none
 }
 
-fn bobs() -> Edit {
-  Frozen.of(EditFields { time: 900_000, organizer: "bob", talk: "keynote", slot: "10:00" })
-}
+fn bobs() -> Edit { edit_of(900_000, "bob", "keynote", "10:00") }
 
 fn edit_in(request: Request) -> Edit {
   :change(made) = request.action else panic("a change carries its edit")
@@ -122,9 +119,7 @@ fn Session.confirm(edit self, talk: Str, later: Edit?, warnings: Warnings = Warn
 test "edits say what their organizer had read of that talk, until one is confirmed" {
   var session = Session(0, "ann")
   request = session.view(0, 0s)
-  expect session.hear(showing(request, [
-    Frozen.of(EditFields { ..bobs().value, slot: each(none, some("10:00")) }),
-  ]))
+  expect session.hear(showing(request, [with_slot(bobs(), each(none, some("10:00")))]))
   expect session.next_edit("panel").seen.value == []
   for _ in 0..2 {
     expect session.next_edit("keynote").seen.value == [bobs().stamp()]
@@ -172,8 +167,8 @@ fn Session.be_told(edit self, talk: Str, standing: Edit?, warnings: Warnings = W
 
 test "an edit that was looked up has been seen, and is replaced whatever the clock says" {
   var session = Session(0, "ann")
-  cys = Frozen.of(EditFields { ..bobs().value, time: 5, organizer: "cy" })
-  standing = Frozen.of(EditFields { ..bobs().value, slot: each(none, some("11:00")) })
+  cys = edit_of(5, "cy", "keynote", "10:00")
+  standing = with_slot(bobs(), each(none, some("11:00")))
 
   // Looking again doesn't make the next edit carry more, and looking elsewhere forgets nothing.
   for _ in 0..3 {
@@ -190,11 +185,7 @@ test "of the edits seen in double bookings, only each organizer's latest is carr
   var session = Session(0, "ann")
   for at, organizer in ["dee", "bob", "cy", "bob", "cy"] {
     var booking = Booking()
-    booking.add(Place { origin: 2, at }, Frozen.of(EditFields {
-      ..bobs().value,
-      time: at,
-      organizer,
-    }))
+    booking.add(Place { origin: 2, at }, edit_of(at, organizer, "keynote", "10:00"))
 
     session.be_told("panel", none, Warnings { double_booked: Map.of_pairs([("10:00", booking)]) })
   }

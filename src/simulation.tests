@@ -1,7 +1,8 @@
 // How a simulation plays a script's lines, and how it reports a broken promise.
 import ./message { Reply, Request }
 import ./network { Delay }
-import ./program { Edit, EditFields }
+import ./program { Edit }
+import ./samples { edit_of }
 import ./script { parse }
 
 const venues: List<Text> = ["hall", "annex", "cafe"]
@@ -123,7 +124,7 @@ test "a run reports an answer that's older than a lookup, or than its warning" {
 
 test "a run reports an edit that nobody made" {
   var simulation = midway(["ann at hall reads"]), forged = Program()
-  forged.apply(Frozen.of(EditFields { time: 1, organizer: "bob", talk: "keynote", slot: "09:00" }))
+  forged.apply(edit_of(1, "bob", "keynote", "09:00"))
   simulation.observe(:answered(Visit { session: 0, replica: 0 }, :shown(forged, Warnings {})))
   expect broken() == ["ann was shown an edit that nobody made (keynote)"]
   expect simulation.totals.violations == 1
@@ -132,7 +133,7 @@ test "a run reports an edit that nobody made" {
 test "a run reports a confirmation that names an edit that nobody made" {
   var simulation = midway(["ann at hall cancels keynote"])
   made = simulation.cluster.nodes[0].replica.journal.logs[0][0]
-  forged = Frozen.of(EditFields { time: 9, organizer: "bob", talk: "keynote", slot: "09:00" })
+  forged = edit_of(9, "bob", "keynote", "09:00")
   simulation.observe(
     :answered(Visit { session: 0, replica: 0 }, :confirmed(made, forged, Warnings {}))
   )

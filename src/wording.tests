@@ -1,5 +1,5 @@
 import ./booking { Booking, Place }
-import ./program { EditFields }
+import ./samples { edit_of }
 
 // Numbers that tie or don't fit in an Int, and characters from both sides of the digits.
 const pieces: List<Text> = [
@@ -40,8 +40,7 @@ test "lines are sorted with their numbers as numbers, and then as text" (
   for (talk_pieces, slot_pieces) in drawn {
     for zero in zeros {
       slot = zero + text_of(slot_pieces)
-      change =
-        Frozen.of(EditFields { time: 1, organizer: "ann", talk: zero + text_of(talk_pieces), slot })
+      change = edit_of(1, "ann", zero + text_of(talk_pieces), slot)
       program.apply(change)
       warnings.overruled.push(change)
       warnings.double_booked.get_or_insert(slot, Booking()).add(Place { origin: 0, at: 0 }, change)

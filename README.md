@@ -339,4 +339,5 @@ it (src/simulation.tests).
     stet test --thorough --scripts
 
 Each module's tests are beside it in src/. src/rules/ tests the whole command, with a file for each
-rule, and src/models/ has the slow models. The scripts in test/ run the built program.
+rule, and src/models/ has the slow models. src/samples.tests builds the edits, programs, journals and
+warnings that tests start from. The scripts in test/ run the built program.

@@ -1,9 +1,11 @@
-import ./booking { Booking, Place }
-import ./samples { dated, edit_of, having_seen, made_by, with_slot }
+import ./booking { Place }
+import ./samples { dated, double_booked, edit_of, having_seen, made_by, program_of, with_slot }
 
 fn first() -> Edit { edit_of(1, "bob", "keynote", "09:00") }
 fn second() -> Edit { edit_of(2, "ann", "keynote", "10:00") }
 fn third() -> Edit { edit_of(3, "bob", "keynote", none) }
+
+const second_in_log = Place { origin: 0, at: 1 }
 
 fn audit_of(edits: [Edit]) -> Audit {
   var audit = Audit()
@@ -12,9 +14,7 @@ fn audit_of(edits: [Edit]) -> Audit {
 }
 
 fn showing(change: Edit?) -> Program {
-  var program = Program()
-  if change is some(made) { program.apply(made) }
-  program
+  if change is some(made) { program_of([made]) } else { Program() }
 }
 
 // Each of these gives an organizer one kind of answer, with no warnings.
@@ -84,22 +84,12 @@ test "a lookup may not go back on what was confirmed or shown, even by finding n
   }
 }
 
-// Each edit is at the place in the first log that its time says.
-fn double_booked(slot: Str, edits: [Edit]) -> Warnings {
-  var booking = Booking()
-  for change in edits {
-    booking.add(Place { origin: 0, at: change.time - 1 }, change)
-  }
-
-  Warnings { double_booked: Map.of_pairs([(copy slot, booking)]) }
-}
-
 test "a program that's older than an edit in either kind of warning is caught" {
   var audit = audit_of([first(), second(), third()])
   warnings = if each(true, false) {
     Warnings { overruled: [second()] }
   } else {
-    double_booked("10:00", [second()])
+    double_booked("10:00", [second()], second_in_log)
   }
 
   answer = Answer.looked_up("panel", none, warnings)
@@ -198,9 +188,10 @@ test "a double booking has to name just the edits that stand in its slot, howeve
   expect audit.check(held[..1], double_booked("09:00", held[..1]), scope) == [untrue]
   expect audit.check(held, double_booked("09:00", held), scope) == []
   expect audit.check(held, Warnings {}, scope) == [missing]
-  expect audit.check(held, double_booked("09:00", held[1..]), scope) == [missing]
+  expect audit.check(held, double_booked("09:00", held[1..], second_in_log), scope) == [missing]
   expect audit.check(held, double_booked("09:00", edits), scope) == [untrue]
-  expect audit.check(held, double_booked("09:00", held[1..] + [stray]), scope) == [untrue]
+  expect audit.check(held, double_booked("09:00", held[1..] + [stray], second_in_log), scope)
+    == [untrue]
 }
 
 test "a double booking that was right is caught once its slot has changed" {

@@ -1,5 +1,6 @@
 import ./network { Delay, Percent }
 import ./program { Program }
+import ./samples { program_of }
 import ./warnings { Warnings }
 import ./wording { warning_lines }
 
@@ -27,12 +28,6 @@ fn Cluster.settled_programs(edit self) -> List<Program> {
   until = @calm()
   _ = @run_for(until - @now)
   @nodes.filter(node => node.is_up).map(node => copy node.replica.journal.program)
-}
-
-fn program_of(edits: [Edit]) -> Program {
-  var program = Program()
-  for change in edits { program.apply(change) }
-  program
 }
 
 test "an organizer sees their edit at a replica that had to catch up" {

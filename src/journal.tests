@@ -1,13 +1,6 @@
-import ./samples { edit_of, with_slot }
+import ./samples { edit_of, journal_of, with_slot }
 
 fn talk(name: Str, time: Int) -> Edit { edit_of(time, "ann", name, "09:00") }
-
-fn journal_of(logs: Logs) -> Journal {
-  var journal = Journal(logs.size)
-  for origin, log in logs { journal.append(origin, log) }
-  journal
-}
-
 fn a() -> Edit { talk("a", 1) }
 fn b() -> Edit { talk("b", 2) }
 fn c() -> Edit { talk("c", 3) }

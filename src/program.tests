@@ -1,10 +1,4 @@
-import ./samples { edit_of }
-
-fn program_of(edits: [Edit]) -> Program {
-  var program = Program()
-  for change in edits { program.apply(change) }
-  program
-}
+import ./samples { edit_of, program_of }
 
 fn keynote(time: Int, organizer: Str, slot: Text?) -> Edit {
   edit_of(time, organizer, "keynote", slot)

@@ -1,16 +1,10 @@
 import ./message { Action, Outcome }
 import ./program { Edit }
-import ./samples { edit_of, made_by }
+import ./samples { edit_of, journal_of, made_by }
 import ./warnings { Warnings }
 
 fn keynote() -> Edit { edit_of(1, "ann", "keynote", "09:00") }
 fn moved() -> Edit { edit_of(2, "ann", "keynote", "10:00") }
-
-fn replica_with(id: Size, logs: [List<Edit>]) -> Replica {
-  var journal = Journal(logs.size)
-  for origin, log in logs { journal.append(origin, log) }
-  Replica(id, journal)
-}
 
 fn empty_replica(id: Size) -> Replica { Replica(id, Journal(3)) }
 
@@ -37,7 +31,7 @@ test "an edit is on disk when it's confirmed, and is logged once if it comes twi
 }
 
 test "a late copy of an old edit doesn't undo a newer one" {
-  var replica = replica_with(1, [[keynote(), moved()], [], []])
+  var replica = Replica(1, journal_of([[keynote(), moved()], [], []]))
   _ = replica.receive_request(asking(:change(keynote()), []), 0s)
   expect replica.journal.program.latest.values() == [moved()]
 }
@@ -53,7 +47,7 @@ test "a confirmation names an edit that came in while its request was waiting" {
 }
 
 test "a replica that's behind asks its peers, and answers once it has all that the token names" {
-  peer = replica_with(2, [[keynote(), moved()], [], []])
+  peer = Replica(2, journal_of([[keynote(), moved()], [], []]))
   var replica = empty_replica(1)
   request = asking(:view, [2, 0, 0])
   nothing = Token { counts: [0, 0, 0] }
@@ -69,7 +63,7 @@ test "a replica that's behind asks its peers, and answers once it has all that t
 test "a lookup has just its talk and its warnings, and a token for all that the replica holds" {
   bobs = edit_of(2, "bob", "keynote", each(none, some("10:00")))
   lunch = edit_of(3, "cy", "lunch", "12:00")
-  var replica = replica_with(1, [[keynote()], [bobs], [lunch]])
+  var replica = Replica(1, journal_of([[keynote()], [bobs], [lunch]]))
   for answer in [
     Answer.looked_up("keynote", bobs, Warnings { overruled: [keynote()] }),
     Answer.looked_up("lunch", lunch, Warnings {}),
@@ -93,7 +87,7 @@ test "a replica that can't catch up says so once, and doesn't make the edit afte
 }
 
 test "a restart keeps the journal, and forgets who was waiting" {
-  var replica = replica_with(0, [[keynote()], []])
+  var replica = Replica(0, journal_of([[keynote()], []]))
   _ = replica.receive_request(asking(:view, [1, 1]), 0s)
   replica.restart(5s)
   expect replica.journal.program.latest.values() == [keynote()]
@@ -107,7 +101,7 @@ test "a token that names a replica outside the cluster is never served" {
 }
 
 test "a peer that lacks nothing is sent nothing" {
-  expect replica_with(0, [[keynote()], []]).receive_pull(1, Token { counts: [1, 5] }) == []
+  expect Replica(0, journal_of([[keynote()], []])).receive_pull(1, Token { counts: [1, 5] }) == []
 }
 
 test "a replica asks each of its peers in turn" {
@@ -118,6 +112,6 @@ test "a replica asks each of its peers in turn" {
   expect replica.tick(2s) == [:pull(1, 0, nothing)]
   expect replica.tick(3s) == [:pull(1, 2, nothing)]
 
-  var alone = replica_with(0, [[]])
+  var alone = Replica(0, journal_of([[]]))
   expect alone.tick(1s) == []
 }

@@ -1,15 +1,15 @@
-import ./booking { Booking, Place }
-import ./message { Answer, Outcome }
-import ./program { Program }
-import ./samples { edit_of, with_slot }
+import ./booking { Place }
+import ./samples { double_booked, edit_of, program_of, with_slot }
 import ./warnings { Warnings }
 
 const later_token = Token { counts: [1, 2] }
 
+fn serving(request: Request, take answer: Answer) -> Reply {
+  Reply { request, outcome: :served(Frozen.of(answer), later_token) }
+}
+
 fn showing(request: Request, edits: [Edit]) -> Reply {
-  var program = Program()
-  for change in edits { program.apply(change) }
-  Reply { request, outcome: :served(Frozen.of(Answer.shown(program, Warnings {})), later_token) }
+  serving(request, :shown(program_of(edits), Warnings {}))
 }
 
 // Only proofs look at the logs that an answer came from.
@@ -17,6 +17,26 @@ fn Session.hear(edit self, reply: Reply) -> Bool { @receive(reply, proof_only([]
 
 fn time_of(request: Request) -> Int? {
   if request.action is :change(made) { made.time } else { none }
+}
+
+fn bobs() -> Edit { edit_of(900_000, "bob", "keynote", "10:00") }
+
+fn edit_in(request: Request) -> Edit {
+  :change(made) = request.action else panic("a change carries its edit")
+  made
+}
+
+fn Session.next_edit(edit self, talk: Str) -> Edit { edit_in(@change(talk, "11:00", 0, 0s)) }
+
+// Has an edit of this talk confirmed.
+fn Session.confirm(edit self, talk: Str, later: Edit?, warnings: Warnings = Warnings {}) {
+  request = @change(talk, "10:00", 0, 0s)
+  expect @hear(serving(request, :confirmed(edit_in(request), later, warnings)))
+}
+
+fn Session.be_told(edit self, talk: Str, standing: Edit?, warnings: Warnings = Warnings {}) {
+  request = @look_up(talk, 0, 0s)
+  expect @hear(serving(request, :looked_up(talk, standing, warnings)))
 }
 
 test "the token that comes back goes out with the next request" {
@@ -50,11 +70,8 @@ test "an edit is dated by the clock, but after all that its organizer has made o
 test "an edit is dated after one that a confirmation named, whatever the clock says" {
   var session = Session(0, "ann")
   request = session.change("keynote", "09:00", 0, 5s)
-  :change(made) = request.action else panic("a change carries its edit")
   from_fast_clock = edit_of(900_000, "bob", "keynote", none)
-  outcome =
-    Outcome.served(Frozen.of(Answer.confirmed(made, from_fast_clock, Warnings {})), later_token)
-  expect session.hear(Reply { request, outcome })
+  expect session.hear(serving(request, :confirmed(edit_in(request), from_fast_clock, Warnings {})))
   expect time_of(session.change("keynote", "11:00", 0, 7s)) == 900_001
 }
 
@@ -99,23 +116,6 @@ test "a request that was served can't be retried" {
   expect session.retry(1, 1s) is none
 }
 
-fn bobs() -> Edit { edit_of(900_000, "bob", "keynote", "10:00") }
-
-fn edit_in(request: Request) -> Edit {
-  :change(made) = request.action else panic("a change carries its edit")
-  made
-}
-
-fn Session.next_edit(edit self, talk: Str) -> Edit { edit_in(@change(talk, "11:00", 0, 0s)) }
-
-// Has an edit of this talk confirmed.
-fn Session.confirm(edit self, talk: Str, later: Edit?, warnings: Warnings = Warnings {}) {
-  request = @change(talk, "10:00", 0, 0s)
-  outcome =
-    Outcome.served(Frozen.of(Answer.confirmed(edit_in(request), later, warnings)), later_token)
-  expect @hear(Reply { request, outcome })
-}
-
 test "edits say what their organizer had read of that talk, until one is confirmed" {
   var session = Session(0, "ann")
   request = session.view(0, 0s)
@@ -144,9 +144,8 @@ test "the later edit in a confirmation has been seen" {
 }
 
 test "an edit in a double booking has been seen, and is replaced whatever the clock says" {
-  var session = Session(0, "ann"), booking = Booking()
-  booking.add(Place { origin: 0, at: 0 }, bobs())
-  warnings = Warnings { double_booked: Map.of_pairs([("10:00", booking)]) }
+  var session = Session(0, "ann")
+  warnings = double_booked("10:00", [bobs()])
   for talk in ["panel", "demos"] { session.confirm(talk, none, warnings) }
   made = session.next_edit("keynote")
   expect made.seen.value == [bobs().stamp()] and made.replaces(bobs())
@@ -157,12 +156,6 @@ test "an overruled edit has been seen, and is replaced whatever the clock says" 
   session.confirm("keynote", none, Warnings { overruled: [bobs()] })
   made = session.next_edit("keynote")
   expect made.seen.value == [bobs().stamp()] and made.replaces(bobs())
-}
-
-fn Session.be_told(edit self, talk: Str, standing: Edit?, warnings: Warnings = Warnings {}) {
-  request = @look_up(talk, 0, 0s)
-  outcome = Outcome.served(Frozen.of(Answer.looked_up(talk, standing, warnings)), later_token)
-  expect @hear(Reply { request, outcome })
 }
 
 test "an edit that was looked up has been seen, and is replaced whatever the clock says" {
@@ -184,10 +177,8 @@ test "an edit that was looked up has been seen, and is replaced whatever the clo
 test "of the edits seen in double bookings, only each organizer's latest is carried" {
   var session = Session(0, "ann")
   for at, organizer in ["dee", "bob", "cy", "bob", "cy"] {
-    var booking = Booking()
-    booking.add(Place { origin: 2, at }, edit_of(at, organizer, "keynote", "10:00"))
-
-    session.be_told("panel", none, Warnings { double_booked: Map.of_pairs([("10:00", booking)]) })
+    change = edit_of(at, organizer, "keynote", "10:00")
+    session.be_told("panel", none, double_booked("10:00", [change], Place { origin: 2, at }))
   }
 
   expect session.next_edit("keynote").seen.value == [(0, "dee"), (3, "bob"), (4, "cy")]

@@ -1,8 +1,7 @@
 // How a simulation plays a script's lines, and how it reports a broken promise.
 import ./message { Reply, Request }
 import ./network { Delay }
-import ./program { Edit }
-import ./samples { edit_of }
+import ./samples { edit_of, program_of }
 import ./script { parse }
 
 const venues: List<Text> = ["hall", "annex", "cafe"]
@@ -123,8 +122,8 @@ test "a run reports an answer that's older than a lookup, or than its warning" {
 }
 
 test "a run reports an edit that nobody made" {
-  var simulation = midway(["ann at hall reads"]), forged = Program()
-  forged.apply(edit_of(1, "bob", "keynote", "09:00"))
+  var simulation = midway(["ann at hall reads"])
+  forged = program_of([edit_of(1, "bob", "keynote", "09:00")])
   simulation.observe(:answered(Visit { session: 0, replica: 0 }, :shown(forged, Warnings {})))
   expect broken() == ["ann was shown an edit that nobody made (keynote)"]
   expect simulation.totals.violations == 1

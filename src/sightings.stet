@@ -104,6 +104,17 @@ pub fn Sightings.note(
     if names(answer, change) { named.has(change) or @edits.has(change) }
   }
 
+  // This is why a stamp can go once a later edit by the same organizer has been named.
+  prove every later in named {
+    every change: Edit {
+      if change.talk == later.talk
+          and change.organizer == later.organizer
+          and change.time < later.time {
+        is_cleared(change, logs)
+      }
+    }
+  }
+
   prove every change in @edits {
     has_stamp(@stamps, change.talk, change.stamp()) or is_cleared(change, logs) or named.has(change)
   }

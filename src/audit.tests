@@ -44,6 +44,14 @@ test "an organizer has to see their confirmed edit or a later one, and others ne
   expect audit.show("ann", showing(third())) == []
 }
 
+test "a program that hasn't changed is caught once a newer edit has been confirmed" {
+  var audit = audit_of([first(), second()])
+  program = showing(each(none, some(first())))
+  expect audit.show("ann", program) == []
+  expect audit.confirm("ann", second()) == []
+  expect audit.show("ann", program) == broke("ann", :own_edits)
+}
+
 test "a program that goes back is caught, each time" {
   var audit = audit_of([first(), second()])
   expect audit.show("cy", showing(second())) == []

@@ -72,7 +72,10 @@ fn Organizer.reading_of_program(self, program: Program, timeline: Timeline) -> R
   }
 
   for talk in talks_behind(@seen, @confirmed) {
-    reading.add(talk, program.latest.get(talk), timeline)
+    standing = program.latest.get(talk)
+    was_left_out =
+      standing is none or (@seen.get(talk) is some(last) and standing == timeline.edit_at(last))
+    if was_left_out { reading.add(talk, standing, timeline) }
   }
 
   reading

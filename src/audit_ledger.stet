@@ -175,6 +175,7 @@ fn Ledger.booking_stands(
 // Whether each of these edits stands in the slot, and none is there twice.
 fn Ledger.all_stand_in(self, slot: Str, edits: [Edit], timeline: Timeline) -> Bool {
   var listed = Set<Int>()
+  listed.reserve(edits.size)
   edits.all(change => {
     timeline.position_of(change) is some(position)
       and @standing.get(change.talk) == position
